@@ -1,0 +1,165 @@
+// Spaces a pattern along one stretch. This module knows nothing of geometry, and works in whole
+// numbers so that lengths add up exactly.
+
+// A length in the smallest step that the package works in.
+pub type Ticks = Int where 0 <= it <= 1 << 61
+
+// Scales are in millionths, so this one leaves a length as it is.
+pub const full_scale = 1_000_000
+
+pub type Kind = rigid | elastic | gap
+
+// The place that a piece or a gap asks for, before any stretching.
+pub data Slot { kind: Kind, length: Ticks }
+
+fn Slot.rigid_length(self) -> Ticks {
+  if @kind == :rigid { @length } else { 0 }
+}
+
+fn Slot.elastic_length(self) -> Ticks {
+  if @kind == :rigid { 0 } else { @length }
+}
+
+// Returns a length for each slot. Rigid slots keep theirs, and the others share what's left in
+// proportion. If they all ask for nothing, as between beads that touch, the gaps share it equally.
+fn share_out(slots: [Slot], length: Ticks) -> List<Ticks> {
+  room = length - slots.sum(slot => slot.rigid_length())
+  can_stretch = slots.any(slot => slot.elastic_length() > 0)
+  shares = divide(room, slots.map(slot => slot.weight(can_stretch)))
+  List.filled_by(slots.size, i => slots[i].rigid_length() + shares[i])
+}
+
+fn Slot.weight(self, can_stretch: Bool) -> Ticks {
+  if can_stretch { @elastic_length() } else if @kind == :gap { 1 } else { 0 }
+}
+
+// Divides an amount in proportion to the weights. What rounding takes from one share is carried to
+// the next, so that the error never builds up along a stretch.
+fn divide(amount: Ticks, weights: [Ticks]) -> List<Ticks> {
+  require weights.sum() > 0
+
+  whole = i128(weights.sum())
+  var shares = List<Ticks>(), carry: i128 = 0
+  for weight in weights {
+    due = i128(amount) * weight + carry
+    shares.push(Int(due / whole))
+    carry = due % whole
+  }
+
+  shares
+}
+
+pub data Limits { min_scale: Int, max_scale: Int } where 0 <= min_scale <= full_scale <= max_scale
+
+// A repeat's slots are a piece, a gap, a piece, a gap and so on.
+pub data Rhythm { repeat: List<Slot>, limits: Limits }
+
+// A stretch runs from the middle of one repeat's first piece to the middle of another's. So it
+// begins with a `lead` and finishes with a `tail`, which together stand in for one such piece.
+pub data Caps { lead: Slot, tail: Slot }
+
+// How a stretch breaks the limits.
+pub type Problem =
+  // Its gaps and dashes are longer than the limits allow.
+  | stretched
+  // They're shorter than the limits allow.
+  | squeezed
+  // It has no room for a repeat, so it holds only the pieces at its two ends.
+  | too_short
+
+// The lengths alternate between pieces and gaps, and the first and last are the caps'.
+pub data Spacing { repeats: Int, lengths: List<Ticks>, scale: F64, problem: Problem? }
+
+// What some slots leave for those that can stretch, and how much those ask for.
+data Budget { room: Int, asked: Int }
+
+fn Budget.problem(self, limits: Limits) -> Problem? {
+  given = i128(@room) * full_scale
+  if given < i128(@asked) * limits.min_scale { return :squeezed }
+  if given > i128(@asked) * limits.max_scale { return :stretched }
+  none
+}
+
+fn Budget.scale(self) -> F64 {
+  if @room == @asked { 1.0 } else { F64(@room) / F64(@asked) }
+}
+
+fn Rhythm.budget(self, caps: Caps, length: Ticks, repeats: Int) -> Budget {
+  first = @repeat[0]
+  rigid = repeats * @repeat.sum(slot => slot.rigid_length()) - first.rigid_length()
+  elastic = repeats * @repeat.sum(slot => slot.elastic_length()) - first.elastic_length()
+  Budget {
+    room: length - caps.rigid_length() - rigid,
+    asked: caps.lead.elastic_length() + caps.tail.elastic_length() + elastic,
+  }
+}
+
+pub fn Caps.rigid_length(self) -> Int { @lead.rigid_length() + @tail.rigid_length() }
+
+pub fn Rhythm.length(self) -> Int { @repeat.sum(slot => slot.length) }
+
+// Whether there's no room for one repeat, even when it's squeezed as far as the limits allow.
+pub fn Rhythm.is_too_short(self, caps: Caps, length: Ticks) -> Bool {
+  @budget(caps, length, 1).problem(@limits) == :squeezed
+}
+
+// The scale falls as repeats are added, so the best count is one of the two on either side of
+// scale 1. One that's within the limits wins, and otherwise the one that's out by the smaller
+// ratio.
+fn Rhythm.best_count(self, caps: Caps, length: Ticks) -> Int {
+  open_length = length - caps.lead.length - caps.tail.length + @repeat[0].length
+  fewer = max(open_length / @length(), 1)
+  loose = @budget(caps, length, fewer)
+  tight = @budget(caps, length, fewer + 1)
+  if tight.room < 0 { return fewer }
+
+  loose_fits = loose.problem(@limits) is none
+  tight_fits = tight.problem(@limits) is none
+  prefers_tight = if loose_fits != tight_fits {
+    tight_fits
+  } else {
+    i128(loose.room) * tight.room > i128(loose.asked) * tight.asked
+  }
+
+  if prefers_tight { fewer + 1 } else { fewer }
+}
+
+fn Rhythm.slots(self, caps: Caps, repeats: Int) -> List<Slot> {
+  var slots: List<Slot> = [caps.lead]
+  for at in 1..repeats * @repeat.size { slots.push(@repeat[at % @repeat.size]) }
+  slots.push(caps.tail)
+  slots
+}
+
+// Fits a whole number of repeats to a stretch.
+pub fn Rhythm.space(self, caps: Caps, length: Ticks) -> Spacing {
+  if @is_too_short(caps, length) { return space_caps_alone(caps, length) }
+
+  repeats = @best_count(caps, length)
+  budget = @budget(caps, length, repeats)
+  Spacing {
+    repeats,
+    lengths: share_out(@slots(caps, repeats), length),
+    scale: budget.scale(),
+    problem: budget.problem(@limits),
+  }
+}
+
+// The caps keep their lengths if they can, with a gap between them. Otherwise elastic ones shrink
+// until they meet. A rigid one that's longer than the stretch overhangs it, and only the part
+// that's on the stretch is counted.
+fn space_caps_alone(caps: Caps, length: Ticks) -> Spacing {
+  rigid_lead = min(caps.lead.rigid_length(), length)
+  rigid_tail = min(caps.tail.rigid_length(), length - rigid_lead)
+  asked = caps.lead.elastic_length() + caps.tail.elastic_length()
+  room = min(length - rigid_lead - rigid_tail, asked)
+  elastic_lead = if asked == 0 { 0 } else { Int(i128(room) * caps.lead.elastic_length() / asked) }
+  lead = rigid_lead + elastic_lead
+  tail = rigid_tail + room - elastic_lead
+  Spacing {
+    repeats: 0,
+    lengths: [lead, length - lead - tail, tail],
+    scale: Budget { room, asked }.scale(),
+    problem: :too_short,
+  }
+}
