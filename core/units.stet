@@ -1,0 +1,26 @@
+// Converts between the caller's numbers and the whole ticks that lengths are added up in.
+
+import ./spacing { Ticks }
+
+// The caller's lengths are rounded to a millionth. That's two ticks, so that a piece can be split
+// into equal halves at a corner.
+const ticks_per_unit = 2_000_000.0
+
+pub const smallest_length = 1e-6
+
+// Up to this, an F64 still tells millionths apart, with a few bits to spare.
+pub const largest_number = 1e9
+
+// The longest run of path whose ticks fit in an Int.
+pub const longest_run = 1e12
+
+// This is false for a NaN.
+pub fn is_length(length: F64) -> Bool { 0.0 <= length <= largest_number }
+
+pub fn to_ticks(length: F64) -> Ticks {
+  (length * ticks_per_unit).round().to_int(0, 1 << 61) else panic("lengths are checked on entry")
+}
+
+pub fn to_even_ticks(length: F64) -> Ticks { 2 * to_ticks(length / 2.0) }
+
+pub fn from_ticks(ticks: Int) -> F64 { F64(ticks) / ticks_per_unit }
