@@ -1,0 +1,98 @@
+// The caller's paths, and how their curves become straight lines.
+
+import ./geometry { Point, distance, point, rotated }
+import ./units
+
+// Each segment starts where the one before it stopped.
+pub type Segment =
+  | line(Point)
+  // A control point, and the end.
+  | quadratic(Point, Point)
+  // Two control points, and the end.
+  | cubic(Point, Point, Point)
+  // A center, and how many degrees to go around it, from -360 to 360.
+  | arc(Point, F64)
+
+// One path. If it's closed, a straight line leads from its last point back to its start.
+pub data Contour { start: Point, segments: List<Segment>, is_closed: Bool = false }
+
+pub fn Contour.polyline(points: [Point]) -> Contour {
+  // Without segments nothing is drawn, so any start will do.
+  start = points.first() else return Contour { start: Point.zero(), segments: [] }
+  Contour { start, segments: points[1..].map(to => Segment.line(to)) }
+}
+
+pub fn Contour.polygon(points: [Point]) -> Contour {
+  Contour { ..Contour.polyline(points), is_closed: true }
+}
+
+pub fn Contour.rectangle(x: F64, y: F64, width: F64, height: F64) -> Contour {
+  Contour.polygon([
+    point(x, y),
+    point(x + width, y),
+    point(x + width, y + height),
+    point(x, y + height),
+  ])
+}
+
+pub fn Contour.circle(center: Point, radius: F64) -> Contour {
+  Contour { start: center + point(radius, 0.0), segments: [:arc(center, 360.0)], is_closed: true }
+}
+
+internal fn Contour.is_in_range(self) -> Bool {
+  is_in_range(@start) and @segments.all(segment => match segment {
+    :line(to) => is_in_range(to)
+    :quadratic(control, to) => is_in_range(control) and is_in_range(to)
+    :cubic(first, second, to) => is_in_range(first) and is_in_range(second) and is_in_range(to)
+    :arc(center, sweep) => is_in_range(center) and sweep.abs() <= 360.0
+  })
+}
+
+fn is_in_range(at: Point) -> Bool { units.is_length(at.x.abs()) and units.is_length(at.y.abs()) }
+
+// Returns points on the contour, whose straight lines never stray from it by more than `error`.
+internal fn Contour.flattened(self, error: F64) -> List<Point> {
+  var points: List<Point> = [@start]
+  for segment in @segments {
+    from = points[points.size - 1]
+    match segment {
+      :line(to) => points.push(to)
+      :quadratic(control, to) => {
+        third = 1.0 / 3.0
+        add_cubic(edit points, [from, control.mix(from, third), control.mix(to, third), to], error)
+      }
+      :cubic(first, second, to) => add_cubic(edit points, [from, first, second, to], error)
+      :arc(center, sweep) => add_arc(edit points, center, from - center, sweep, error)
+    }
+  }
+
+  if @is_closed { points.push(@start) }
+  points
+}
+
+fn add_cubic(edit points: List<Point>, controls: [Point; 4], error: F64) {
+  [a, b, c, d] = controls
+  acceleration = 6.0 * max(distance(b - a, c - b), distance(c - b, d - c))
+  steps = steps_for(acceleration, error)
+  for step in 1..steps {
+    t = F64(step) / F64(steps)
+    middle = b.mix(c, t)
+    points.push(a.mix(b, t).mix(middle, t).mix(middle.mix(c.mix(d, t), t), t))
+  }
+
+  points.push(d)
+}
+
+fn add_arc(edit points: List<Point>, center: Point, radius: Point, sweep: F64, error: F64) {
+  steps = steps_for(radius.length() * sweep.to_radians().powi(2), error)
+  for step in 1..=steps {
+    points.push(center + rotated(radius, sweep * F64(step) / F64(steps)))
+  }
+}
+
+// A chord that covers 1/n of a curve strays by at most its greatest second derivative over 8n².
+// With a multiple of four steps, a curve's middle and a circle's extremes are among the points.
+fn steps_for(acceleration: F64, error: F64) -> Int {
+  steps = (acceleration / (8.0 * error)).sqrt().ceil().to_int() else panic("points are in range")
+  steps.round_up(4)
+}

@@ -1,0 +1,21 @@
+// Points and angles. Angles are in degrees, from the x axis toward the y axis.
+
+import vectors { Vec2 }
+
+pub type Point = Vec2<F64>
+
+pub fn point(x: F64, y: F64) -> Point { Point { x, y } }
+
+pub fn distance(a: Point, b: Point) -> F64 { (b - a).length() }
+
+pub fn angle_of(direction: Point) -> F64 { direction.y.atan2(direction.x).to_degrees() }
+
+// The angle from one direction to another, from -180 to 180.
+pub fn turn_between(from: Point, to: Point) -> F64 {
+  from.cross(to).atan2(from.dot(to)).to_degrees()
+}
+
+pub fn rotated(direction: Point, degrees: F64) -> Point {
+  radians = degrees.to_radians()
+  direction.rotate(point(radians.cos(), radians.sin()))
+}
