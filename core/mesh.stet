@@ -1,0 +1,130 @@
+// Joins polylines into one set of edges that meet only at their ends, with no edge in it twice.
+
+import ./box_tree { Bounds, BoxTree }
+import ./geometry { Point, distance }
+
+// The numbers are indexes of points.
+pub data Edge { from: Int, to: Int }
+
+// The edges are in the order, and the direction, in which they were first drawn. No two points are
+// within the tolerance of each other.
+pub data Mesh { points: List<Point>, edges: List<Edge> }
+
+pub fn Mesh.of(polylines: [List<Point>], tolerance: F64) -> Mesh {
+  var welder = Welder { tolerance }, drawn = EdgeSet {}
+  for polyline in polylines {
+    indexes = polyline.map(at => welder.index_of(at))
+    drawn.add_route(indexes)
+  }
+
+  // Overlaps are merged first, since two copies of a curve would seem to cross again and again.
+  merged = split_at_points(drawn.edges, welder.points, tolerance)
+  for crossing in crossings(merged, welder.points, tolerance) { _ = welder.index_of(crossing) }
+
+  // The number of passes is fixed, since each can move an edge by the tolerance. Passes that went
+  // on until nothing changed would zip a tangent onto its curve.
+  edges = split_at_points(merged, welder.points, tolerance)
+  Mesh { points: take welder.points, edges }
+}
+
+// Gives the same index to points that are within the tolerance of each other. Points are filed in
+// square cells, each as a chain from its `latest` point through `earlier`.
+type Welder {
+  tolerance: F64,
+  points: List<Point> = [],
+  latest: Map<(Int, Int), Int> = Map(),
+  earlier: List<Int?> = [],
+}
+
+// With cells this many tolerances wide, a search seldom has to look in more than one or two.
+const cell_size = 8.0
+
+fn Welder.cell(self, coordinate: F64) -> Int {
+  (coordinate / (cell_size * @tolerance) + 0.5).floor().to_int() else panic("points are in range")
+}
+
+fn Welder.index_of(edit self, at: Point) -> Int {
+  if @nearest(at) is some(index) { return index }
+
+  cell = (@cell(at.x), @cell(at.y))
+  @earlier.push(@latest.get(cell))
+  @latest[cell] = @points.size
+  @points.push(at)
+  @points.size - 1
+}
+
+fn Welder.nearest(self, at: Point) -> Int? {
+  var nearest: Int? = none, least = @tolerance
+  for column in @cell(at.x - @tolerance)..=@cell(at.x + @tolerance) {
+    for row in @cell(at.y - @tolerance)..=@cell(at.y + @tolerance) {
+      var next: Int? = @latest.get((column, row))
+      while next is some(index) {
+        apart = distance(at, @points[index])
+        if apart <= least { (nearest, least) = (index, apart) }
+        next = @earlier[index]
+      }
+    }
+  }
+
+  nearest
+}
+
+type EdgeSet { edges: List<Edge> = [], seen: Set<(Int, Int)> = Set() }
+
+fn EdgeSet.add_route(edit self, route: [Int]) {
+  for i in 1..route.size {
+    (from, to) = (route[i - 1], route[i])
+    if from != to and @seen.add((min(from, to), max(from, to))) { @edges.push(Edge { from, to }) }
+  }
+}
+
+// Reroutes each edge through the points that lie on it. Edges that overlap then have the same
+// parts, which are kept once.
+fn split_at_points(edges: [Edge], points: [Point], tolerance: F64) -> List<Edge> {
+  tree = BoxTree.of(points.map(at => Bounds.around(at, at)))
+  var parts = EdgeSet {}
+  for edge in edges {
+    (a, b) = (points[edge.from], points[edge.to])
+    length = distance(a, b)
+    direction = (b - a) / length
+    var stops = List<(F64, Int)>()
+    tree.each_near(a, b, tolerance, index => {
+      offset = points[index] - a
+      along = direction.dot(offset)
+      is_inside = index != edge.from and index != edge.to and 0.0 < along < length
+      if is_inside and direction.cross(offset).abs() <= tolerance { stops.push((along, index)) }
+    })
+
+    stops.sort_by(stop => stop)
+    var route: List<Int> = [edge.from]
+    for (_, index) in stops { route.push(index) }
+    route.push(edge.to)
+    parts.add_route(route)
+  }
+
+  take parts.edges
+}
+
+fn crossings(edges: [Edge], points: [Point], tolerance: F64) -> List<Point> {
+  tree = BoxTree.of(edges.map(edge => Bounds.around(points[edge.from], points[edge.to])))
+  var found = List<Point>()
+  for index, edge in edges {
+    (a, b) = (points[edge.from], points[edge.to])
+    tree.each_near(a, b, tolerance, other => {
+      if other <= index { return }
+      if crossing(a, b, points[edges[other].from], points[edges[other].to]) is some(at) {
+        found.push(at)
+      }
+    })
+  }
+
+  found
+}
+
+// Where the line from a to b passes through the one from c to d. Touching at an end doesn't count.
+fn crossing(a: Point, b: Point, c: Point, d: Point) -> Point? {
+  (side_a, side_b) = ((d - c).cross(a - c), (d - c).cross(b - c))
+  (side_c, side_d) = ((b - a).cross(c - a), (b - a).cross(d - a))
+  if side_a * side_b >= 0.0 or side_c * side_d >= 0.0 { return none }
+  a + (b - a) * (side_a / (side_a - side_b))
+}
