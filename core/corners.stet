@@ -21,7 +21,7 @@ pub fn find(track: Track, rule: Rule) -> List<Corner> {
   first = if track.is_loop { 0 } else { 1 }
   vertices = track.distances[first..track.distances.size - 1]
   bends = vertices.filter_map(at => bend_at(track, at, rule))
-  lap = lap_of(track)
+  lap: Ticks? = if track.is_loop { track.length() } else { none }
 
   // The vertices around a corner seem to bend too, so only the sharpest in each group counts. That
   // comes before the test for a curve, which the two shoulders of a short arc would pass.
@@ -32,7 +32,7 @@ pub fn find(track: Track, rule: Rule) -> List<Corner> {
     }
   }
 
-  thin_out(peaks, rule.reach, lap).kept
+  thin_out(peaks, rule.reach, lap)
 }
 
 pub fn lap_of(track: Track) -> Ticks? {
@@ -81,11 +81,9 @@ fn thousandths(degrees: F64) -> Int {
   (degrees * 1000.0).round().to_int() else panic("an angle is at most 360")
 }
 
-pub data Thinned { kept: List<Corner>, dropped: List<Corner> }
-
 // Keeps corners that are at least `spacing` apart, and drops one only for a corner that's as sharp
 // or sharper. They have to be in order. `lap` is the track's length, if it's a loop.
-pub fn thin_out(corners: [Corner], spacing: Int, lap: Ticks?) -> Thinned {
+pub fn thin_out(corners: [Corner], spacing: Int, lap: Ticks?) -> List<Corner> {
   var is_dropped = List.filled(corners.size, false)
   for index in sharpest_first(corners, lap) {
     if is_dropped[index] { continue }
@@ -98,12 +96,12 @@ pub fn thin_out(corners: [Corner], spacing: Int, lap: Ticks?) -> Thinned {
     }
   }
 
-  var thinned = Thinned { kept: [], dropped: [] }
+  var kept = List<Corner>()
   for index, corner in corners {
-    if is_dropped[index] { thinned.dropped.push(corner) } else { thinned.kept.push(corner) }
+    if not is_dropped[index] { kept.push(corner) }
   }
 
-  thinned
+  kept
 }
 
 // Of two equal corners, the one beside the longer side comes first. That keeps the border of a

@@ -87,7 +87,8 @@ test "thinning keeps corners apart, and drops one only for a neighbor that's as 
   }
 
   lap: Ticks? = if is_loop { length } else { none }
-  Thinned { kept, dropped } = thin_out(corners, spacing, lap)
+  kept = thin_out(corners, spacing, lap)
+  dropped = corners.filter(corner => not kept.has(corner))
   expect (kept + dropped).sorted_by(corner => corner.at) == corners
   expect kept.map(corner => corner.at).is_sorted()
   for a in kept { expect kept.all(b => a == b or apart(a, b, lap) >= spacing) }

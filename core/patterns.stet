@@ -100,3 +100,5 @@ fn Motif.check(self) {
 internal fn Motif.slot(self) -> Slot {
   Slot { kind: if @is_rigid { :rigid } else { :elastic }, length: units.to_even_ticks(@length) }
 }
+
+internal fn Motif.half_slot(self) -> Slot { Slot { ..@slot(), length: @slot().length / 2 } }

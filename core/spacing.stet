@@ -98,9 +98,11 @@ pub fn Caps.rigid_length(self) -> Int { @lead.rigid_length() + @tail.rigid_lengt
 
 pub fn Rhythm.length(self) -> Int { @repeat.sum(slot => slot.length) }
 
-// Whether there's no room for one repeat, even when it's squeezed as far as the limits allow.
-pub fn Rhythm.is_too_short(self, caps: Caps, length: Ticks) -> Bool {
-  @budget(caps, length, 1).problem(@limits) == :squeezed
+// The length of one repeat between these caps, when it's squeezed as far as the limits allow.
+pub fn Rhythm.shortest(self, caps: Caps) -> Int {
+  budget = @budget(caps, 0, 1)
+  squeezed = (i128(budget.asked) * @limits.min_scale + full_scale - 1) / full_scale
+  Int(squeezed) - budget.room
 }
 
 // The scale falls as repeats are added, so the best count is one of the two on either side of
@@ -133,7 +135,7 @@ fn Rhythm.slots(self, caps: Caps, repeats: Int) -> List<Slot> {
 
 // Fits a whole number of repeats to a stretch.
 pub fn Rhythm.space(self, caps: Caps, length: Ticks) -> Spacing {
-  if @is_too_short(caps, length) { return space_caps_alone(caps, length) }
+  if length < @shortest(caps) { return space_caps_alone(caps, length) }
 
   repeats = @best_count(caps, length)
   budget = @budget(caps, length, repeats)

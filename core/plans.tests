@@ -1,0 +1,62 @@
+import ./contours { Contour }
+import ./geometry { point }
+import ./mesh { Mesh }
+import ./units { from_ticks, to_ticks }
+
+// One repeat can be squeezed into 7.5.
+const dashes = Pattern.dashed(6.0, 4.0)
+
+fn plan_of(contours: [Contour], pattern: Pattern) -> Plan {
+  mesh = Mesh.of(contours.map(contour => contour.flattened(0.005)), 0.01)
+  network = Network.of(mesh) else panic("it's short")
+  Plan.of(network, pattern, pattern.rhythm(), Rule { min_turn: 25.0, reach: to_ticks(2.5) })
+}
+
+fn Plan.lengths(self) -> List<F64> { @runs.map(run => from_ticks(run.to - run.from).round_to(3)) }
+
+fn through(points: [(Int, Int)]) -> Contour {
+  Contour.polyline(points.map(((x, y)) => point(F64(x), F64(y))))
+}
+
+test "a side with just enough room for a repeat keeps both its corners" {
+  plan = plan_of([Contour.rectangle(0.0, 0.0, 40.0, 7.5)], dashes)
+  expect plan.lengths() == [40.0, 7.5, 40.0, 7.5] and plan.dropped.is_empty()
+}
+
+test "a side that's too short is merged with a neighbor" {
+  plan = plan_of([Contour.rectangle(0.0, 0.0, 40.0, 7.4)], dashes)
+  expect plan.lengths() == [40.0, 54.8] and plan.dropped.size == 2
+}
+
+test "the sharper corner is the one that's kept" {
+  plan = plan_of([through([(0, 0), (40, 0), (44, 3), (14, 43)])], dashes)
+  expect plan.lengths() == [45.0, 50.0]
+  expect plan.dropped is [dropped] and dropped.corner.at == to_ticks(40.0)
+}
+
+test "a corner needs more room beside an end, which has a whole dash" {
+  expect plan_of([through([(0, 0), (9, 0), (9, 40)])], dashes).lengths() == [49.0]
+  expect plan_of([through([(0, 0), (40, 0), (40, 9)])], dashes).lengths() == [49.0]
+  expect plan_of([through([(0, 0), (10, 0), (10, 10)])], dashes).lengths() == [10.0, 10.0]
+}
+
+test "a corner piece needs room too" {
+  pattern = Pattern { ..dashes, corner: Motif.ornament("rosette", 20.0) }
+  expect plan_of([Contour.rectangle(0.0, 0.0, 40.0, 23.0)], pattern).dropped.is_empty()
+  expect plan_of([Contour.rectangle(0.0, 0.0, 40.0, 22.9)], pattern).dropped.size == 2
+}
+
+test "a loop with no corners, or no room for any, is pinned by a seam" {
+  loop_path = each(Contour.circle(point(0.0, 0.0), 9.0), Contour.rectangle(0.0, 0.0, 1.0, 1.0))
+  plan = plan_of([loop_path], dashes)
+  expect plan.anchors.map(anchor => anchor.site) == [:seam]
+  expect plan.runs is [run] and run.first == 0 and run.last == 0
+}
+
+test "an end gives way to a junction if their dots would overlap" {
+  (overshoot, blank) = each((5, 1), (6, 0))
+  cross = [through([(-overshoot, 0), (40, 0)]), through([(0, -40), (0, 40)])]
+  plan = plan_of(cross, Pattern.dotted(4.0, 4.0))
+  expect plan.anchors.count(anchor => anchor.motif is none) == blank
+  expect plan.anchors.all(anchor => anchor.site == :end or anchor.motif is not none)
+}
