@@ -39,21 +39,21 @@ pub fn Contour.circle(center: Point, radius: F64) -> Contour {
   Contour { start: center + point(radius, 0.0), segments: [:arc(center, 360.0)], is_closed: true }
 }
 
-internal fn Contour.is_in_range(self) -> Bool {
-  is_in_range(@start) and @segments.all(segment => match segment {
-    :line(to) => is_in_range(to)
-    :quadratic(control, to) => is_in_range(control) and is_in_range(to)
-    :cubic(first, second, to) => is_in_range(first) and is_in_range(second) and is_in_range(to)
-    :arc(center, sweep) => is_in_range(center) and sweep.abs() <= 360.0
+pub fn is_in_range(contour: Contour) -> Bool {
+  is_valid(contour.start) and contour.segments.all(segment => match segment {
+    :line(to) => is_valid(to)
+    :quadratic(control, to) => is_valid(control) and is_valid(to)
+    :cubic(first, second, to) => is_valid(first) and is_valid(second) and is_valid(to)
+    :arc(center, sweep) => is_valid(center) and sweep.abs() <= 360.0
   })
 }
 
-fn is_in_range(at: Point) -> Bool { units.is_length(at.x.abs()) and units.is_length(at.y.abs()) }
+fn is_valid(at: Point) -> Bool { units.is_length(at.x.abs()) and units.is_length(at.y.abs()) }
 
 // Returns points on the contour, whose straight lines never stray from it by more than `error`.
-internal fn Contour.flattened(self, error: F64) -> List<Point> {
-  var points: List<Point> = [@start]
-  for segment in @segments {
+pub fn flatten(contour: Contour, error: F64) -> List<Point> {
+  var points: List<Point> = [contour.start]
+  for segment in contour.segments {
     from = points[points.size - 1]
     match segment {
       :line(to) => points.push(to)
@@ -66,7 +66,7 @@ internal fn Contour.flattened(self, error: F64) -> List<Point> {
     }
   }
 
-  if @is_closed { points.push(@start) }
+  if contour.is_closed { points.push(contour.start) }
   points
 }
 

@@ -19,3 +19,8 @@ pub fn rotated(direction: Point, degrees: F64) -> Point {
   radians = degrees.to_radians()
   direction.rotate(point(radians.cos(), radians.sin()))
 }
+
+// The angle that's halfway from one to another, by the shorter way around.
+pub fn halfway(from: F64, to: F64) -> F64 { wrapped(from + wrapped(to - from) / 2.0) }
+
+fn wrapped(angle: F64) -> F64 { angle - 360.0 * (angle / 360.0).round() }

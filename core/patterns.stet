@@ -57,28 +57,28 @@ BadPattern is Shown {
 }
 
 // Checks the whole pattern, and returns its repeat and limits in whole numbers.
-internal fn Pattern.rhythm(self) -> Rhythm {
-  for step in @repeat {
+pub fn rhythm_of(pattern: Pattern) -> Rhythm {
+  for step in pattern.repeat {
     step.motif.check()
     if not units.is_length(step.gap) { fail BadPattern.bad_gap(step.motif.name) }
   }
 
-  for special in [@corner, @end, @junction] {
+  for special in [pattern.corner, pattern.end, pattern.junction] {
     if special is some(motif) { motif.check() }
   }
 
-  if not units.is_length(@repeat.sum(step => step.motif.length + step.gap)) {
+  if not units.is_length(pattern.repeat.sum(step => step.motif.length + step.gap)) {
     fail BadPattern.bad_repeat
   }
 
   var repeat = List<Slot>()
-  for step in @repeat {
+  for step in pattern.repeat {
     repeat.push(step.motif.slot())
     repeat.push(Slot { kind: :gap, length: units.to_even_ticks(step.gap) })
   }
 
   if repeat.all(slot => slot.length == 0) { fail BadPattern.bad_repeat }
-  Rhythm { repeat, limits: @limits() }
+  Rhythm { repeat, limits: pattern.limits() }
 }
 
 fn Pattern.limits(self) -> Limits {

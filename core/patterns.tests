@@ -1,5 +1,5 @@
 test "a pattern becomes pieces and gaps in ticks" {
-  rhythm = Pattern { ..Pattern.dotted(0.1, 4.0), max_scale: 1.1 }.rhythm()
+  rhythm = rhythm_of(Pattern { ..Pattern.dotted(0.1, 4.0), max_scale: 1.1 })
   expect rhythm.repeat
     == [Slot { kind: :rigid, length: 200_000 }, Slot { kind: :gap, length: 8_000_000 }]
 
@@ -11,24 +11,24 @@ test "every motif can be split into equal halves" {
 }
 
 test "a dot or a gap may have no length, but not both" {
-  expect Pattern.dotted(0.0, 4.0).rhythm() succeeds
-  expect Pattern.dotted(4.0, 0.0).rhythm() succeeds
-  expect Pattern.dotted(0.0, 0.0).rhythm() fails :bad_repeat
-  expect Pattern.dotted(1e-9, 1e-9).rhythm() fails :bad_repeat
-  expect Pattern { repeat: [] }.rhythm() fails :bad_repeat
+  expect rhythm_of(Pattern.dotted(0.0, 4.0)) succeeds
+  expect rhythm_of(Pattern.dotted(4.0, 0.0)) succeeds
+  expect rhythm_of(Pattern.dotted(0.0, 0.0)) fails :bad_repeat
+  expect rhythm_of(Pattern.dotted(1e-9, 1e-9)) fails :bad_repeat
+  expect rhythm_of(Pattern { repeat: [] }) fails :bad_repeat
 }
 
 test "a length that's out of range is refused, with its motif's name" {
   bad = each(-1.0, 2e9, F64.nan(), F64.infinity())
-  expect Pattern.dashed(bad, 1.0).rhythm() fails :bad_length("dash")
-  expect Pattern.dotted(1.0, bad).rhythm() fails :bad_gap("dot")
+  expect rhythm_of(Pattern.dashed(bad, 1.0)) fails :bad_length("dash")
+  expect rhythm_of(Pattern.dotted(1.0, bad)) fails :bad_gap("dot")
 
   pattern = Pattern { ..Pattern.dashed(6.0, 4.0), junction: Motif.ornament("knot", bad) }
-  expect pattern.rhythm() fails :bad_length("knot")
-  expect Pattern.dashed(1e9, 1e9).rhythm() fails :bad_repeat
+  expect rhythm_of(pattern) fails :bad_length("knot")
+  expect rhythm_of(Pattern.dashed(1e9, 1e9)) fails :bad_repeat
 }
 
 test "the limits have to allow the pattern's own size" {
   (min_scale, max_scale) = each((1.1, 1.2), (0.5, 0.9), (-0.1, 1.0), (F64.nan(), 1.0), (1.0, 2e9))
-  expect Pattern { ..Pattern.dashed(6.0, 4.0), min_scale, max_scale }.rhythm() fails :bad_limits
+  expect rhythm_of(Pattern { ..Pattern.dashed(6.0, 4.0), min_scale, max_scale }) fails :bad_limits
 }

@@ -1,4 +1,4 @@
-import ./contours { Contour }
+import ./contours { Contour, flatten }
 import ./geometry { point }
 import ./mesh { Mesh }
 import ./units { from_ticks, to_ticks }
@@ -7,9 +7,12 @@ import ./units { from_ticks, to_ticks }
 const dashes = Pattern.dashed(6.0, 4.0)
 
 fn plan_of(contours: [Contour], pattern: Pattern) -> Plan {
-  mesh = Mesh.of(contours.map(contour => contour.flattened(0.005)), 0.01)
+  mesh = Mesh.of(contours.map(contour => flatten(contour, 0.005)), 0.01)
   network = Network.of(mesh) else panic("it's short")
-  Plan.of(network, pattern, pattern.rhythm(), Rule { min_turn: 25.0, reach: to_ticks(2.5) })
+  Plan.of(network, pattern, patterns.rhythm_of(pattern), Rule {
+    min_turn: 25.0,
+    reach: to_ticks(2.5),
+  })
 }
 
 fn Plan.lengths(self) -> List<F64> { @runs.map(run => from_ticks(run.to - run.from).round_to(3)) }

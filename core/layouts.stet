@@ -1,0 +1,242 @@
+// The result that the caller gets, and how a plan is turned into it.
+
+import ./geometry { Point, turn_between }
+import ./network { Network }
+import ./patterns { Motif, Pattern }
+import ./plans { Anchor, Plan, Run, Site }
+import ./spacing { Problem, Rhythm, Spacing }
+import ./tracks { Track }
+import ./units { from_ticks }
+
+// Where a piece is.
+pub type Role =
+  // Along a stretch.
+  | repeat
+  // On a corner, where the path turns by this many degrees. A positive turn is from x toward y.
+  | corner(F64)
+  // At a loose end.
+  | end
+  // On a junction, whose arms leave it at these angles.
+  | junction(List<F64>)
+
+// One dash, dot or ornament.
+pub data Piece {
+  // Its motif's name.
+  name: Text,
+  role: Role,
+  // Its middle, which is on the path.
+  position: Point,
+  // The way it points, in degrees from the x axis toward the y axis, from -180 to 180.
+  angle: F64,
+  // Measured along the path. At a junction, that's along the first of its lines.
+  length: F64,
+  // The path that it covers, as polylines to stroke. Only a junction has more than one.
+  lines: List<List<Point>>,
+}
+
+// Part of a stretch: a gap, or the piece at this index. A piece that several stretches meet at has
+// a span in each, for the part of it that lies there.
+pub data Span { piece: Int?, length: F64 }
+
+// The path from one corner, end or junction to the next, or the whole of a loop that has none.
+pub data Stretch {
+  start: Point,
+  end: Point,
+  length: F64,
+  repeats: Int,
+  // What its gaps and dashes were multiplied by. It's infinite if a pattern without any had to be
+  // spread out.
+  scale: F64,
+  problem: Problem?,
+  // Its pieces and gaps, in order.
+  spans: List<Span>,
+}
+
+// A corner, an end or a junction that was too close to another to have a piece of its own.
+pub data Dropped { role: Role, position: Point }
+
+pub data Layout { pieces: List<Piece>, stretches: List<Stretch>, dropped: List<Dropped> }
+
+// The stretches that break the pattern's limits.
+pub fn Layout.problems(self) -> List<Stretch> {
+  @stretches.filter(stretch => stretch.problem is not none)
+}
+
+// The part of an anchor's piece that lies on one stretch. Its line and its angle lead away from the
+// anchor.
+data Arm { line: List<Point>, angle: F64, ticks: Int, middle: Point, starts_stretch: Bool }
+
+pub fn lay_out(network: Network, plan: Plan, pattern: Pattern, rhythm: Rhythm) -> Layout {
+  spacings = plan.runs.map(run => rhythm.space(plan.caps(run), run.to - run.from))
+  var arms = List.filled(plan.anchors.size, List<Arm>())
+  for index, run in plan.runs {
+    track = network.chains[run.chain].track
+    lengths = spacings[index].lengths
+    arms[run.first].push(arm(track, run.from, lengths[0], true))
+    arms[run.last].push(arm(track, run.to, lengths[lengths.size - 1], false))
+  }
+
+  var layout = Layout { pieces: [], stretches: [], dropped: [] }, anchor_pieces = List<Int?>()
+  for index, anchor in plan.anchors {
+    anchor_pieces.push(layout.add_anchor(anchor, arms[index], pattern))
+  }
+
+  for index, run in plan.runs {
+    ends = (anchor_pieces[run.first], anchor_pieces[run.last])
+    layout.add_stretch(network.chains[run.chain].track, run, spacings[index], ends, pattern)
+  }
+
+  for dropped in plan.dropped {
+    position = network.chains[dropped.chain].track.point_at(dropped.corner.at)
+    layout.dropped.push(Dropped { role: :corner(dropped.corner.turn), position })
+  }
+
+  layout
+}
+
+fn arm(track: Track, at: Int, ticks: Int, starts_stretch: Bool) -> Arm {
+  (from, to) = if starts_stretch { (at, at + ticks) } else { (at - ticks, at) }
+  line = track.between(from, to)
+  angle = track.heading(from, to)
+  Arm {
+    line: if starts_stretch { line } else { line.reversed() },
+    angle: if starts_stretch { angle } else { opposite(angle) },
+    ticks,
+    middle: track.point_at(from + ticks / 2),
+    starts_stretch,
+  }
+}
+
+fn opposite(angle: F64) -> F64 {
+  if angle > 0.0 { angle - 180.0 } else { angle + 180.0 }
+}
+
+fn length_of(motif: Motif, ticks: Int) -> F64 {
+  claim if motif.is_rigid { identical(result, motif.length) }
+
+  if motif.is_rigid { motif.length } else { from_ticks(ticks) }
+}
+
+fn Layout.add_stretch(
+  edit self,
+  track: Track,
+  run: Run,
+  spacing: Spacing,
+  ends: (Int?, Int?),
+  pattern: Pattern,
+) {
+  var spans = List<Span>(), at = run.from
+  for index, ticks in spacing.lengths {
+    piece: Int? = if index == 0 {
+      ends.0
+    } else if index == spacing.lengths.size - 1 {
+      ends.1
+    } else if index % 2 == 1 {
+      none
+    } else {
+      @add(piece_along(track, at, ticks, pattern.repeat[index / 2 % pattern.repeat.size].motif))
+    }
+
+    spans.push(Span { piece, length: from_ticks(ticks) })
+    at += ticks
+  }
+
+  @stretches.push(Stretch {
+    start: track.point_at(run.from),
+    end: track.point_at(run.to),
+    length: from_ticks(run.to - run.from),
+    repeats: spacing.repeats,
+    scale: spacing.scale,
+    problem: spacing.problem,
+    spans,
+  })
+}
+
+fn Layout.add(edit self, take piece: Piece) -> Int {
+  @pieces.push(piece)
+  @pieces.size - 1
+}
+
+fn piece_along(track: Track, from: Int, ticks: Int, motif: Motif) -> Piece {
+  Piece {
+    name: motif.name,
+    role: :repeat,
+    position: track.point_at(from + ticks / 2),
+    angle: track.heading(from, from + ticks),
+    length: length_of(motif, ticks),
+    lines: [track.between(from, from + ticks)],
+  }
+}
+
+// Returns the index of the anchor's piece, if it has one.
+fn Layout.add_anchor(edit self, anchor: Anchor, arms: [Arm], pattern: Pattern) -> Int? {
+  motif = anchor.motif else {
+    role: Role = if anchor.site == :end { :end } else { :junction(arms.map(arm => arm.angle)) }
+    @dropped.push(Dropped { role, position: arms[0].line[0] })
+    return none
+  }
+
+  @add(match anchor.site {
+    :end => end_piece(motif, arms[0], pattern.end is not none)
+    :junction => junction_piece(motif, arms)
+    :corner(corner) => {
+      Piece { ..joining_piece(motif, arms), role: :corner(corner.turn), angle: corner.angle }
+    }
+    :seam => joining_piece(motif, arms)
+  })
+}
+
+// A special piece faces outward, as an arrowhead would. The pattern's own follows the path.
+fn end_piece(motif: Motif, arm: Arm, faces_outward: Bool) -> Piece {
+  is_flipped = faces_outward or not arm.starts_stretch
+  Piece {
+    name: motif.name,
+    role: :end,
+    position: arm.middle,
+    angle: if is_flipped { opposite(arm.angle) } else { arm.angle },
+    length: length_of(motif, arm.ticks),
+    lines: [if is_flipped { arm.line.reversed() } else { arm.line }],
+  }
+}
+
+// The piece where one stretch stops and the next starts.
+fn joining_piece(motif: Motif, arms: [Arm]) -> Piece {
+  (incoming, outgoing) = if arms[0].starts_stretch {
+    (arms[1], arms[0])
+  } else {
+    (arms[0], arms[1])
+  }
+
+  piece_through(motif, incoming, outgoing)
+}
+
+fn piece_through(motif: Motif, incoming: Arm, outgoing: Arm) -> Piece {
+  var line = incoming.line.reversed()
+  line.extend(outgoing.line[1..])
+  Piece {
+    name: motif.name,
+    role: :repeat,
+    position: outgoing.line[0],
+    angle: geometry.halfway(opposite(incoming.angle), outgoing.angle),
+    length: length_of(motif, incoming.ticks + outgoing.ticks),
+    lines: [line],
+  }
+}
+
+// The arms on either side of the widest opening make one line, since that's where two strokes would
+// leave a notch. The piece points along the second of them, so on a T it lies along the bar, with
+// the stem at 90 degrees more.
+fn junction_piece(motif: Motif, arms: [Arm]) -> Piece {
+  var around = arms.sorted_by(arm => arm.angle)
+  openings = List.filled_by(around.size, i => {
+    (around[i].angle - around[(i - 1).floor_mod(around.size)].angle).floor_mod(360.0)
+  })
+
+  widest = openings.find_max_by(opening => opening.round_to(3)) else panic("a junction has arms")
+  ordered = around[widest..] + around[..widest]
+  var piece = piece_through(motif, ordered[ordered.size - 1], ordered[0])
+  piece.role = :junction(ordered.map(arm => arm.angle))
+  piece.angle = ordered[0].angle
+  for arm in ordered[1..ordered.size - 1] { piece.lines.push(arm.line) }
+  piece
+}
