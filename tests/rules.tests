@@ -1,0 +1,222 @@
+// Checks the rules in NOTES.md on generated drawings, using only what a caller can see.
+
+import borders { Contour, Layout, Motif, Pattern, Piece, Point, Stretch, fit, point }
+
+// On a small grid, shapes often share edges, touch and cross.
+type Coordinate = Int where 0 <= it <= 6
+type Spot = (Coordinate, Coordinate)
+type Spots = List<Spot> where it.size <= 6
+type Shape = open(Spots) | closed(Spots) | ring(Spot, Coordinate) | curve(Spot, Spot, Spot, Spot)
+type Shapes = List<Shape> where it.size <= 4
+type Zoom = Int where 1 <= it <= 12
+data Drawing { shapes: Shapes, zoom: Zoom }
+
+fn Drawing.at(self, spot: Spot) -> Point { point(F64(spot.0), F64(spot.1)) * F64(@zoom) }
+
+fn Drawing.paths(self) -> List<Contour> {
+  @shapes.map(shape => match shape {
+    :open(spots) => Contour.polyline(spots.map(spot => @at(spot)))
+    :closed(spots) => Contour.polygon(spots.map(spot => @at(spot)))
+    :ring(center, radius) => Contour.circle(@at(center), F64(radius * @zoom))
+    :curve(a, b, c, d) => Contour { start: @at(a), segments: [:cubic(@at(b), @at(c), @at(d))] }
+  })
+}
+
+data Mark { is_rigid: Bool, length: Coordinate }
+type Marks = List<(Mark, Coordinate)> where 1 <= it.size <= 3
+
+data Style {
+  marks: Marks,
+  corner: Mark?,
+  end: Mark?,
+  junction: Mark?,
+  shrink: Coordinate,
+  grow: Coordinate,
+}
+
+fn Mark.motif(self, name: Str) -> Motif {
+  Motif { name, length: F64(@length) * 1.1, is_rigid: @is_rigid }
+}
+
+fn Style.pattern(self) -> Pattern {
+  var repeat =
+    List.filled_by(@marks.size, i => { @marks[i].0.motif("motif {i}").then_gap(F64(@marks[i].1)) })
+
+  // A repeat of no length would be refused.
+  if repeat.all(step => step.motif.length + step.gap == 0.0) { repeat[0].gap = 1.0 }
+  Pattern {
+    repeat,
+    min_scale: F64(10 - @shrink) / 10.0,
+    max_scale: F64(10 + @grow) / 10.0,
+    corner: @corner.map(mark => mark.motif("corner")),
+    end: @end.map(mark => mark.motif("end")),
+    junction: @junction.map(mark => mark.motif("junction")),
+  }
+}
+
+fn motif_of(piece: Piece, pattern: Pattern) -> Motif {
+  motifs = pattern.repeat.map(step => step.motif)
+    + [pattern.corner, pattern.end, pattern.junction].filter_map(motif => motif)
+  motifs.first_where(motif => motif.name == piece.name) else panic("{piece.name} is no motif")
+}
+
+fn distance(a: Point, b: Point) -> F64 { (b - a).length() }
+
+fn length_of(line: [Point]) -> F64 {
+  List.filled_by(line.size - 1, i => distance(line[i], line[i + 1])).sum()
+}
+
+fn distance_to_line(at: Point, line: [Point]) -> F64 {
+  var least = distance(at, line[0])
+  for i in 1..line.size {
+    along = line[i] - line[i - 1]
+    if along == Point.zero() { continue }
+    share = (along.dot(at - line[i - 1]) / along.length_squared()).clamp(0.0, 1.0)
+    least = min(least, distance(at, line[i - 1] + along * share))
+  }
+
+  least
+}
+
+test "every stretch is whole repeats that add up to its length" (drawing: Drawing, style: Style) {
+  pattern = style.pattern()
+  layout = fit(drawing.paths(), pattern)
+  for stretch in layout.stretches {
+    expect stretch.spans.all(span => span.length >= 0.0)
+    expect stretch.spans.sum(span => span.length).is_near(stretch.length, 1e-9)
+    expect (stretch.repeats == 0) == (stretch.problem == :too_short)
+
+    var expected = List<Text?>()
+    for _ in 0..stretch.repeats {
+      for step in pattern.repeat { expected.extend([some(step.motif.name), none]) }
+    }
+
+    names = stretch.spans.map(span => span.piece.map(index => layout.pieces[index].name))
+    inner = names[1..names.size - 1]
+    expect if stretch.repeats == 0 { inner == [none] } else { inner == expected[1..] }
+  }
+}
+
+test "a piece covers its length, and a rigid one keeps its own" (drawing: Drawing, style: Style) {
+  pattern = style.pattern()
+  layout = fit(drawing.paths(), pattern)
+  var spanned = List.filled(layout.pieces.size, 0.0), overhangs = Set<Int>()
+  for stretch in layout.stretches {
+    for span in stretch.spans {
+      index = span.piece else continue
+      spanned[index] += span.length
+      if stretch.problem == :too_short { overhangs.add(index) }
+    }
+  }
+
+  for index, piece in layout.pieces {
+    motif = motif_of(piece, pattern)
+    expect not motif.is_rigid or piece.length == motif.length
+    expect piece.lines.sum(line => length_of(line)).is_near(spanned[index], 1e-5)
+    expect distance_to_line(piece.position, piece.lines[0]) < 1e-5
+    expect piece.angle.abs() <= 180.0
+    if not (motif.is_rigid and overhangs.has(index)) {
+      expect length_of(piece.lines[0]).is_near(piece.length, 1e-5)
+    }
+  }
+}
+
+test "stretches start and stop on the right piece" (drawing: Drawing, style: Style) {
+  pattern = style.pattern()
+  layout = fit(drawing.paths(), pattern)
+  for stretch in layout.stretches {
+    last = stretch.spans[stretch.spans.size - 1]
+    for (at, span) in [(stretch.start, stretch.spans[0]), (stretch.end, last)] {
+      index = span.piece else {
+        expect layout.dropped.any(
+          dropped => dropped.position == at and dropped.role is not :corner(_)
+        )
+        continue
+      }
+
+      piece = layout.pieces[index]
+      special = match piece.role {
+        :repeat => none
+        :corner(_) => pattern.corner
+        :end => pattern.end
+        :junction(_) => pattern.junction
+      }
+
+      expect piece.name == (special else pattern.repeat[0].motif).name
+      expect if piece.role == :end { piece.lines[0].has(at) } else { piece.position == at }
+      if piece.role is :corner(_) { expect stretch.repeats >= 1 }
+    }
+  }
+}
+
+test "a stretch that isn't reported is within the limits" (drawing: Drawing, style: Style) {
+  pattern = style.pattern()
+  layout = fit(drawing.paths(), pattern)
+  for stretch in layout.stretches {
+    if stretch.problem == :too_short { continue }
+    expect (stretch.problem == :squeezed) == (stretch.scale < pattern.min_scale)
+    expect (stretch.problem == :stretched) == (stretch.scale > pattern.max_scale)
+    if stretch.problem is not none { continue }
+
+    for i in 1..stretch.spans.size - 1 {
+      step = pattern.repeat[i / 2 % pattern.repeat.size]
+      asked = if i % 2 == 0 { step.motif.length } else { step.gap }
+      given = stretch.spans[i].length
+      expect asked * pattern.min_scale - 1e-6 <= given <= asked * pattern.max_scale + 1e-6
+    }
+  }
+}
+
+test "drawing everything again changes nothing" (drawing: Drawing, style: Style) {
+  paths = drawing.paths()
+  expect fit(paths + paths.reversed(), style.pattern()) == fit(paths, style.pattern())
+}
+
+// Without gaps, the pieces show all that's drawn.
+test "straight paths are covered once, and nothing else is" (
+  strokes: List<(Spot, Spot)>,
+  zoom: Zoom,
+) {
+  drawing = Drawing { shapes: [], zoom }
+  lines = strokes.first_items(6).map(((a, b)) => [drawing.at(a), drawing.at(b)])
+  layout = fit(lines.map(line => Contour.polyline(line)), Pattern.dashed(4.0, 0.0))
+  inked = layout.pieces.flat_map(piece => piece.lines)
+  for ink in inked {
+    expect ink.all(at => lines.any(line => distance_to_line(at, line) < 0.01))
+  }
+
+  // Each line is cut into steps. A step counts in full only for the first line that has it.
+  var total = 0.0
+  for index, line in lines {
+    if line[0] == line[1] { continue }
+    for step in 0..60 {
+      at = line[0].mix(line[1], (F64(step) + 0.37) / 60.0)
+      expect inked.any(ink => distance_to_line(at, ink) < 0.01)
+      if not lines[..index].any(earlier => distance_to_line(at, earlier) < 1e-9) {
+        total += length_of(line) / 60.0
+      }
+    }
+  }
+
+  expect inked.sum(ink => length_of(ink)).is_near(total, 0.05)
+}
+
+type Sides = Int where 3 <= it <= 12
+
+test "a regular polygon keeps every corner if its sides have room" (
+  sides: Sides,
+  side: u8,
+  turn: u8,
+) {
+  length = 7.6 + F64(side)
+  radius = length / 2.0 / (180.0 / F64(sides)).to_radians().sin()
+  vertices = List.filled_by(sides, i => {
+    angle = (F64(turn) + 360.0 * F64(i) / F64(sides)).to_radians()
+    point(angle.cos(), angle.sin()) * radius
+  })
+
+  layout = fit([Contour.polygon(vertices)], Pattern.dashed(6.0, 4.0))
+  corners = layout.pieces.filter(piece => piece.role is :corner(_))
+  expect corners.map(piece => piece.position) == vertices
+  expect layout.dropped.is_empty()
+}
