@@ -7,6 +7,7 @@
 
 pub module
 
+import ./core/contacts
 import ./core/contours
 import ./core/corners
 import ./core/geometry
@@ -88,7 +89,9 @@ pub fn fit(paths: [Contour], pattern: Pattern, options: Options = Options {}) ->
   }
 
   polylines = paths.map(path => contours.flatten(path, tolerance / 2.0))
-  network = Network.of(Mesh.of(polylines, tolerance)) else fail :too_long
+  var drawing = Mesh.of(polylines, tolerance)
+  contacts.tighten(edit drawing, tolerance, reach)
+  network = Network.of(drawing) else fail :too_long
   rule = corners.Rule { min_turn: options.corner_angle, reach: units.to_ticks(reach) }
   layouts.lay_out(network, Plan.of(network, pattern, rhythm, rule), pattern, rhythm)
 }

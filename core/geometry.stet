@@ -8,6 +8,13 @@ pub fn point(x: F64, y: F64) -> Point { Point { x, y } }
 
 pub fn distance(a: Point, b: Point) -> F64 { (b - a).length() }
 
+// The distance to the nearest part of the line from a to b.
+pub fn distance_to_line(at: Point, a: Point, b: Point) -> F64 {
+  if (b - a).dot(at - a) <= 0.0 { return distance(at, a) }
+  if (a - b).dot(at - b) <= 0.0 { return distance(at, b) }
+  (b - a).cross(at - a).abs() / distance(a, b)
+}
+
 pub fn angle_of(direction: Point) -> F64 { direction.y.atan2(direction.x).to_degrees() }
 
 // The angle from one direction to another, from -180 to 180.

@@ -6,8 +6,11 @@ import ./geometry { Point, distance }
 // The numbers are indexes of points.
 pub data Edge { from: Int, to: Int }
 
-// The edges are in the order, and the direction, in which they were first drawn. No two points are
-// within the tolerance of each other.
+pub fn Edge.other_end(self, end: Int) -> Int {
+  if @from == end { @to } else { @from }
+}
+
+// The edges are in the order, and the direction, in which they were first drawn.
 pub data Mesh { points: List<Point>, edges: List<Edge> }
 
 pub fn Mesh.of(polylines: [List<Point>], tolerance: F64) -> Mesh {
@@ -25,6 +28,13 @@ pub fn Mesh.of(polylines: [List<Point>], tolerance: F64) -> Mesh {
   // on until nothing changed would zip a tangent onto its curve.
   edges = split_at_points(merged, welder.points, tolerance)
   Mesh { points: take welder.points, edges }
+}
+
+// Replaces each point by the one at its index in `targets`.
+pub fn Mesh.redirect(edit self, targets: [Int]) {
+  var moved = EdgeSet {}
+  for edge in @edges { moved.add_route([targets[edge.from], targets[edge.to]]) }
+  @edges = take moved.edges
 }
 
 // Gives the same index to points that are within the tolerance of each other. Points are filed in

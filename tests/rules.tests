@@ -1,6 +1,6 @@
 // Checks the rules in NOTES.md on generated drawings, using only what a caller can see.
 
-import borders { Contour, Layout, Motif, Pattern, Piece, Point, Stretch, fit, point }
+import borders { Contour, Layout, Motif, Options, Pattern, Piece, Point, Stretch, fit, point }
 
 // On a small grid, shapes often share edges, touch and cross.
 type Coordinate = Int where 0 <= it <= 6
@@ -172,17 +172,19 @@ test "drawing everything again changes nothing" (drawing: Drawing, style: Style)
   expect fit(paths + paths.reversed(), style.pattern()) == fit(paths, style.pattern())
 }
 
-// Without gaps, the pieces show all that's drawn.
+// Without gaps, the pieces show all that's drawn. The tolerance is fine enough that no two lines on
+// the grid count as one unless they really overlap.
 test "straight paths are covered once, and nothing else is" (
   strokes: List<(Spot, Spot)>,
   zoom: Zoom,
 ) {
   drawing = Drawing { shapes: [], zoom }
   lines = strokes.first_items(6).map(((a, b)) => [drawing.at(a), drawing.at(b)])
-  layout = fit(lines.map(line => Contour.polyline(line)), Pattern.dashed(4.0, 0.0))
+  paths = lines.map(line => Contour.polyline(line))
+  layout = fit(paths, Pattern.dashed(4.0, 0.0), Options { tolerance: 1e-6 })
   inked = layout.pieces.flat_map(piece => piece.lines)
   for ink in inked {
-    expect ink.all(at => lines.any(line => distance_to_line(at, line) < 0.01))
+    expect ink.all(at => lines.any(line => distance_to_line(at, line) < 1e-5))
   }
 
   // Each line is cut into steps. A step counts in full only for the first line that has it.
@@ -191,14 +193,14 @@ test "straight paths are covered once, and nothing else is" (
     if line[0] == line[1] { continue }
     for step in 0..60 {
       at = line[0].mix(line[1], (F64(step) + 0.37) / 60.0)
-      expect inked.any(ink => distance_to_line(at, ink) < 0.01)
+      expect inked.any(ink => distance_to_line(at, ink) < 1e-5)
       if not lines[..index].any(earlier => distance_to_line(at, earlier) < 1e-9) {
         total += length_of(line) / 60.0
       }
     }
   }
 
-  expect inked.sum(ink => length_of(ink)).is_near(total, 0.05)
+  expect inked.sum(ink => length_of(ink)).is_near(total, 1e-4)
 }
 
 type Sides = Int where 3 <= it <= 12

@@ -1,0 +1,105 @@
+// Paths that touch or cross at one point stay within the tolerance of each other for a little way.
+// The mesh takes that for a short shared edge, so that one junction becomes two, and a cusp becomes
+// a junction with a stub. This module pulls such edges back to a point.
+
+import ./geometry { Point, distance, distance_to_line }
+import ./mesh { Mesh }
+import ./routes { Routes }
+
+// A crossing of finely sampled paths can take several passes. Each one moves edges a little, so
+// their number is fixed, to keep a dense drawing from collapsing.
+const passes = 4
+
+// How many tolerances an edge may move sideways in one pass.
+const leeway = 2.0
+
+// Only contacts that are shorter than `longest` are tightened.
+pub fn tighten(edit mesh: Mesh, tolerance: F64, longest: F64) {
+  for _ in 0..passes {
+    if not tighten_once(edit mesh, leeway * tolerance, longest) { return }
+  }
+}
+
+// Returns whether anything changed.
+fn tighten_once(edit mesh: Mesh, slack: F64, longest: F64) -> Bool {
+  Routes { routes, edges_at } = Routes.of(mesh)
+  point_count = mesh.points.size
+  var targets = List.filled_by(point_count, index => index)
+  for route in routes {
+    ends = [route[0], route[route.size - 1]]
+    if ends.all(end => edges_at[end].size < 3) or ends.any(end => targets[end] != end) { continue }
+    if length_of(mesh, route) >= longest { continue }
+
+    // A cusp's tip stays where it is.
+    (a, b) = (ends[0], ends[1])
+    tip = ends.first_where(end => edges_at[end].size == 1)
+    target = if tip is some(end) {
+      mesh.points[end]
+    } else {
+      mesh.points[a].mix(mesh.points[b], 0.5)
+    }
+
+    if not can_shrink_to(mesh, edges_at, route, target, slack) { continue }
+
+    for index in route { targets[index] = mesh.points.size }
+    mesh.points.push(target)
+  }
+
+  if mesh.points.size == point_count { return false }
+  mesh.redirect(targets)
+  true
+}
+
+fn length_of(mesh: Mesh, route: [Int]) -> F64 {
+  var length = 0.0
+  for i in 1..route.size {
+    length += distance(mesh.points[route[i - 1]], mesh.points[route[i]])
+  }
+
+  length
+}
+
+// Whether the drawing would look the same if a route shrank to the target, and the other edges at
+// its ends were drawn from there.
+fn can_shrink_to(
+  mesh: Mesh,
+  edges_at: [List<Int>],
+  route: [Int],
+  target: Point,
+  slack: F64,
+) -> Bool {
+  (first, last) = (route[0], route[route.size - 1])
+  is_straight = route.all(index => {
+    distance_to_line(mesh.points[index], mesh.points[first], mesh.points[last]) <= slack
+  })
+
+  is_straight and [(first, route[1]), (last, route[route.size - 2])].all(((end, inward)) => {
+    edges_at[end].all(index => {
+      next = mesh.edges[index].other_end(end)
+      at = mesh.points[end]
+      if next == inward or distance(at, target) <= slack { return true }
+      ahead = look_ahead(mesh, edges_at, end, index, distance(at, target)) else return false
+      distance_to_line(at, target, ahead) <= slack
+    })
+  })
+}
+
+// Where an arm is heading, as a point that's at least `reach` from its start. The arm's first edge
+// may be too short to tell. Returns none if the whole arm is.
+fn look_ahead(
+  mesh: Mesh,
+  edges_at: [List<Int>],
+  start: Int,
+  first_edge: Int,
+  reach: F64,
+) -> Point? {
+  from = mesh.points[start]
+  var edge = first_edge, at = mesh.edges[edge].other_end(start)
+  while distance(from, mesh.points[at]) < reach {
+    [a, b] = edges_at[at] else return none
+    edge = if a == edge { b } else { a }
+    at = mesh.edges[edge].other_end(at)
+  }
+
+  mesh.points[at]
+}

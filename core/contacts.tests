@@ -1,0 +1,72 @@
+import ./contours { Contour, flatten }
+import ./geometry { point, rotated }
+
+// The ends and junctions, as their positions and how many edges meet there.
+fn nodes_of(contours: [Contour]) -> List<(Point, Int)> {
+  var mesh = Mesh.of(contours.map(contour => flatten(contour, 0.005)), 0.01)
+  tighten(edit mesh, 0.01, 2.5)
+  var nodes = List<(Point, Int)>()
+  for index, edges in Routes.of(mesh).edges_at {
+    if not edges.is_empty() and edges.size != 2 { nodes.push((mesh.points[index], edges.size)) }
+  }
+
+  nodes
+}
+
+fn arms_of(contours: [Contour]) -> List<Int> { nodes_of(contours).map(node => node.1).sorted() }
+
+fn line(x0: F64, y0: F64, x1: F64, y1: F64) -> Contour {
+  Contour.polyline([point(x0, y0), point(x1, y1)])
+}
+
+test "circles that touch have one junction" (size: u8, degrees: u8) {
+  radius = 5.0 + F64(size) / 4.0
+  contact = rotated(point(radius, 0.0), F64(degrees))
+  nodes = nodes_of([Contour.circle(Point.zero(), radius), Contour.circle(contact * 2.0, radius)])
+  expect nodes is [(at, 4)] and distance(at, contact) < 1.0
+}
+
+fn sampled(center: Point, degrees: F64, step: F64) -> Contour {
+  Contour.polyline(
+    List.filled_by(81, i => center + rotated(point(F64(i - 40) * step, 0.0), degrees))
+  )
+}
+
+test "finely sampled lines cross at one junction" (offset: u8, degrees: u8, spacing: u8) {
+  step = 0.005 + F64(spacing) / 5000.0
+  across = sampled(point(F64(offset) / 5000.0, 0.003), 20.0 + F64(degrees) / 2.0, step)
+  expect arms_of([sampled(Point.zero(), 0.0, step), across]) == [1, 1, 1, 1, 4]
+}
+
+test "an arm isn't lost to a tangle at its junction" {
+  lines = [sampled(Point.zero(), 0.0, 0.006), sampled(point(0.007, 0.003), 85.0, 0.006)]
+  expect arms_of(lines) == [1, 1, 1, 1, 4]
+}
+
+test "a thin spike keeps its tip, and has no junction" {
+  points = [point(50.0, 0.0), point(1.0, 0.0), Point.zero(), point(1.0, 0.005), point(50.0, 0.25)]
+  expect arms_of([Contour.polyline(points)]) == [1, 1]
+}
+
+test "a real stub stays, however finely the line that it leaves is sampled" {
+  expect arms_of([sampled(Point.zero(), 0.0, 0.011), line(0.0, 0.0, 0.0, 1.0)]) == [1, 1, 1, 3]
+}
+
+test "junctions that are really apart stay apart" {
+  offset_stems = [line(-9.0, 0.0, 9.0, 0.0), line(0.0, 0.0, 0.0, 9.0), line(0.05, 0.0, 0.05, -9.0)]
+  expect arms_of(offset_stems) == [1, 1, 1, 1, 3, 3]
+}
+
+test "junctions that are under four tolerances apart become one" {
+  offset_stems = [
+    line(-9.0, 0.0, 9.0, 0.0),
+    line(0.0, 0.0, 0.0, 9.0),
+    line(0.039, 0.0, 0.039, -9.0),
+  ]
+  expect arms_of(offset_stems) == [1, 1, 1, 1, 4]
+}
+
+test "a long edge stays shared, however gently the paths part" {
+  grazing = [point(-90.0, 0.02), point(-5.0, 0.0), point(5.0, 0.0), point(90.0, 0.02)]
+  expect arms_of([line(-90.0, 0.0, 90.0, 0.0), Contour.polyline(grazing)]) == [1, 1, 1, 1, 3, 3]
+}
