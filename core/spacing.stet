@@ -17,12 +17,29 @@ fn Slot.rigid_length(self) -> Ticks {
 }
 
 fn Slot.elastic_length(self) -> Ticks {
+  claim result + @rigid_length() == @length
+  claim @kind == :rigid or result == @length
+
   if @kind == :rigid { 0 } else { @length }
 }
 
 // Returns a length for each slot. Rigid slots keep theirs, and the others share what's left in
 // proportion. If they all ask for nothing, as between beads that touch, the gaps share it equally.
 fn share_out(slots: [Slot], length: Ticks) -> List<Ticks> {
+  spec spare = length - slots.sum(slot => slot.rigid_length())
+  spec asked = slots.sum(slot => slot.elastic_length())
+
+  claim result.size == slots.size and result.sum() == length
+  claim every i, slot in slots {
+    if slot.kind == :rigid {
+      result[i] == slot.length
+    } else if asked > 0 {
+      is_share(result[i], spare, slot.length, asked)
+    } else {
+      spare > 0 or result[i] == 0
+    }
+  }
+
   room = length - slots.sum(slot => slot.rigid_length())
   can_stretch = slots.any(slot => slot.elastic_length() > 0)
   shares = divide(room, slots.map(slot => slot.weight(can_stretch)))
@@ -38,9 +55,16 @@ fn Slot.weight(self, can_stretch: Bool) -> Ticks {
 fn divide(amount: Ticks, weights: [Ticks]) -> List<Ticks> {
   require weights.sum() > 0
 
+  claim result.size == weights.size and result.sum() == amount
+  claim every i, weight in weights { is_share(result[i], amount, weight, weights.sum()) }
+
   whole = i128(weights.sum())
   var shares = List<Ticks>(), carry: i128 = 0
-  for weight in weights {
+  for at, weight in weights {
+    invariant shares.size == at and 0 <= carry < whole
+    invariant shares.sum() * whole + carry == amount * weights[..at].sum()
+    invariant every i in 0..at { is_share(shares[i], amount, weights[i], whole) }
+
     due = i128(amount) * weight + carry
     shares.push(Int(due / whole))
     carry = due % whole
@@ -49,10 +73,15 @@ fn divide(amount: Ticks, weights: [Ticks]) -> List<Ticks> {
   shares
 }
 
+// Whether a share is less than a tick from its exact part of the amount.
+spec fn is_share(share: Int, amount: Int, weight: Int, whole: Int) -> Bool {
+  -whole < share * whole - amount * weight < whole
+}
+
 pub data Limits { min_scale: Int, max_scale: Int } where 0 <= min_scale <= full_scale <= max_scale
 
 // A repeat's slots are a piece, a gap, a piece, a gap and so on.
-pub data Rhythm { repeat: List<Slot>, limits: Limits }
+pub data Rhythm { repeat: List<Slot>, limits: Limits } where repeat.size >= 2
 
 // A stretch runs from the middle of one repeat's first piece to the middle of another's. So it
 // begins with a `lead` and finishes with a `tail`, which together stand in for one such piece.
@@ -109,8 +138,27 @@ pub fn Rhythm.shortest(self, caps: Caps) -> Int {
 // scale 1. One that's within the limits wins, and otherwise the one that's out by the smaller
 // ratio.
 fn Rhythm.best_count(self, caps: Caps, length: Ticks) -> Int {
+  proved require @can_squeeze(caps, 1, length)
+
+  claim result >= 1
+  claim every count: Int {
+    if count >= 1 and @fits(caps, count, length) { @fits(caps, result, length) }
+  }
+
   open_length = length - caps.lead.length - caps.tail.length + @repeat[0].length
   fewer = max(open_length / @length(), 1)
+  prove @repeat.sum(slot => slot.length)
+    == @repeat.sum(slot => slot.rigid_length()) + @repeat.sum(slot => slot.elastic_length())
+  prove fewer == 1 or @rigid_total(caps, fewer) + @elastic_total(caps, fewer) <= length
+  prove @rigid_total(caps, fewer + 1) + @elastic_total(caps, fewer + 1) > length
+  prove every count: Int {
+    if count >= 1 and @fits(caps, count, length) {
+      @fits(caps, fewer, length) or @fits(caps, fewer + 1, length)
+    }
+  } by {
+    nearest_counts_suffice(self, caps, length, fewer, count)
+  }
+
   loose = @budget(caps, length, fewer)
   tight = @budget(caps, length, fewer + 1)
   if tight.room < 0 { return fewer }
@@ -127,30 +175,81 @@ fn Rhythm.best_count(self, caps: Caps, length: Ticks) -> Int {
 }
 
 fn Rhythm.slots(self, caps: Caps, repeats: Int) -> List<Slot> {
+  require repeats >= 1
+
+  claim result.size == repeats * @repeat.size + 1
+  claim every i, slot in result { slot == @slot_at(caps, repeats, i) }
+  claim result.sum(slot => slot.rigid_length()) == @rigid_total(caps, repeats)
+  claim result.sum(slot => slot.elastic_length()) == @elastic_total(caps, repeats)
+
   var slots: List<Slot> = [caps.lead]
-  for at in 1..repeats * @repeat.size { slots.push(@repeat[at % @repeat.size]) }
+  slots.extend(@repeat[1..])
+  for done in 1..repeats {
+    invariant slots.size == done * @repeat.size and slots[0] == caps.lead
+    invariant every i in 1..slots.size { slots[i] == @repeat[i % @repeat.size] }
+    invariant slots.sum(slot => slot.rigid_length()) + caps.tail.rigid_length()
+      == @rigid_total(caps, done)
+    invariant slots.sum(slot => slot.elastic_length()) + caps.tail.elastic_length()
+      == @elastic_total(caps, done)
+
+    slots.extend(@repeat)
+  }
+
   slots.push(caps.tail)
   slots
 }
 
 // Fits a whole number of repeats to a stretch.
 pub fn Rhythm.space(self, caps: Caps, length: Ticks) -> Spacing {
+  claim result.lengths.sum() == length
+
+  // The repeats are whole, and rigid pieces keep their lengths.
+  claim result.repeats >= 0
+  claim if result.repeats > 0 {
+    result.lengths.size == result.repeats * @repeat.size + 1 and every i, given in result.lengths {
+      slot = @slot_at(caps, result.repeats, i)
+      slot.kind != :rigid or given == slot.length
+    }
+  }
+
+  // Only a stretch that can't hold one repeat has none.
+  claim (result.repeats == 0) == not @can_squeeze(caps, 1, length)
+  claim (result.repeats == 0) == (result.problem == :too_short)
+
+  // If nothing is reported, then no piece or gap is a whole tick outside the limits.
+  claim if result.problem is none {
+    every i, given in result.lengths {
+      is_within(given, @slot_at(caps, result.repeats, i).length, @limits)
+    }
+  }
+
+  // A stretch is only reported if no number of repeats would fit it.
+  claim every count: Int {
+    if count >= 1 and @fits(caps, count, length) { result.problem is none }
+  }
+
   if length < @shortest(caps) { return space_caps_alone(caps, length) }
 
   repeats = @best_count(caps, length)
   budget = @budget(caps, length, repeats)
-  Spacing {
-    repeats,
-    lengths: share_out(@slots(caps, repeats), length),
-    scale: budget.scale(),
-    problem: budget.problem(@limits),
+  slots = @slots(caps, repeats)
+  lengths = share_out(slots, length)
+  prove every slot in slots { slot.elastic_length() <= budget.asked }
+  prove every i, slot in slots {
+    if @fits(caps, repeats, length) { is_within(lengths[i], slot.length, @limits) }
+  } by {
+    share_is_within(lengths[i], budget.room, slot.length, budget.asked, @limits)
   }
+
+  Spacing { repeats, lengths, scale: budget.scale(), problem: budget.problem(@limits) }
 }
 
 // The caps keep their lengths if they can, with a gap between them. Otherwise elastic ones shrink
 // until they meet. A rigid one that's longer than the stretch overhangs it, and only the part
 // that's on the stretch is counted.
 fn space_caps_alone(caps: Caps, length: Ticks) -> Spacing {
+  claim result.lengths.sum() == length and result.repeats == 0 and result.problem == :too_short
+
   rigid_lead = min(caps.lead.rigid_length(), length)
   rigid_tail = min(caps.tail.rigid_length(), length - rigid_lead)
   asked = caps.lead.elastic_length() + caps.tail.elastic_length()
@@ -163,5 +262,65 @@ fn space_caps_alone(caps: Caps, length: Ticks) -> Spacing {
     lengths: [lead, length - lead - tail, tail],
     scale: Budget { room, asked }.scale(),
     problem: :too_short,
+  }
+}
+
+// The claims above are written in these terms, which are never compiled.
+
+spec fn Rhythm.slot_at(self, caps: Caps, repeats: Int, index: Int) -> Slot {
+  if index <= 0 { return caps.lead }
+  if index == repeats * @repeat.size { caps.tail } else { @repeat[index % @repeat.size] }
+}
+
+spec fn Rhythm.rigid_total(self, caps: Caps, repeats: Int) -> Int {
+  caps.lead.rigid_length()
+    + caps.tail.rigid_length()
+    - @repeat[0].rigid_length()
+    + repeats * @repeat.sum(slot => slot.rigid_length())
+}
+
+spec fn Rhythm.elastic_total(self, caps: Caps, repeats: Int) -> Int {
+  caps.lead.elastic_length()
+    + caps.tail.elastic_length()
+    - @repeat[0].elastic_length()
+    + repeats * @repeat.sum(slot => slot.elastic_length())
+}
+
+spec fn Rhythm.can_squeeze(self, caps: Caps, repeats: Int, length: Int) -> Bool {
+  (length - @rigid_total(caps, repeats)) * full_scale
+    >= @elastic_total(caps, repeats) * @limits.min_scale
+}
+
+spec fn Rhythm.can_stretch(self, caps: Caps, repeats: Int, length: Int) -> Bool {
+  (length - @rigid_total(caps, repeats)) * full_scale
+    <= @elastic_total(caps, repeats) * @limits.max_scale
+}
+
+spec fn Rhythm.fits(self, caps: Caps, repeats: Int, length: Int) -> Bool {
+  @can_squeeze(caps, repeats, length) and @can_stretch(caps, repeats, length)
+}
+
+spec fn is_within(given: Int, asked: Int, limits: Limits) -> Bool {
+  (given + 1) * full_scale > asked * limits.min_scale
+    and (given - 1) * full_scale < asked * limits.max_scale
+}
+
+proof fn share_is_within(share: Int, amount: Int, weight: Int, whole: Int, limits: Limits) {
+  claim if weight >= 0
+      and is_share(share, amount, weight, whole)
+      and whole * limits.min_scale <= amount * full_scale <= whole * limits.max_scale {
+    is_within(share, weight, limits)
+  }
+}
+
+// If any count fits, then so does one of the two on either side of scale 1.
+proof fn nearest_counts_suffice(rhythm: Rhythm, caps: Caps, length: Int, fewer: Int, count: Int) {
+  require fewer >= 1, rhythm.can_squeeze(caps, 1, length)
+  require fewer == 1
+    or rhythm.rigid_total(caps, fewer) + rhythm.elastic_total(caps, fewer) <= length
+  require rhythm.rigid_total(caps, fewer + 1) + rhythm.elastic_total(caps, fewer + 1) > length
+
+  claim if count >= 1 and rhythm.fits(caps, count, length) {
+    rhythm.fits(caps, if count <= fewer { fewer } else { fewer + 1 }, length)
   }
 }
