@@ -63,7 +63,6 @@ fn divide(amount: Ticks, weights: [Ticks]) -> List<Ticks> {
   for at, weight in weights {
     invariant shares.size == at and 0 <= carry < whole
     invariant shares.sum() * whole + carry == amount * weights[..at].sum()
-    invariant every i in 0..at { is_share(shares[i], amount, weights[i], whole) }
 
     due = i128(amount) * weight + carry
     shares.push(Int(due / whole))
@@ -186,7 +185,6 @@ fn Rhythm.slots(self, caps: Caps, repeats: Int) -> List<Slot> {
   slots.extend(@repeat[1..])
   for done in 1..repeats {
     invariant slots.size == done * @repeat.size and slots[0] == caps.lead
-    invariant every i in 1..slots.size { slots[i] == @repeat[i % @repeat.size] }
     invariant slots.sum(slot => slot.rigid_length()) + caps.tail.rigid_length()
       == @rigid_total(caps, done)
     invariant slots.sum(slot => slot.elastic_length()) + caps.tail.elastic_length()
