@@ -43,6 +43,9 @@ pub fn BoxTree.of(boxes: [Bounds]) -> BoxTree {
 }
 
 fn BoxTree.add_node(edit self, from: Int, to: Int) {
+  claim terminates
+  decreases to - from
+
   var bounds = @items[from].bounds
   for item in @items[from..to] { bounds = bounds.with_room_for(item.bounds) }
 
@@ -57,6 +60,8 @@ fn BoxTree.add_node(edit self, from: Int, to: Int) {
 
   if not is_leaf {
     middle = from + partition(edit @items[from..to])
+
+    // allow(deep-input): each level halves the spread of the centers, or else the number of items.
     @add_node(from, middle)
     @add_node(middle, to)
   }
@@ -65,8 +70,9 @@ fn BoxTree.add_node(edit self, from: Int, to: Int) {
 }
 
 // Splits the items across the middle of their wider side, and returns the size of the first part.
-// Neither part is empty.
 fn partition(edit items: [Item]) -> Int {
+  claim items.size < 2 or 0 < result < items.size
+
   var centers = Bounds.around(items[0].bounds.center(), items[0].bounds.center())
   for item in items {
     centers = centers.with_room_for(Bounds.around(item.bounds.center(), item.bounds.center()))
