@@ -11,3 +11,15 @@
 4. Every corner that's kept gets a dash or a corner piece, and a corner is only dropped when a stretch beside it would be too short for one repeat.
 5. Every stretch that breaks the stretch limits is reported, and none breaks them if some number of repeats would fit.
 6. Every part of every path is drawn, and an edge that paths share is drawn only once.
+
+## Other rules
+- Of two corners that are too close, the sharper is kept. If they're equal, it's the one beside the longer side. An end or a junction always wins over a corner.
+- A bend that keeps turning is a curve and not a corner. A right angle that's rounded by up to about 1.5 times `corner_reach` is one corner, at its middle.
+- A closed outline with no corners has a piece centered on its first point.
+- If two counts of repeats are both within the limits, or neither is, the one whose scale is nearer to 1 as a ratio is used.
+- A pattern with nothing that can stretch, such as beads that touch, is spread out evenly and reported, unless it fits exactly.
+- A stretch that's too short holds just the pieces at its ends. Dashes shrink until they meet. If ornaments would overlap, the end or junction with fewer arms gets no piece. An ornament that's longer than the stretch overhangs it: the piece keeps its length, and its span and lines have only the part that's on the stretch.
+- A piece follows the direction of the first path that drew any of the run between two ends or junctions. On a curve it lies along its chord, and at a corner it's halfway between the directions in and out. A special end piece faces outward. A junction's piece points along the arm that follows its widest opening.
+- A path that stops and another that starts at the same place are one path. A path that doubles back on itself has an end there.
+- Junctions under four tolerances apart are one junction. So are the two ends of a tangent contact that's shorter than `corner_reach`. Joining can move an edge by a few tolerances.
+- A path that's smaller than the tolerance draws nothing.

@@ -1,3 +1,74 @@
 # borders
 
-Fits dashes, dots or repeating ornaments along paths, so that corners and junctions look deliberate and closed outlines have no seam.
+Fits dashes, dots or repeating ornaments along paths, so that corners and junctions look deliberate and closed outlines have no seam. You give it paths and a pattern. It finds the real corners, fits a whole number of repeats into each *stretch* between them, and returns each piece's position, angle and length. An edge that paths share is drawn once.
+
+Add it to a Stet project with `stet add PATH/TO/borders local/borders`, and then:
+
+```stet
+import local/borders { Contour, Motif, Pattern }
+
+fn main() {
+  // Two rooms that share a wall.
+  rooms = [Contour.rectangle(0.0, 0.0, 60.0, 42.0), Contour.rectangle(60.0, 0.0, 33.0, 42.0)]
+  pattern = Pattern { ..Pattern.dashed(6.0, 4.0), corner: Motif.ornament("rosette", 8.0) }
+  layout = borders.fit(rooms, pattern)
+
+  for piece in layout.pieces {
+    at = piece.position
+    Console.print("{piece.name} at {at.x},{at.y}, angle {piece.angle}, length {piece.length}")
+  }
+
+  for stretch in layout.problems() {
+    Log.line("the stretch from {stretch.start.x},{stretch.start.y} breaks the limits")
+  }
+}
+```
+
+demo/main.stet draws six samples as SVG, and shows how to render pieces: `stet run demo/main.stet > sheet.svg`.
+
+## What you give
+**Paths.** `Contour.rectangle`, `circle`, `polygon` and `polyline` make the usual ones. Any other is a `Contour { start, segments, is_closed }`, whose segments are `:line(to)`, `:quadratic(control, to)`, `:cubic(first, second, to)` and `:arc(center, degrees)`. All the paths in one call are one drawing, and join wherever they touch or cross.
+
+**A pattern.** `Pattern.dashed(dash, gap)` and `Pattern.dotted(dot, gap)` are the usual ones, and this has everything:
+
+```stet
+Pattern {
+  repeat: [Motif.dash(14.0).then_gap(4.0), Motif.ornament("leaf", 9.0).then_gap(4.0)],
+  min_scale: 0.8,  // The default is 0.75.
+  max_scale: 1.5,  // The default is 1.25.
+  corner: Motif.ornament("rosette", 12.0),
+  end: Motif.ornament("arrow", 8.0),
+  junction: Motif.dash(20.0, "cross"),
+}
+```
+
+Dashes and gaps stretch, all by the same scale within a stretch. Ornaments are rigid. The repeat's first motif is centered on each corner and junction, and lies just inside each end. A special piece takes its place there.
+
+**Options,** as a third argument, such as `Options { tolerance: 0.5 }`:
+
+| Option | Meaning | Default |
+|-|-|-|
+| `corner_angle` | The least turn that makes a corner | 25 degrees |
+| `corner_reach` | How far to look on each side to measure a turn. Much smaller wiggles are ignored, and a curve that's about this tight is a corner | A quarter of a repeat |
+| `tolerance` | Points and edges that are this close are the same | 0.01, or a thousandth of a repeat if that's less |
+
+Use any unit. Lengths are worked out to a millionth of it, and coordinates and lengths can be up to 1e9. `fit` fails with a `Refusal` if a number is out of range. It doesn't limit how many pieces it makes, so bound the sizes in input that you don't trust.
+
+## What you get
+- **`pieces`:** each has its motif's `name`, the `position` of its middle, an `angle` in degrees from the x axis toward the y axis, a `length` and a `role` (`:repeat`, `:corner(turn)`, `:end` or `:junction(arm_angles)`). Place an ornament by its position and angle. Stroke a dash along its `lines`, which bend with the path.
+- **`stretches`:** each has a `start`, an `end`, a `length`, its number of `repeats`, their `scale`, and the `spans` that its pieces and gaps take up.
+- **`problems()`:** the stretches that break the limits. They're still filled. A stretch's `problem` is `:stretched` or `:squeezed` if no number of repeats fits it, and `:too_short` if it can't hold one and has no corner to merge across.
+- **`dropped`:** the corners that were given up to merge a short stretch, and any end or junction whose piece would have overlapped its neighbor's ornament.
+
+NOTES.md has the finer rules.
+
+## What's proved
+These are proved of the step that spaces a stretch (core/spacing.stet), which works in whole half-millionths, for every call that returns:
+- The stretch's pieces and gaps add up to exactly its length.
+- It holds a whole number of repeats. That's zero only if one won't fit within the limits, and then it's reported.
+- In a stretch that holds a repeat, each rigid ornament gets exactly its own length.
+- If it isn't reported, no piece or gap is outside the limits by as much as a half-millionth.
+- It's never reported if some number of repeats would fit within the limits.
+
+## What's only tested
+All the geometry is only tested, on examples and on generated drawings: following curves, joining paths, drawing shared edges once, finding corners, merging short stretches, giving each kept corner its piece, and turning a stretch's spacing into pieces with positions, angles and lengths. A drawing of a million edges takes a few seconds.
