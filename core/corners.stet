@@ -35,10 +35,6 @@ pub fn find(track: Track, rule: Rule) -> List<Corner> {
   thin_out(peaks, rule.reach, lap)
 }
 
-pub fn lap_of(track: Track) -> Ticks? {
-  if track.is_loop { track.length() } else { none }
-}
-
 // Returns what the corner at a vertex would be, if the track turns enough there.
 fn bend_at(track: Track, at: Ticks, rule: Rule) -> Corner? {
   reach = reach_at(track, at, rule)
