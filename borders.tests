@@ -131,3 +131,8 @@ test "a path that's too long to measure is refused" {
   zigzag = Contour.polyline(List.filled_by(1100, i => point(F64(i) * 1e5, F64(i % 2) * 1e9)))
   expect fit([zigzag], Pattern.dashed(1e8, 1e8)) fails :too_long
 }
+
+test "a refusal says what to change" {
+  expect "{Refusal.bad_pattern(:bad_gap("leaf"))}" == "the gap after leaf has to be from 0 to 1e9"
+  expect "{Refusal.bad_contour(3)}".starts_with("contour 3 has to keep its coordinates")
+}
