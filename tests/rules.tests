@@ -1,82 +1,7 @@
 // Checks the rules in NOTES.md on generated drawings, using only what a caller can see.
 
-import borders { Contour, Layout, Motif, Options, Pattern, Piece, Point, Stretch, fit, point }
-
-// On a small grid, shapes often share edges, touch and cross.
-type Coordinate = Int where 0 <= it <= 6
-type Spot = (Coordinate, Coordinate)
-type Spots = List<Spot> where it.size <= 6
-type Shape = open(Spots) | closed(Spots) | ring(Spot, Coordinate) | curve(Spot, Spot, Spot, Spot)
-type Shapes = List<Shape> where it.size <= 4
-type Zoom = Int where 1 <= it <= 12
-data Drawing { shapes: Shapes, zoom: Zoom }
-
-fn Drawing.at(self, spot: Spot) -> Point { point(F64(spot.0), F64(spot.1)) * F64(@zoom) }
-
-fn Drawing.paths(self) -> List<Contour> {
-  @shapes.map(shape => match shape {
-    :open(spots) => Contour.polyline(spots.map(spot => @at(spot)))
-    :closed(spots) => Contour.polygon(spots.map(spot => @at(spot)))
-    :ring(center, radius) => Contour.circle(@at(center), F64(radius * @zoom))
-    :curve(a, b, c, d) => Contour { start: @at(a), segments: [:cubic(@at(b), @at(c), @at(d))] }
-  })
-}
-
-data Mark { is_rigid: Bool, length: Coordinate }
-type Marks = List<(Mark, Coordinate)> where 1 <= it.size <= 3
-
-data Style {
-  marks: Marks,
-  corner: Mark?,
-  end: Mark?,
-  junction: Mark?,
-  shrink: Coordinate,
-  grow: Coordinate,
-}
-
-fn Mark.motif(self, name: Str) -> Motif {
-  Motif { name, length: F64(@length) * 1.1, is_rigid: @is_rigid }
-}
-
-fn Style.pattern(self) -> Pattern {
-  var repeat =
-    List.filled_by(@marks.size, i => { @marks[i].0.motif("motif {i}").then_gap(F64(@marks[i].1)) })
-
-  // A repeat of no length would be refused.
-  if repeat.all(step => step.motif.length + step.gap == 0.0) { repeat[0].gap = 1.0 }
-  Pattern {
-    repeat,
-    min_scale: F64(10 - @shrink) / 10.0,
-    max_scale: F64(10 + @grow) / 10.0,
-    corner: @corner.map(mark => mark.motif("corner")),
-    end: @end.map(mark => mark.motif("end")),
-    junction: @junction.map(mark => mark.motif("junction")),
-  }
-}
-
-fn motif_of(piece: Piece, pattern: Pattern) -> Motif {
-  motifs = pattern.repeat.map(step => step.motif)
-    + [pattern.corner, pattern.end, pattern.junction].filter_map(motif => motif)
-  motifs.first_where(motif => motif.name == piece.name) else panic("{piece.name} is no motif")
-}
-
-fn distance(a: Point, b: Point) -> F64 { (b - a).length() }
-
-fn length_of(line: [Point]) -> F64 {
-  List.filled_by(line.size - 1, i => distance(line[i], line[i + 1])).sum()
-}
-
-fn distance_to_line(at: Point, line: [Point]) -> F64 {
-  var least = distance(at, line[0])
-  for i in 1..line.size {
-    along = line[i] - line[i - 1]
-    if along == Point.zero() { continue }
-    share = (along.dot(at - line[i - 1]) / along.length_squared()).clamp(0.0, 1.0)
-    least = min(least, distance(at, line[i - 1] + along * share))
-  }
-
-  least
-}
+import borders { Contour, Options, Pattern, fit, point }
+import ./samples { Drawing, Spot, Style, Zoom, distance_to_line, length_of, motif_of }
 
 test "every stretch is whole repeats that add up to its length" (drawing: Drawing, style: Style) {
   pattern = style.pattern()
