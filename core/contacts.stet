@@ -76,30 +76,32 @@ fn can_shrink_to(
   is_straight and [(first, route[1]), (last, route[route.size - 2])].all(((end, inward)) => {
     edges_at[end].all(index => {
       next = mesh.edges[index].other_end(end)
-      at = mesh.points[end]
-      if next == inward or distance(at, target) <= slack { return true }
-      ahead = look_ahead(mesh, edges_at, end, index, distance(at, target)) else return false
-      distance_to_line(at, target, ahead) <= slack
+      next == inward
+        or distance(mesh.points[end], target) <= slack
+        or arm_leads_from(mesh, edges_at, end, index, target, slack)
     })
   })
 }
 
-// Where an arm is heading, as a point that's at least `reach` from its start. The arm's first edge
-// may be too short to tell. Returns none if the whole arm is.
-fn look_ahead(
+// Whether an arm would still pass its start, if it were drawn from the target. Its first edge may
+// be too short to tell, so it's followed until it's as far from its start as the target is. Every
+// point on the way counts, since an arm that leaves sideways may bend back into line.
+fn arm_leads_from(
   mesh: Mesh,
   edges_at: [List<Int>],
   start: Int,
   first_edge: Int,
-  reach: F64,
-) -> Point? {
+  target: Point,
+  slack: F64,
+) -> Bool {
   from = mesh.points[start]
   var edge = first_edge, at = mesh.edges[edge].other_end(start)
-  while distance(from, mesh.points[at]) < reach {
-    [a, b] = edges_at[at] else return none
+  while distance_to_line(from, target, mesh.points[at]) <= slack {
+    if distance(from, mesh.points[at]) >= distance(from, target) { return true }
+    [a, b] = edges_at[at] else return false
     edge = if a == edge { b } else { a }
     at = mesh.edges[edge].other_end(at)
   }
 
-  mesh.points[at]
+  false
 }

@@ -52,6 +52,11 @@ test "a real stub stays, however finely the line that it leaves is sampled" {
   expect arms_of([sampled(Point.zero(), 0.0, 0.011), line(0.0, 0.0, 0.0, 1.0)]) == [1, 1, 1, 3]
 }
 
+test "a junction stays where it is, though an arm bends back into line with its stub" {
+  arch = Contour { start: point(1.0, 0.0), segments: [:quadratic(point(1.0, 1.0), Point.zero())] }
+  expect nodes_of([arch, line(0.0, 0.0, 2.0, 0.0)]) == [(point(1.0, 0.0), 3), (point(2.0, 0.0), 1)]
+}
+
 test "junctions that are really apart stay apart" {
   offset_stems = [line(-9.0, 0.0, 9.0, 0.0), line(0.0, 0.0, 0.0, 9.0), line(0.05, 0.0, 0.05, -9.0)]
   expect arms_of(offset_stems) == [1, 1, 1, 1, 3, 3]
