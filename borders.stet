@@ -16,6 +16,7 @@ import ./core/mesh { Mesh }
 import ./core/network { Network }
 import ./core/patterns
 import ./core/plans { Plan }
+import ./core/slivers
 import ./core/spacing
 import ./core/units
 
@@ -90,6 +91,7 @@ pub fn fit(paths: [Contour], pattern: Pattern, options: Options = Options {}) ->
 
   polylines = paths.map(path => contours.flatten(path, tolerance / 2.0))
   var drawing = Mesh.of(polylines, tolerance)
+  slivers.close(edit drawing, tolerance)
   contacts.tighten(edit drawing, tolerance, reach)
   network = Network.of(drawing) else fail :too_long
   rule = corners.Rule { min_turn: options.corner_angle, reach: units.to_ticks(reach) }

@@ -37,6 +37,24 @@ pub fn Mesh.redirect(edit self, targets: [Int]) {
   @edges = take moved.edges
 }
 
+// Replaces the edge at each of these indexes by a route of points between its ends.
+pub fn Mesh.reroute(edit self, routes: Map<Int, List<Int>>) {
+  var moved = EdgeSet {}
+  for index, edge in @edges { moved.add_route(routes.get(index) else [edge.from, edge.to]) }
+  @edges = take moved.edges
+}
+
+// The indexes of the edges at each point.
+pub fn Mesh.edges_at(self) -> List<List<Int>> {
+  var edges_at = List.filled(@points.size, List<Int>())
+  for index, edge in @edges {
+    edges_at[edge.from].push(index)
+    edges_at[edge.to].push(index)
+  }
+
+  edges_at
+}
+
 // Gives the same index to points that are within the tolerance of each other. Points are filed in
 // square cells, each as a chain from its `latest` point through `earlier`.
 type Welder {

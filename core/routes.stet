@@ -18,13 +18,7 @@ pub fn Routes.of(mesh: Mesh) -> Routes {
 type Walker { edges_at: List<List<Int>>, is_used: List<Bool> }
 
 fn Walker.new(mesh: Mesh) -> Walker {
-  var edges_at = List.filled(mesh.points.size, List<Int>())
-  for index, edge in mesh.edges {
-    edges_at[edge.from].push(index)
-    edges_at[edge.to].push(index)
-  }
-
-  Walker { edges_at, is_used: List.filled(mesh.edges.size, false) }
+  Walker { edges_at: mesh.edges_at(), is_used: List.filled(mesh.edges.size, false) }
 }
 
 // The points of the whole route that an edge is in.

@@ -1,0 +1,45 @@
+import ./contours { Contour, flatten }
+import ./geometry { Point, point, rotated }
+
+const tolerance = 0.01
+
+fn closed_mesh(contours: [Contour]) -> Mesh {
+  var mesh = Mesh.of(contours.map(contour => flatten(contour, tolerance / 2.0)), tolerance)
+  close(edit mesh, tolerance)
+  mesh
+}
+
+// Each loop adds one more edge than it does points.
+fn Mesh.extra_edges(self) -> Int {
+  @edges.size - @edges_at().count(edges => not edges.is_empty())
+}
+
+fn through(points: [(F64, F64)]) -> Contour {
+  Contour.polyline(points.map(((x, y)) => point(x, y)))
+}
+
+test "a spoke that stops near a shared arc doesn't split its two copies" {
+  radius = 6.0
+  circle = Contour.circle(Point.zero(), radius)
+  arc = Contour {
+    start: rotated(point(radius, 0.0), F64(each(0..9)) / 2.0),
+    segments: [:arc(Point.zero(), each(7.0, 30.0))],
+  }
+
+  // The circle has a point at every 4.5 degrees.
+  tip = rotated(point(radius + F64(each(-16..=12)) / 1000.0, 0.0), each(4.5, 5.5, 6.75, 9.03))
+  mesh = closed_mesh([Contour.polyline([Point.zero(), tip]), circle, arc])
+  is_joined = mesh.edges_at().any(edges => edges.size > 2)
+  expect mesh.extra_edges() == if is_joined { 0 } else { -1 }
+}
+
+test "a sliver is closed in the direction that it was first drawn" {
+  bowed = through([(9.0, 0.0), (6.0, 0.015), (3.0, 0.015), (0.0, 0.0)])
+  mesh = closed_mesh([through([(-1.0, 0.0), (0.0, 0.0), (9.0, 0.0)]), bowed])
+  expect mesh.edges.map(edge => mesh.points[edge.to].x) == [0.0, 3.0, 6.0, 9.0]
+}
+
+test "a gap of more than two tolerances stays open" {
+  bowed = through([(0.0, 0.0), (4.0, 0.021), (9.0, 0.0)])
+  expect closed_mesh([through([(-1.0, 0.0), (0.0, 0.0), (9.0, 0.0)]), bowed]).extra_edges() == 0
+}
