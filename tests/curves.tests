@@ -1,0 +1,115 @@
+// The caller's paths as exact curves, worked out from their textbook formulas. The package follows
+// them by straight lines, so these are what its answers are measured against.
+
+import borders { Contour, Point, Segment }
+import ./samples { direction, distance }
+
+pub data Curve { start: Point, segment: Segment }
+
+// The curves of some paths, leaving out those that stay in one place.
+pub fn curves_of(paths: [Contour]) -> List<Curve> {
+  var curves = List<Curve>()
+  for path in paths {
+    var start = path.start
+    for segment in path.segments {
+      curve = Curve { start, segment }
+      curves.push(curve)
+      start = curve.at(1.0)
+    }
+
+    if path.is_closed { curves.push(Curve { start, segment: :line(path.start) }) }
+  }
+
+  curves.filter(curve => [0.3, 0.5, 1.0].any(t => distance(curve.start, curve.at(t)) > 1e-9))
+}
+
+pub fn Curve.path(self) -> Contour { Contour { start: @start, segments: [@segment] } }
+
+// The curve runs from t = 0 to t = 1.
+pub fn Curve.at(self, t: F64) -> Point { @blossom(t, t, t) }
+
+// With three equal arguments this is a point on the curve. With others, it's a control point of
+// one of a Bézier's parts.
+fn Curve.blossom(self, r: F64, s: F64, t: F64) -> Point {
+  match @segment {
+    :line(to) => @start.mix(to, t)
+    :quadratic(control, to) => @start.mix(control, s).mix(control.mix(to, s), t)
+    :cubic(first, second, to) => {
+      (a, b, c) = (@start.mix(first, r), first.mix(second, r), second.mix(to, r))
+      a.mix(b, s).mix(b.mix(c, s), t)
+    }
+    :arc(center, sweep) => center + (@start - center).rotate(direction(sweep * t))
+  }
+}
+
+// Part of the curve, as a curve of its own. It runs backward if `to` is less than `from`.
+pub fn Curve.part(self, from: F64, to: F64) -> Curve {
+  segment: Segment = match @segment {
+    :line(_) => :line(@at(to))
+    :quadratic(_, _) => :quadratic(@blossom(from, from, to), @at(to))
+    :cubic(_, _, _) => :cubic(@blossom(from, from, to), @blossom(from, to, to), @at(to))
+    :arc(center, sweep) => :arc(center, sweep * (to - from))
+  }
+
+  Curve { start: @at(from), segment }
+}
+
+// The way that it's going, with a length of 1.
+pub fn Curve.heading(self, t: F64) -> Point { (@at(t + 1e-6) - @at(t - 1e-6)).normalize_or_zero() }
+
+// Whether it goes on for `reach` on either side of t, and keeps within 25 degrees of its heading.
+pub fn Curve.runs_on(self, t: F64, reach: F64) -> Bool {
+  [-0.002, 0.002].all(step => {
+    var beside = t
+    while distance(@at(t), @at(beside)) < reach {
+      if not (0.0 <= beside <= 1.0) or @heading(beside).dot(@heading(t)) < 0.9 { return false }
+      beside += step
+    }
+
+    true
+  })
+}
+
+// A place where a curve is nearer to some point than it is just before or after.
+pub data Pass { curve: Curve, t: F64, distance: F64 }
+
+const steps = 64
+
+// Every pass that comes within `reach` of a point.
+pub fn passes(curves: [Curve], at: Point, reach: F64) -> List<Pass> {
+  var found = List<Pass>()
+  for curve in curves { curve.add_passes(edit found, at, reach) }
+  found
+}
+
+fn Curve.add_passes(self, edit found: List<Pass>, at: Point, reach: F64) {
+  count = if @segment is :line(_) { 1 } else { steps }
+  var from = @start
+  for step in 0..count {
+    (low, high) = (F64(step) / F64(count), F64(step + 1) / F64(count))
+    to = @at(high)
+    if distance(at, from) <= reach + 2.0 * distance(from, to) + 0.1 {
+      t = @nearest(at, low, high)
+      pass = Pass { curve: self, t, distance: distance(at, @at(t)) }
+      if pass.distance <= reach and @is_nearest(at, t) { found.push(pass) }
+    }
+
+    from = to
+  }
+}
+
+fn Curve.nearest(self, at: Point, from: F64, to: F64) -> F64 {
+  var low = from, high = to
+  while high - low > 1e-12 {
+    (a, b) = (low + 0.49 * (high - low), low + 0.51 * (high - low))
+    if distance(at, @at(a)) < distance(at, @at(b)) { high = b } else { low = a }
+  }
+
+  low
+}
+
+fn Curve.is_nearest(self, at: Point, t: F64) -> Bool {
+  [max(t - 1e-5, 0.0), min(t + 1e-5, 1.0)].all(beside => {
+    distance(at, @at(beside)) >= distance(at, @at(t)) - 1e-9
+  })
+}
