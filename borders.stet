@@ -89,7 +89,7 @@ pub fn fit(paths: [Contour], pattern: Pattern, options: Options = Options {}) ->
     fail :bad_contour(index)
   }
 
-  polylines = paths.map(path => contours.flatten(path, tolerance / 2.0))
+  polylines = paths.map(path => contours.flatten(path, tolerance / 2.0, tolerance))
   var drawing = Mesh.of(polylines, tolerance)
   slivers.close(edit drawing, tolerance)
   contacts.tighten(edit drawing, tolerance, reach)

@@ -80,6 +80,17 @@ test "two rooms share one wall, with one piece at each end of it" {
   expect piece_at(layout, 30.0, 20.0).angle.abs() == 180.0
 }
 
+test "a curve that slows to a stop on a circle joins it" {
+  tip = geometry.rotated(point(0.0, 1.0), 1.0)
+  (start, control) = (tip * 2.0, geometry.rotated(point(2.0, 6.0), 1.0))
+
+  // It may end there, or turn a corner and go on.
+  onward: List<Segment> = each([], [:line(point(-3.0, 4.0))])
+  curve = Contour { start, segments: [Segment.cubic(control, tip, tip)] + onward }
+  layout = fit([curve, Contour.circle(point(0.0, 0.0), 1.0)], dashes)
+  expect piece_at(layout, tip.x, tip.y).role is :junction(arms) and arms.size == 3 + onward.size
+}
+
 test "a corner that's merged away is listed" {
   layout = fit([Contour.polyline([point(0.0, 0.0), point(50.0, 0.0), point(50.0, 6.0)])], dashes)
   expect layout.stretches is [stretch] and stretch.length == 56.0 and stretch.problem is none

@@ -51,10 +51,12 @@ pub fn is_in_range(contour: Contour) -> Bool {
 fn is_valid(at: Point) -> Bool { units.is_length(at.x.abs()) and units.is_length(at.y.abs()) }
 
 // Returns points on the contour, whose straight lines never stray from it by more than `error`.
-pub fn flatten(contour: Contour, error: F64) -> List<Point> {
+// But points that come within `clearance` of an end, just before it, are left out.
+pub fn flatten(contour: Contour, error: F64, clearance: F64 = 0.0) -> List<Point> {
   var points: List<Point> = [contour.start]
   for segment in contour.segments {
-    from = points[points.size - 1]
+    first_new = points.size
+    from = points[first_new - 1]
     match segment {
       :line(to) => points.push(to)
       :quadratic(control, to) => {
@@ -64,10 +66,21 @@ pub fn flatten(contour: Contour, error: F64) -> List<Point> {
       :cubic(first, second, to) => add_cubic(edit points, [from, first, second, to], error)
       :arc(center, sweep) => add_arc(edit points, center, from - center, sweep, error)
     }
+
+    clear_end(edit points, first_new, clearance)
   }
 
-  if contour.is_closed { points.push(contour.start) }
+  if contour.is_closed { points.push(contour.start) } else { clear_end(edit points, 1, clearance) }
   points
+}
+
+// Points crowd together where a Bézier slows to a stop. Joining keeps the first of any that are
+// close, which would move the end off whatever it touches. Those before `first` always stay.
+fn clear_end(edit points: List<Point>, first: Int, clearance: F64) {
+  while points.size - 2 >= first
+      and distance(points[points.size - 2], points[points.size - 1]) < clearance {
+    points.remove(points.size - 2)
+  }
 }
 
 fn add_cubic(edit points: List<Point>, controls: [Point; 4], error: F64) {

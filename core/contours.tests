@@ -43,6 +43,12 @@ test "a cubic's chords stay within the error" (controls: [(i8, i8); 4]) {
   }
 }
 
+test "points that crowd an end are left out, and the rest stay" {
+  line = Contour.polyline(List.filled_by(11, i => point(F64(i), 0.0)))
+  expect flatten(line, 0.01, 2.5).map(at => at.x) == [0.0, 1.0, 2.0, 3.0, 4.0, 5.0, 6.0, 7.0, 10.0]
+  expect flatten(line, 0.01, 99.0).map(at => at.x) == [0.0, 10.0]
+}
+
 test "a number that's out of range is noticed in any position" {
   number = each(F64.nan(), F64.infinity(), -2e9)
   bad = each(point(number, 0.0), point(0.0, number))
