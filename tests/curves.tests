@@ -55,23 +55,34 @@ pub fn Curve.part(self, from: F64, to: F64) -> Curve {
 }
 
 // The way that it's going, with a length of 1.
-pub fn Curve.heading(self, t: F64) -> Point { (@at(t + 1e-6) - @at(t - 1e-6)).normalize_or_zero() }
+pub fn Curve.heading(self, t: F64) -> Point { @velocity(t).normalize_or_zero() }
+
+fn Curve.velocity(self, t: F64) -> Point { (@at(t + 1e-6) - @at(t - 1e-6)) / 2e-6 }
 
 // Whether it goes on for `reach` on either side of t, and keeps within 25 degrees of its heading.
 pub fn Curve.runs_on(self, t: F64, reach: F64) -> Bool {
-  [-0.002, 0.002].all(step => {
-    var beside = t
-    while distance(@at(t), @at(beside)) < reach {
-      if not (0.0 <= beside <= 1.0) or @heading(beside).dot(@heading(t)) < 0.9 { return false }
-      beside += step
-    }
+  @runs_toward(t, -0.002, reach) and @runs_toward(t, 0.002, reach)
+}
 
-    true
-  })
+fn Curve.runs_toward(self, t: F64, step: F64, reach: F64) -> Bool {
+  var beside = t
+  while distance(@at(t), @at(beside)) < reach {
+    next = (beside + step).clamp(0.0, 1.0)
+    if next == beside or @heading(beside).dot(@heading(t)) < 0.9 { return false }
+    beside = next
+  }
+
+  true
 }
 
 // A place where a curve is nearer to some point than it is just before or after.
 pub data Pass { curve: Curve, t: F64, distance: F64 }
+
+// Like `runs_on`, but the curve may start or stop at the pass itself.
+pub fn Pass.leaves_gently(self, reach: F64) -> Bool {
+  (@t < 1e-9 or @curve.runs_toward(@t, -0.002, reach))
+    and (@t > 1.0 - 1e-9 or @curve.runs_toward(@t, 0.002, reach))
+}
 
 const steps = 64
 
@@ -111,5 +122,83 @@ fn Curve.nearest(self, at: Point, from: F64, to: F64) -> F64 {
 fn Curve.is_nearest(self, at: Point, t: F64) -> Bool {
   [max(t - 1e-5, 0.0), min(t + 1e-5, 1.0)].all(beside => {
     distance(at, @at(beside)) >= distance(at, @at(t)) - 1e-9
+  })
+}
+
+// The different points at which the curves leave a circle.
+pub fn exits(curves: [Curve], center: Point, radius: F64) -> List<Point> {
+  var found = List<Point>()
+  for pass in passes(curves, center, radius) {
+    for step in [-0.002, 0.002] {
+      exit = pass.curve.exit(center, radius, pass.t, step) else continue
+      if found.all(other => distance(other, exit) > 1e-8) { found.push(exit) }
+    }
+  }
+
+  found
+}
+
+// Returns none if the curve stops inside the circle.
+fn Curve.exit(self, center: Point, radius: F64, from: F64, step: F64) -> Point? {
+  var inside = from, outside = from
+  while distance(center, @at(outside)) <= radius {
+    if outside == if step < 0.0 { 0.0 } else { 1.0 } { return none }
+    (inside, outside) = (outside, (outside + step).clamp(0.0, 1.0))
+  }
+
+  for _ in 0..40 {
+    middle = (inside + outside) / 2.0
+    if distance(center, @at(middle)) <= radius { inside = middle } else { outside = middle }
+  }
+
+  @at(inside)
+}
+
+// The different places where a curve starts or stops, or where two cross at an angle.
+pub fn landmarks(curves: [Curve]) -> List<Point> {
+  var places = curves.flat_map(curve => [curve.start, curve.at(1.0)])
+  for index, curve in curves {
+    for other in curves[index..] { places.extend(curve.crossings(other)) }
+  }
+
+  var different = List<Point>()
+  for place in places {
+    if different.all(other => distance(other, place) > 1e-8) { different.push(place) }
+  }
+
+  different
+}
+
+// Newton's method, started from each pair of places that are close.
+fn Curve.crossings(self, other: Curve) -> List<Point> {
+  var found = List<Point>()
+  for (s, t) in @close_pairs(other) {
+    var mine = s, theirs = t
+    for _ in 0..12 {
+      (u, v) = (@velocity(mine), other.velocity(theirs))
+      if u.cross(v).abs() <= 1e-3 * u.length() * v.length() { break }
+
+      miss = other.at(theirs) - @at(mine)
+      if miss.length() < 1e-11 {
+        if 0.0 < mine < 1.0 and 0.0 < theirs < 1.0 { found.push(@at(mine)) }
+        break
+      }
+
+      mine += miss.cross(v) / u.cross(v)
+      theirs += miss.cross(u) / u.cross(v)
+    }
+  }
+
+  found
+}
+
+fn Curve.close_pairs(self, other: Curve) -> List<(F64, F64)> {
+  if @segment is :line(_) and other.segment is :line(_) { return [(0.5, 0.5)] }
+
+  starts = List.filled_by(16, i => (F64(i) + 0.5) / 16.0)
+  theirs = starts.map(t => (t, other.at(t), other.velocity(t).length() / 16.0))
+  starts.flat_map(s => {
+    (here, reach) = (@at(s), @velocity(s).length() / 16.0)
+    theirs.filter(near => distance(here, near.1) <= reach + near.2).map(near => (s, near.0))
   })
 }

@@ -42,6 +42,11 @@ pub fn Drawing.paths(self) -> List<Contour> {
   })
 }
 
+// The same drawing without its curves.
+pub fn Drawing.straight(self) -> Drawing {
+  Drawing { ..self, shapes: @shapes.filter(shape => shape is :open(_) | :closed(_)) }
+}
+
 pub data Mark { is_rigid: Bool, length: Coordinate }
 pub type Marks = List<(Mark, Coordinate)> where 1 <= it.size <= 3
 
@@ -82,6 +87,13 @@ pub fn motif_of(piece: Piece, pattern: Pattern) -> Motif {
 
 pub fn direction(degrees: F64) -> Point {
   point(degrees.to_radians().cos(), degrees.to_radians().sin())
+}
+
+// From the x axis toward the y axis.
+pub fn degrees_of(way: Point) -> F64 { way.y.atan2(way.x).to_degrees() }
+
+pub fn is_same_angle(a: F64, b: F64, margin: F64) -> Bool {
+  (a - b + 180.0).floor_mod(360.0).is_near(180.0, margin)
 }
 
 pub fn distance(a: Point, b: Point) -> F64 { (b - a).length() }
