@@ -1,6 +1,6 @@
 // What the caller wants drawn along the paths.
 
-import ./spacing { Limits, Rhythm, Slot, full_scale }
+import ./spacing { Kind, Limits, Rhythm, Slot, full_scale }
 import ./units
 
 // Something to draw. The name is the caller's own, and comes back on each piece.
@@ -58,6 +58,8 @@ BadPattern is Shown {
 
 // Checks the whole pattern, and returns its repeat and limits in whole numbers.
 pub fn rhythm_of(pattern: Pattern) -> Rhythm {
+  claim if succeeds { pattern.has_rhythm(result) }
+
   for step in pattern.repeat {
     step.motif.check()
     if not units.is_length(step.gap) { fail BadPattern.bad_gap(step.motif.name) }
@@ -72,7 +74,12 @@ pub fn rhythm_of(pattern: Pattern) -> Rhythm {
   }
 
   var repeat = List<Slot>()
-  for step in pattern.repeat {
+  for at, step in pattern.repeat {
+    invariant repeat.size == 2 * at
+    invariant every i in 0..at {
+      pattern.repeat[i].has_slots(repeat[2 * i], repeat[2 * i + 1])
+    }
+
     repeat.push(step.motif.slot())
     repeat.push(Slot { kind: :gap, length: units.to_even_ticks(step.gap) })
   }
@@ -102,3 +109,24 @@ internal fn Motif.slot(self) -> Slot {
 }
 
 internal fn Motif.half_slot(self) -> Slot { Slot { ..@slot(), length: @slot().length / 2 } }
+
+// Whether a rhythm has this pattern's motifs, gaps and limits, rounded to millionths.
+internal spec fn Pattern.has_rhythm(self, rhythm: Rhythm) -> Bool {
+  rhythm.repeat.size == 2 * @repeat.size
+    and F64(rhythm.limits.min_scale) == (@min_scale * 1e6).round()
+    and F64(rhythm.limits.max_scale) == (@max_scale * 1e6).round()
+    and every i, step in @repeat {
+      step.has_slots(rhythm.repeat[2 * i], rhythm.repeat[2 * i + 1])
+    }
+}
+
+spec fn Step.has_slots(self, piece: Slot, gap: Slot) -> Bool {
+  piece.kind == @motif.kind()
+    and units.is_rounded(piece.length, @motif.length)
+    and gap.kind == :gap
+    and units.is_rounded(gap.length, @gap)
+}
+
+internal spec fn Motif.kind(self) -> Kind {
+  if @is_rigid { :rigid } else { :elastic }
+}

@@ -21,6 +21,22 @@ pub fn to_ticks(length: F64) -> Ticks {
   (length * ticks_per_unit).round().to_int(0, 1 << 61) else panic("lengths are checked on entry")
 }
 
-pub fn to_even_ticks(length: F64) -> Ticks { 2 * to_ticks(length / 2.0) }
+pub fn to_even_ticks(length: F64) -> Ticks {
+  claim is_rounded(result, length)
 
-pub fn from_ticks(ticks: Int) -> F64 { F64(ticks) / ticks_per_unit }
+  2 * to_ticks(length / 2.0)
+}
+
+pub fn from_ticks(ticks: Int) -> F64 {
+  claim identical(result, in_units(ticks))
+
+  F64(ticks) / ticks_per_unit
+}
+
+// A number of half-millionths, as the nearest F64.
+pub spec fn in_units(ticks: Int) -> F64 { F64(ticks) / 2e6 }
+
+// Whether some half-millionths are a length that's been rounded to a whole number of millionths.
+pub spec fn is_rounded(ticks: Int, length: F64) -> Bool {
+  ticks % 2 == 0 and F64(ticks / 2) == (length / 2.0 * 2e6).round()
+}
