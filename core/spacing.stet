@@ -199,32 +199,7 @@ fn Rhythm.slots(self, caps: Caps, repeats: Int) -> List<Slot> {
 
 // Fits a whole number of repeats to a stretch.
 pub fn Rhythm.space(self, caps: Caps, length: Ticks) -> Spacing {
-  claim result.lengths.sum() == length
-
-  // The repeats are whole, and rigid pieces keep their lengths.
-  claim result.repeats >= 0
-  claim if result.repeats > 0 {
-    result.lengths.size == result.repeats * @repeat.size + 1 and every i, given in result.lengths {
-      slot = @slot_at(caps, result.repeats, i)
-      slot.kind != :rigid or given == slot.length
-    }
-  }
-
-  // Only a stretch that can't hold one repeat has none.
-  claim (result.repeats == 0) == not @can_squeeze(caps, 1, length)
-  claim (result.repeats == 0) == (result.problem == :too_short)
-
-  // If nothing is reported, then no piece or gap is a whole tick outside the limits.
-  claim if result.problem is none {
-    every i, given in result.lengths {
-      is_within(given, @slot_at(caps, result.repeats, i).length, @limits)
-    }
-  }
-
-  // A stretch is only reported if no number of repeats would fit it.
-  claim every count: Int {
-    if count >= 1 and @fits(caps, count, length) { result.problem is none }
-  }
+  claim @accepts(caps, length, result)
 
   if length < @shortest(caps) { return space_caps_alone(caps, length) }
 
@@ -247,6 +222,10 @@ pub fn Rhythm.space(self, caps: Caps, length: Ticks) -> Spacing {
 // that's on the stretch is counted.
 fn space_caps_alone(caps: Caps, length: Ticks) -> Spacing {
   claim result.lengths.sum() == length and result.repeats == 0 and result.problem == :too_short
+  claim result.lengths.size == 3
+  claim if caps.rigid_length() <= length {
+    caps.lead.is_kept(result.lengths.first()) and caps.tail.is_kept(result.lengths.last())
+  }
 
   rigid_lead = min(caps.lead.rigid_length(), length)
   rigid_tail = min(caps.tail.rigid_length(), length - rigid_lead)
@@ -264,6 +243,51 @@ fn space_caps_alone(caps: Caps, length: Ticks) -> Spacing {
 }
 
 // The claims above are written in these terms, which are never compiled.
+
+// Everything that's promised of one stretch.
+pub spec fn Rhythm.accepts(self, caps: Caps, length: Int, spacing: Spacing) -> Bool {
+  spacing.lengths.sum() == length
+    and @has_whole_repeats(caps, length, spacing)
+    and @keeps_rigid_lengths(caps, length, spacing)
+    and @reports_rightly(caps, length, spacing)
+}
+
+// Only a stretch that can't hold one repeat has none. It has a gap between its caps.
+spec fn Rhythm.has_whole_repeats(self, caps: Caps, length: Int, spacing: Spacing) -> Bool {
+  spacing.repeats >= 0
+    and (spacing.repeats == 0) == not @can_squeeze(caps, 1, length)
+    and spacing.lengths.size
+      == if spacing.repeats == 0 { 3 } else { spacing.repeats * @repeat.size + 1 }
+}
+
+// This leaves out only a stretch that's shorter than the rigid pieces at its ends.
+spec fn Rhythm.keeps_rigid_lengths(self, caps: Caps, length: Int, spacing: Spacing) -> Bool {
+  if spacing.repeats == 0 {
+    return caps.rigid_length() > length
+      or (caps.lead.is_kept(spacing.lengths.first()) and caps.tail.is_kept(spacing.lengths.last()))
+  }
+
+  every i, given in spacing.lengths { @slot_at(caps, spacing.repeats, i).is_kept(given) }
+}
+
+spec fn Slot.is_kept(self, given: Int?) -> Bool { @kind != :rigid or given == @length }
+
+spec fn Rhythm.reports_rightly(self, caps: Caps, length: Int, spacing: Spacing) -> Bool {
+  is_as_reported = match spacing.problem {
+    :too_short => spacing.repeats == 0
+    :squeezed => spacing.repeats > 0 and not @can_squeeze(caps, spacing.repeats, length)
+    :stretched => spacing.repeats > 0 and not @can_stretch(caps, spacing.repeats, length)
+    // No piece or gap is a whole tick outside the limits.
+    none => spacing.repeats > 0 and every i, given in spacing.lengths {
+      is_within(given, @slot_at(caps, spacing.repeats, i).length, @limits)
+    }
+  }
+
+  // A stretch is only reported if no number of repeats would fit it.
+  is_as_reported and every count: Int {
+    if count >= 1 and @fits(caps, count, length) { spacing.problem is none }
+  }
+}
 
 spec fn Rhythm.slot_at(self, caps: Caps, repeats: Int, index: Int) -> Slot {
   if index <= 0 { return caps.lead }
