@@ -129,7 +129,7 @@ test "a corner's piece is halfway between the directions in and out" (
   drawing: Drawing,
   style: Style,
 ) {
-  paths = drawing.straight().paths()
+  paths = drawing.straight_paths()
   curves = curves_of(paths)
   for piece in fit(paths, style.pattern(), exact).pieces {
     :corner(turn) = piece.role else continue
@@ -146,8 +146,8 @@ test "a corner's piece is halfway between the directions in and out" (
 }
 
 test "a dot with no length points along the path" (drawing: Drawing) {
-  curves = curves_of(drawing.straight().paths())
-  for piece in fit(drawing.straight().paths(), Pattern.dotted(0.0, 1.3), exact).pieces {
+  curves = curves_of(drawing.straight_paths())
+  for piece in fit(drawing.straight_paths(), Pattern.dotted(0.0, 1.3), exact).pieces {
     ways = passes(curves, piece.position, 1e-5).map(pass => pass.curve.heading(pass.t))
     angles = match piece.role {
       :corner(_) => []
@@ -185,7 +185,7 @@ test "a run follows the direction of the first path that drew any of it" (drawin
   // All of a run is then covered by pieces of its own. The zoom makes every edge long enough to
   // have a direction.
   pattern = Pattern { ..Pattern.dashed(9.0, 0.0), junction: Motif.ornament("pin", 0.0) }
-  paths = Drawing { ..drawing.straight(), zoom: 12 }.paths()
+  paths = Drawing { ..drawing, zoom: 12 }.straight_paths()
   curves = curves_of(paths)
   for run in runs_of(fit(paths, pattern, exact)) {
     var drawn = List<(Int, F64)>()

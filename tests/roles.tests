@@ -43,7 +43,7 @@ test "straight paths have just the ends and junctions that their lines make" (
   drawing: Drawing,
   style: Style,
 ) {
-  paths = drawing.straight().paths()
+  paths = drawing.straight_paths()
   curves = curves_of(paths)
   layout = fit(paths, style.pattern(), Options { tolerance: fine })
   nodes = features_of(layout).filter(feature => feature.role is not :corner(_))
@@ -67,7 +67,7 @@ test "straight paths have a corner at each bend of 25 degrees or more" (
   drawing: Drawing,
   style: Style,
 ) {
-  paths = drawing.straight().paths()
+  paths = drawing.straight_paths()
   curves = curves_of(paths)
   corners = features_of(fit(paths, style.pattern(), short_reach))
     .filter(feature => feature.role is :corner(_))

@@ -2,6 +2,7 @@
 // of it uses the package's own geometry.
 
 import borders { Contour, Motif, Pattern, Piece, Point, point }
+import random
 
 // On a small grid, shapes often share edges, touch and cross.
 pub type Coordinate = Int where 0 <= it <= 6
@@ -22,14 +23,41 @@ pub type Shapes = List<Shape> where it.size <= 4
 pub type Zoom = Int where 1 <= it <= 12
 
 // The grid is turned by some degrees. Unless that's 0, paths only meet to within rounding.
-pub data Drawing { shapes: Shapes, zoom: Zoom, turn: u8 = 0 }
+// Generated lists tend to be short and to repeat their points, so a seed scatters some more shapes.
+pub data Drawing { shapes: Shapes, zoom: Zoom, turn: u8 = 0, seed: u64? = none }
+
+fn Drawing.all_shapes(self) -> List<Shape> {
+  var shapes: List<Shape> = copy @shapes
+  var rng = random.new(@seed else return shapes)
+  for _ in 0..rng.between(1, 3) {
+    var spots = List<Spot>()
+    for _ in 0..rng.between(4, 6) { spots.push((rng.between(0, 6), rng.between(0, 6))) }
+
+    shapes.push(match rng.below(8) {
+      0 | 1 => :open(spots)
+      2 | 3 => :closed(spots)
+      4 => :ring(spots[0], spots[1].0)
+      5 => :curve(spots[0], spots[1], spots[2], spots[3])
+      6 => :parabola(spots[0], spots[1], spots[2])
+      else => :bow(spots[0], spots[1], rng.between(-24, 24))
+    })
+  }
+
+  shapes
+}
 
 pub fn Drawing.at(self, spot: Spot) -> Point {
   (point(F64(spot.0), F64(spot.1)) * F64(@zoom)).rotate(direction(F64(@turn)))
 }
 
-pub fn Drawing.paths(self) -> List<Contour> {
-  @shapes.map(shape => match shape {
+pub fn Drawing.paths(self) -> List<Contour> { @paths_of(@all_shapes()) }
+
+pub fn Drawing.straight_paths(self) -> List<Contour> {
+  @paths_of(@all_shapes().filter(shape => shape is :open(_) | :closed(_)))
+}
+
+fn Drawing.paths_of(self, shapes: [Shape]) -> List<Contour> {
+  shapes.map(shape => match shape {
     :open(spots) => Contour.polyline(spots.map(spot => @at(spot)))
     :closed(spots) => Contour.polygon(spots.map(spot => @at(spot)))
     :ring(center, radius) => Contour.circle(@at(center), F64(radius * @zoom))
@@ -40,11 +68,6 @@ pub fn Drawing.paths(self) -> List<Contour> {
       segments: [:arc(@at(center), F64(sweep) * 15.0)],
     }
   })
-}
-
-// The same drawing without its curves.
-pub fn Drawing.straight(self) -> Drawing {
-  Drawing { ..self, shapes: @shapes.filter(shape => shape is :open(_) | :closed(_)) }
 }
 
 pub data Mark { is_rigid: Bool, length: Coordinate }
