@@ -6,7 +6,7 @@ import ./patterns { Motif, Pattern }
 import ./plans { Anchor, Plan, Run, Site }
 import ./spacing { Problem, Rhythm, Spacing }
 import ./tracks { Track }
-import ./units { from_ticks }
+import ./units { from_ticks, in_units }
 
 // Where a piece is.
 pub type Role =
@@ -59,6 +59,8 @@ pub data Layout { pieces: List<Piece>, stretches: List<Stretch>, dropped: List<D
 
 // The stretches that break the pattern's limits.
 pub fn Layout.problems(self) -> List<Stretch> {
+  claim identical(result, @stretches.filter(stretch => stretch.problem is not none))
+
   @stretches.filter(stretch => stretch.problem is not none)
 }
 
@@ -67,6 +69,8 @@ pub fn Layout.problems(self) -> List<Stretch> {
 data Arm { line: List<Point>, angle: F64, ticks: Int, middle: Point, starts_stretch: Bool }
 
 pub fn lay_out(network: Network, plan: Plan, pattern: Pattern, rhythm: Rhythm) -> Layout {
+  claim result.follows(plan, pattern, rhythm)
+
   spacings = plan.runs.map(run => rhythm.space(plan.caps(run), run.to - run.from))
   var arms = List.filled(plan.anchors.size, List<Arm>())
   for index, run in plan.runs {
@@ -78,10 +82,26 @@ pub fn lay_out(network: Network, plan: Plan, pattern: Pattern, rhythm: Rhythm) -
 
   var layout = Layout { pieces: [], stretches: [], dropped: [] }, anchor_pieces = List<Int?>()
   for index, anchor in plan.anchors {
+    invariant anchor_pieces.size == index and layout.stretches.is_empty()
+    invariant every i in 0..index {
+      is_drawn_as(plan.anchors[i], anchor_pieces[i], layout.pieces)
+    }
+
     anchor_pieces.push(layout.add_anchor(anchor, arms[index], pattern))
   }
 
   for index, run in plan.runs {
+    invariant layout.stretches.size == index
+    invariant every i, anchor in plan.anchors {
+      is_drawn_as(anchor, anchor_pieces[i], layout.pieces)
+    }
+
+    invariant every i in 0..index {
+      layout.stretches[i].shows(plan.runs[i], spacings[i])
+        and layout.stretches[i].has_repeats(pattern, layout.pieces)
+        and layout.stretches[i].joins(plan, plan.runs[i], layout.pieces)
+    }
+
     ends = (anchor_pieces[run.first], anchor_pieces[run.last])
     layout.add_stretch(network.chains[run.chain].track, run, spacings[index], ends, pattern)
   }
@@ -125,8 +145,28 @@ fn Layout.add_stretch(
   ends: (Int?, Int?),
   pattern: Pattern,
 ) {
+  proved require spacing.lengths.size >= 3
+
+  claim @stretches.size == old @stretches.size + 1
+  claim every i, stretch in old @stretches { identical(@stretches[i], stretch) }
+  claim extends(@pieces, old @pieces)
+  claim @stretches.last() is some(added)
+    and added.shows(run, spacing)
+    and added.has_repeats(pattern, @pieces)
+    and added.spans[0].piece == ends.0
+    and added.spans[added.spans.size - 1].piece == ends.1
+
   var spans = List<Span>(), at = run.from
   for index, ticks in spacing.lengths {
+    invariant spans.size == index and identical(@stretches, old @stretches)
+    invariant extends(@pieces, old @pieces)
+    invariant every i, span in spans { identical(span.length, in_units(spacing.lengths[i])) }
+    invariant index == 0 or spans[0].piece == ends.0
+    invariant index < spacing.lengths.size or spans[index - 1].piece == ends.1
+    invariant every i in 1..min(index, spacing.lengths.size - 1) {
+      spans[i].is_part(i, pattern, @pieces)
+    }
+
     piece: Int? = if index == 0 {
       ends.0
     } else if index == spacing.lengths.size - 1 {
@@ -158,6 +198,9 @@ fn Layout.add(edit self, take piece: Piece) -> Int {
 }
 
 fn piece_along(track: Track, from: Int, ticks: Int, motif: Motif) -> Piece {
+  claim result.role == :repeat and result.is_a(motif)
+  claim motif.is_rigid or identical(result.length, in_units(ticks))
+
   Piece {
     name: motif.name,
     role: :repeat,
@@ -170,6 +213,9 @@ fn piece_along(track: Track, from: Int, ticks: Int, motif: Motif) -> Piece {
 
 // Returns the index of the anchor's piece, if it has one.
 fn Layout.add_anchor(edit self, anchor: Anchor, arms: [Arm], pattern: Pattern) -> Int? {
+  claim is_drawn_as(anchor, result, @pieces)
+  claim extends(@pieces, old @pieces) and identical(@stretches, old @stretches)
+
   motif = anchor.motif else {
     role: Role = if anchor.site == :end { :end } else { :junction(arms.map(arm => arm.angle)) }
     @dropped.push(Dropped { role, position: arms[0].line[0] })
@@ -227,6 +273,8 @@ fn piece_through(motif: Motif, incoming: Arm, outgoing: Arm) -> Piece {
 // leave a notch. The piece points along the second of them, so on a T it lies along the bar, with
 // the stem at 90 degrees more.
 fn junction_piece(motif: Motif, arms: [Arm]) -> Piece {
+  claim result.role is :junction(_) and result.is_a(motif)
+
   var around = arms.sorted_by(arm => arm.angle)
   openings = List.filled_by(around.size, i => {
     (around[i].angle - around[(i - 1).floor_mod(around.size)].angle).floor_mod(360.0)
@@ -239,4 +287,73 @@ fn junction_piece(motif: Motif, arms: [Arm]) -> Piece {
   piece.angle = ordered[0].angle
   for arm in ordered[1..ordered.size - 1] { piece.lines.push(arm.line) }
   piece
+}
+
+// The claims above are written in these terms, which are never compiled.
+
+// Each of the plan's runs has a stretch, whose lengths keep the rules of spacing, and whose pieces
+// are the pattern's.
+internal spec fn Layout.follows(self, plan: Plan, pattern: Pattern, rhythm: Rhythm) -> Bool {
+  @stretches.size == plan.runs.size and every i, run in plan.runs {
+    stretch = @stretches[i]
+    stretch.has_repeats(pattern, @pieces)
+      and stretch.joins(plan, run, @pieces)
+      and any spacing: Spacing {
+        stretch.shows(run, spacing) and rhythm.accepts(plan.caps(run), run.to - run.from, spacing)
+      }
+  }
+}
+
+// Its numbers are the spacing's, in the caller's units.
+spec fn Stretch.shows(self, run: Run, spacing: Spacing) -> Bool {
+  identical(@length, in_units(run.to - run.from))
+    and @repeats == spacing.repeats
+    and @problem == spacing.problem
+    and @spans.size == spacing.lengths.size
+    and every i, span in @spans { identical(span.length, in_units(spacing.lengths[i])) }
+}
+
+// Between the pieces at its ends, it has the pattern's gaps and motifs in order.
+spec fn Stretch.has_repeats(self, pattern: Pattern, pieces: [Piece]) -> Bool {
+  every i in 1..@spans.size - 1 { @spans[i].is_part(i, pattern, pieces) }
+}
+
+spec fn Span.is_part(self, index: Int, pattern: Pattern, pieces: [Piece]) -> Bool {
+  if index % 2 == 1 { return @piece is none }
+
+  at = @piece else return false
+  piece = pieces.get(at) else return false
+  step = pattern.step_at(index / 2) else return false
+  piece.role == :repeat
+    and piece.is_a(step.motif)
+    and (step.motif.is_rigid or identical(piece.length, @length))
+}
+
+// Its first and last spans belong to the pieces of the run's anchors.
+spec fn Stretch.joins(self, plan: Plan, run: Run, pieces: [Piece]) -> Bool {
+  plan.has_anchors_of(run)
+    and @spans.size >= 3
+    and is_drawn_as(plan.anchors[run.first], @spans[0].piece, pieces)
+    and is_drawn_as(plan.anchors[run.last], @spans[@spans.size - 1].piece, pieces)
+}
+
+spec fn is_drawn_as(anchor: Anchor, index: Int?, pieces: [Piece]) -> Bool {
+  motif = anchor.motif else return index is none
+  at = index else return false
+  piece = pieces.get(at) else return false
+  piece.is_a(motif) and match anchor.site {
+    :end => piece.role is :end
+    :junction => piece.role is :junction(_)
+    :corner(corner) => piece.role is :corner(turn) and identical(turn, corner.turn)
+    :seam => piece.role is :repeat
+  }
+}
+
+// It has the motif's name, and if that's rigid, its length too.
+spec fn Piece.is_a(self, motif: Motif) -> Bool {
+  @name == motif.name and (not motif.is_rigid or identical(@length, motif.length))
+}
+
+spec fn extends(pieces: [Piece], earlier: [Piece]) -> Bool {
+  earlier.size <= pieces.size and every i, piece in earlier { identical(pieces[i], piece) }
 }

@@ -130,3 +130,8 @@ spec fn Step.has_slots(self, piece: Slot, gap: Slot) -> Bool {
 internal spec fn Motif.kind(self) -> Kind {
   if @is_rigid { :rigid } else { :elastic }
 }
+
+// The steps go on from one repeat to the next.
+internal spec fn Pattern.step_at(self, index: Int) -> Step? {
+  if @repeat.is_empty() { none } else { @repeat.get(index % @repeat.size) }
+}

@@ -128,3 +128,7 @@ fn Plan.add_stop(edit self, at: Int, site: Site, pattern: Pattern) -> Stop {
   @anchors.push(anchor_at(site, pattern))
   Stop { at, anchor: @anchors.size - 1 }
 }
+
+pub spec fn Plan.has_anchors_of(self, run: Run) -> Bool {
+  0 <= run.first < @anchors.size and 0 <= run.last < @anchors.size
+}
