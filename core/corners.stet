@@ -18,15 +18,24 @@ const least_share = 0.6
 
 // Returns the corners in order along the track.
 pub fn find(track: Track, rule: Rule) -> List<Corner> {
+  claim lie_along(result, track)
+
   first = if track.is_loop { 0 } else { 1 }
   vertices = track.distances[first..track.distances.size - 1]
   bends = vertices.filter_map(at => bend_at(track, at, rule))
-  lap: Ticks? = if track.is_loop { track.length() } else { none }
+  lap = lap_of(track)
+  prove are_in_order(bends, lap)
+  prove lie_along(bends, track)
 
   // The vertices around a corner seem to bend too, so only the sharpest in each group counts. That
   // comes before the test for a curve, which the two shoulders of a short arc would pass.
   var peaks = List<Corner>()
   for index, bend in bends {
+    invariant lie_along(peaks, track)
+    invariant every peak in peaks {
+      peak.at < track.length() and every i in index..bends.size { peak.at < bends[i].at }
+    }
+
     if is_peak(bends, index, rule.reach, lap) and not is_curve(track, bend, rule) {
       peaks.push(bend)
     }
@@ -35,8 +44,14 @@ pub fn find(track: Track, rule: Rule) -> List<Corner> {
   thin_out(peaks, rule.reach, lap)
 }
 
+pub fn lap_of(track: Track) -> Ticks? {
+  if track.is_loop { track.length() } else { none }
+}
+
 // Returns what the corner at a vertex would be, if the track turns enough there.
 fn bend_at(track: Track, at: Ticks, rule: Rule) -> Corner? {
+  claim if result is some(bend) { bend.at == at }
+
   reach = reach_at(track, at, rule)
   turn = turn_at(track, at, reach)
   if thousandths(turn.abs()) < thousandths(rule.min_turn) { return none }
@@ -78,31 +93,119 @@ fn thousandths(degrees: F64) -> Int {
 }
 
 // Keeps corners that are at least `spacing` apart, and drops one only for a corner that's as sharp
-// or sharper. They have to be in order. `lap` is the track's length, if it's a loop.
+// or sharper. `lap` is the track's length, if it's a loop.
 pub fn thin_out(corners: [Corner], spacing: Int, lap: Ticks?) -> List<Corner> {
-  var is_dropped = List.filled(corners.size, false)
-  for index in sharpest_first(corners, lap) {
-    if is_dropped[index] { continue }
-    for way in [-1, 1] {
-      var steps = 1
-      while distance_to(corners, index, way * steps, lap) is some(apart) and apart < spacing {
-        is_dropped[(index + way * steps).floor_mod(corners.size)] = true
-        steps += 1
-      }
+  proved require are_in_order(corners, lap)
+
+  claim are_in_order(result, lap)
+  claim every kept in result { is_among(kept, corners) }
+  claim every j, kept in result {
+    every i in 0..j { gap(result[i].at, kept.at, lap) >= spacing }
+  }
+
+  claim every corner in corners {
+    any kept in result {
+      identical(kept, corner) or kept.displaces(corner, spacing, lap)
     }
   }
 
+  is_dropped = choose_dropped(corners, spacing, lap)
   var kept = List<Corner>()
   for index, corner in corners {
+    invariant are_in_order(kept, lap)
+    invariant every one in kept {
+      any i in 0..index { not is_dropped[i] and identical(one, corners[i]) }
+    }
+
+    invariant every i in 0..index { is_dropped[i] or is_among(corners[i], kept) }
+
     if not is_dropped[index] { kept.push(corner) }
   }
 
   kept
 }
 
+fn choose_dropped(corners: [Corner], spacing: Int, lap: Ticks?) -> List<Bool> {
+  proved require are_in_order(corners, lap)
+
+  claim result.size == corners.size
+  claim every i, a in corners {
+    every j, b in corners {
+      i == j or result[i] or result[j] or gap(a.at, b.at, lap) >= spacing
+    }
+  }
+
+  claim every j, corner in corners {
+    not result[j]
+      or any i, kept in corners { not result[i] and kept.displaces(corner, spacing, lap) }
+  }
+
+  order = sharpest_first(corners, lap)
+  var is_dropped = List.filled(corners.size, false)
+  for turn, index in order {
+    invariant is_dropped.size == corners.size
+    invariant every t in 0..turn {
+      i = order[t]
+      every j, b in corners {
+        i == j or is_dropped[i] or is_dropped[j] or gap(corners[i].at, b.at, lap) >= spacing
+      }
+    }
+
+    invariant every j, corner in corners {
+      not is_dropped[j] or any t in 0..turn {
+        not is_dropped[order[t]] and corners[order[t]].displaces(corner, spacing, lap)
+      }
+    }
+
+    if is_dropped[index] { continue }
+    drop_near(edit is_dropped, corners, index, -1, spacing, lap)
+    drop_near(edit is_dropped, corners, index, 1, spacing, lap)
+  }
+
+  is_dropped
+}
+
+// Drops the corners that are less than `spacing` from one of them, going one way.
+fn drop_near(
+  edit is_dropped: [Bool],
+  corners: [Corner],
+  index: Int,
+  way: Int,
+  spacing: Int,
+  lap: Ticks?,
+) {
+  proved require are_in_order(corners, lap) and is_dropped.size == corners.size
+  proved require 0 <= index < corners.size and (way == 1 or way == -1)
+
+  claim every j, corner in corners {
+    is_dropped[j]
+      == ((old is_dropped)[j] or comes_within(corners[index].at, corner.at, way, spacing, lap))
+  }
+
+  var steps = 1
+  while distance_to(corners, index, way * steps, lap) is some(apart) and apart < spacing {
+    invariant steps >= 1
+    invariant every j, corner in corners {
+      ahead = if way == 1 { j - index } else { index - j }
+      is_passed = 0 < ahead < steps or (ahead < 0 and ahead + corners.size < steps)
+      is_dropped[j] == ((old is_dropped)[j] or is_passed)
+        and (not is_passed or comes_within(corners[index].at, corner.at, way, spacing, lap))
+    }
+
+    is_dropped[(index + way * steps).floor_mod(corners.size)] = true
+    steps += 1
+  }
+}
+
 // Of two equal corners, the one beside the longer side comes first. That keeps the border of a
 // symmetrical shape, such as a rectangle with cut corners, symmetrical too.
 fn sharpest_first(corners: [Corner], lap: Ticks?) -> List<Int> {
+  claim every index in result { 0 <= index < corners.size }
+  claim every index in 0..corners.size { result.has(index) }
+  claim every j, later in result {
+    every i in 0..j { corners[result[i]].sharpness >= corners[later].sharpness }
+  }
+
   ranks = List.filled_by(corners.size, index => {
     sides = [-1, 1].filter_map(way => distance_to(corners, index, way, lap))
     (-corners[index].sharpness, -(sides.max() else 0), index)
@@ -118,4 +221,38 @@ fn distance_to(corners: [Corner], index: Int, steps: Int, lap: Ticks?) -> Int? {
   if 0 <= other < corners.size { return (corners[other].at - corners[index].at).abs() }
   if steps.abs() >= corners.size { return none }
   (try lap) - (corners[other.floor_mod(corners.size)].at - corners[index].at).abs()
+}
+
+// The claims above are written in these terms, which are never compiled.
+
+pub spec fn are_in_order(corners: [Corner], lap: Ticks?) -> Bool {
+  every j, corner in corners {
+    corner.at < (lap else corner.at + 1) and every i in 0..j { corners[i].at < corner.at }
+  }
+}
+
+// They're in order, and none is at an open track's end.
+pub spec fn lie_along(corners: [Corner], track: Track) -> Bool {
+  are_in_order(corners, lap_of(track)) and every corner in corners {
+    corner.at < track.length() and (track.is_loop or corner.at > 0)
+  }
+}
+
+pub spec fn is_among(corner: Corner, corners: [Corner]) -> Bool {
+  any other in corners { identical(other, corner) }
+}
+
+// The distance between two places on a track, by the shorter way if it's a loop.
+pub spec fn gap(a: Int, b: Int, lap: Ticks?) -> Int {
+  direct = (a - b).abs()
+  if lap is some(length) { min(direct, length - direct) } else { direct }
+}
+
+pub spec fn Corner.displaces(self, other: Corner, spacing: Int, lap: Ticks?) -> Bool {
+  @at != other.at and gap(@at, other.at, lap) < spacing and @sharpness >= other.sharpness
+}
+
+spec fn comes_within(from: Int, to: Int, way: Int, spacing: Int, lap: Ticks?) -> Bool {
+  ahead = if way == 1 { to - from } else { from - to }
+  0 < ahead < spacing or (ahead < 0 and lap is some(length) and ahead + length < spacing)
 }

@@ -10,7 +10,7 @@ pub data Node { position: Point, arms: Int }
 
 // `ends` are the indexes of the nodes where it starts and stops. A loop that meets nothing has
 // none.
-pub data Chain { track: Track, ends: (Int, Int)? }
+pub data Chain { track: Track, ends: (Int, Int)? } where track.is_loop == (ends is none)
 
 pub data Network { nodes: List<Node>, chains: List<Chain> }
 

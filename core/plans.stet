@@ -1,6 +1,6 @@
 // Decides where the pattern is pinned to the paths, and so where each stretch starts and stops.
 
-import ./corners { Corner, Rule }
+import ./corners { Corner, Rule, gap, is_among, lap_of, lie_along }
 import ./network { Chain, Network, Node }
 import ./patterns { Motif, Pattern }
 import ./spacing { Caps, Rhythm, Slot }
@@ -91,7 +91,32 @@ fn Plan.corners_with_room(
   pattern: Pattern,
   rhythm: Rhythm,
 ) -> List<Corner> {
-  cap = (pattern.corner else pattern.repeat[0].motif).half_slot()
+  proved require lie_along(found, chain.track)
+
+  spec half = corner_cap(pattern)
+
+  claim lie_along(result, chain.track) and every kept in result { is_among(kept, found) }
+
+  // The corners that are kept have room on every side.
+  claim every j, kept in result {
+    every i in 0..j {
+      has_room(rhythm, half, half, gap(result[i].at, kept.at, lap_of(chain.track)))
+    }
+  }
+
+  claim every kept in result { @leaves_room(chain, kept.at, half, rhythm) }
+
+  // Each of the others hasn't.
+  claim every corner in found {
+    is_among(corner, result)
+      or not @leaves_room(chain, corner.at, half, rhythm)
+      or any kept in result {
+        kept.at != corner.at
+          and not has_room(rhythm, half, half, gap(kept.at, corner.at, lap_of(chain.track)))
+      }
+  }
+
+  cap = corner_cap(pattern)
   spacing = rhythm.shortest(Caps { lead: cap, tail: cap })
   length = chain.track.length()
   (first, last) = chain.ends else {
@@ -101,6 +126,10 @@ fn Plan.corners_with_room(
   from = rhythm.shortest(Caps { lead: @anchors[first].cap, tail: cap })
   to = length - rhythm.shortest(Caps { lead: cap, tail: @anchors[last].cap })
   corners.thin_out(found.filter(corner => from <= corner.at <= to), spacing, none)
+}
+
+fn corner_cap(pattern: Pattern) -> Slot {
+  (pattern.corner else pattern.repeat[0].motif).half_slot()
 }
 
 data Stop { at: Int, anchor: Int }
@@ -131,4 +160,19 @@ fn Plan.add_stop(edit self, at: Int, site: Site, pattern: Pattern) -> Stop {
 
 pub spec fn Plan.has_anchors_of(self, run: Run) -> Bool {
   0 <= run.first < @anchors.size and 0 <= run.last < @anchors.size
+}
+
+// Whether one repeat fits within the limits between two caps.
+spec fn has_room(rhythm: Rhythm, lead: Slot, tail: Slot, length: Int) -> Bool {
+  rhythm.can_squeeze(Caps { lead, tail }, 1, length)
+}
+
+// Whether a repeat fits between a corner and each end of its chain, or around it if it's a loop.
+spec fn Plan.leaves_room(self, chain: Chain, at: Int, cap: Slot, rhythm: Rhythm) -> Bool {
+  length = chain.track.length()
+  (first, last) = chain.ends else return has_room(rhythm, cap, cap, length)
+  @anchors.get(first) is some(start)
+    and @anchors.get(last) is some(end)
+    and has_room(rhythm, start.cap, cap, at)
+    and has_room(rhythm, cap, end.cap, length - at)
 }

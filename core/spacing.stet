@@ -128,6 +128,8 @@ pub fn Rhythm.length(self) -> Int { @repeat.sum(slot => slot.length) }
 
 // The length of one repeat between these caps, when it's squeezed as far as the limits allow.
 pub fn Rhythm.shortest(self, caps: Caps) -> Int {
+  claim @is_least_room(caps, result)
+
   budget = @budget(caps, 0, 1)
   squeezed = (i128(budget.asked) * @limits.min_scale + full_scale - 1) / full_scale
   Int(squeezed) - budget.room
@@ -308,7 +310,12 @@ spec fn Rhythm.elastic_total(self, caps: Caps, repeats: Int) -> Int {
     + repeats * @repeat.sum(slot => slot.elastic_length())
 }
 
-spec fn Rhythm.can_squeeze(self, caps: Caps, repeats: Int, length: Int) -> Bool {
+// Whether a stretch of this length can hold one repeat within the limits, and a shorter one can't.
+pub spec fn Rhythm.is_least_room(self, caps: Caps, length: Int) -> Bool {
+  @can_squeeze(caps, 1, length) and not @can_squeeze(caps, 1, length - 1)
+}
+
+pub spec fn Rhythm.can_squeeze(self, caps: Caps, repeats: Int, length: Int) -> Bool {
   (length - @rigid_total(caps, repeats)) * full_scale
     >= @elastic_total(caps, repeats) * @limits.min_scale
 }

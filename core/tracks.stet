@@ -10,12 +10,21 @@ pub type Track {
   pub readonly distances: List<Ticks>,
   pub readonly is_loop: Bool,
 } where points.size == distances.size and points.size >= 2
+  claim @distances[0] == 0
+  claim every j, further in @distances {
+    every i in 0..j { @distances[i] < further }
+  }
 
 // Returns none if the points are too long a run to measure. Neighbors have to be at least
 // units.smallest_length apart.
 pub fn Track.through(take points: List<Point>, is_loop: Bool) -> Track? {
   var distances: List<Ticks> = [0], total = 0.0
   for i in 1..points.size {
+    invariant distances.size == i and distances[0] == 0
+    invariant every j, further in distances {
+      every k in 0..j { distances[k] < further }
+    }
+
     total += distance(points[i - 1], points[i])
     if total > units.longest_run { return none }
 
