@@ -4,6 +4,7 @@ import ./corners { Corner, Rule, gap, is_among, lap_of, lie_along }
 import ./network { Chain, Network, Node }
 import ./patterns { Motif, Pattern }
 import ./spacing { Caps, Rhythm, Slot }
+import ./units
 
 // A place where stretches meet or stop. A seam pins a loop that has no corners.
 pub type Site = end | junction | corner(Corner) | seam
@@ -21,19 +22,111 @@ pub data DroppedCorner { chain: Int, corner: Corner }
 pub data Plan { anchors: List<Anchor>, runs: List<Run>, dropped: List<DroppedCorner> }
 
 pub fn Plan.of(network: Network, pattern: Pattern, rhythm: Rhythm, rule: Rule) -> Plan {
+  claim result.is_sound(network, pattern, rhythm, rule)
+
   var plan = Plan { anchors: node_anchors(network, pattern), runs: [], dropped: [] }
   for index, chain in network.chains {
-    found = corners.find(chain.track, rule)
-    kept = plan.corners_with_room(chain, found, pattern, rhythm)
-    kept_at = Set.of(kept.map(corner => corner.at))
-    for corner in found {
-      if not kept_at.has(corner.at) { plan.dropped.push(DroppedCorner { chain: index, corner }) }
+    invariant plan.anchors.size >= network.nodes.size
+    invariant every i in 0..network.nodes.size { plan.anchors[i].site is :end | :junction }
+    invariant every anchor in plan.anchors { anchor.suits(pattern) }
+    invariant every run in plan.runs { run.chain < index and plan.has_room_for(run, rhythm) }
+    invariant every dropped in plan.dropped {
+      0 <= dropped.chain < index
+        and plan.has_no_room_for(dropped, network.chains[dropped.chain], pattern, rhythm)
     }
 
-    plan.add_runs(index, chain, kept, pattern)
+    invariant every i in 0..index { plan.length_of(i) == network.chains[i].track.length() }
+    invariant every i in 0..index {
+      corners.find(network.chains[i].track, rule) returns _
+        and plan.accounts_for(corners.find(network.chains[i].track, rule), i)
+    }
+
+    plan.add_chain(index, chain, corners.find(chain.track, rule), pattern, rhythm)
   }
 
   plan
+}
+
+fn Plan.add_chain(
+  edit self,
+  index: Int,
+  chain: Chain,
+  found: [Corner],
+  pattern: Pattern,
+  rhythm: Rhythm,
+) {
+  proved require lie_along(found, chain.track) and @has_nodes_of(chain)
+
+  claim @adds_to(old self, index, pattern)
+  claim every i in (old @runs).size..@runs.size { @has_room_for(@runs[i], rhythm) }
+  claim @runs[(old @runs).size..].sum(run => run.to - run.from) == chain.track.length()
+  claim every i in (old @dropped).size..@dropped.size {
+    @dropped[i].chain == index and @has_no_room_for(@dropped[i], chain, pattern, rhythm)
+  }
+
+  claim @accounts_for(found, index)
+
+  kept = @corners_with_room(chain, found, pattern, rhythm)
+  dropped = dropped_from(found, kept, index)
+  stops = @add_stops(chain, kept, pattern)
+  runs = runs_between(stops, index)
+
+  spec half = corner_cap(pattern)
+  spec first_kept = if chain.ends is none { 0 } else { 1 }
+  prove @has_nodes_of(chain)
+  prove every corner in found {
+    @leaves_room(chain, corner.at, half, rhythm)
+      == (old self).leaves_room(chain, corner.at, half, rhythm)
+  }
+
+  prove every corner in kept { @leaves_room(chain, corner.at, half, rhythm) }
+  prove every i, corner in kept {
+    runs[first_kept + i].from == corner.at
+      and @anchors.get(runs[first_kept + i].first) is some(anchor)
+      and anchor.is_at(corner)
+      and anchor.cap == half
+  }
+
+  prove every i in 1..kept.size { @has_room_for(runs[first_kept + i - 1], rhythm) }
+  prove kept.is_empty() or chain.ends is none or @has_room_for(runs[0], rhythm)
+  prove @has_room_for(runs[runs.size - 1], rhythm) by {
+    cases chain.ends is none
+    cases kept.size > 1
+  }
+
+  prove every run in runs { @has_room_for(run, rhythm) }
+
+  @runs.extend(runs)
+  @dropped.extend(dropped)
+  prove every i in 0..kept.size {
+    @runs[(old @runs).size + first_kept + i] == runs[first_kept + i]
+  }
+
+  prove every one in dropped { @has_no_room_for(one, chain, pattern, rhythm) } by {
+    if_kept = Anchor {
+      site: :corner(one.corner),
+      motif: pattern.corner else pattern.repeat[0].motif,
+      cap: half,
+    }
+
+    prove if_kept.is_at(one.corner) and if_kept.suits(pattern)
+  }
+}
+
+fn dropped_from(found: [Corner], kept: [Corner], chain: Int) -> List<DroppedCorner> {
+  claim every dropped in result {
+    dropped.chain == chain
+      and is_among(dropped.corner, found)
+      and every corner in kept { corner.at != dropped.corner.at }
+  }
+
+  claim every corner in found {
+    (any one in kept { one.at == corner.at })
+      or any dropped in result { identical(dropped, DroppedCorner { chain, corner }) }
+  }
+
+  kept_at = Set.of(kept.map(corner => corner.at))
+  found.filter(corner => not kept_at.has(corner.at)).map(corner => DroppedCorner { chain, corner })
 }
 
 pub fn Plan.caps(self, run: Run) -> Caps {
@@ -41,6 +134,8 @@ pub fn Plan.caps(self, run: Run) -> Caps {
 }
 
 fn anchor_at(site: Site, pattern: Pattern) -> Anchor {
+  claim identical(result.site, site) and result.suits(pattern) and result.motif is not none
+
   special = match site {
     :end => pattern.end
     :junction => pattern.junction
@@ -57,6 +152,12 @@ fn anchor_at(site: Site, pattern: Pattern) -> Anchor {
 // Ends and junctions can't be merged away as corners can. So where two are so close that their
 // ornaments would overlap, the one with fewer arms leaves its place blank.
 fn node_anchors(network: Network, pattern: Pattern) -> List<Anchor> {
+  claim result.size == network.nodes.size
+  claim every anchor in result { anchor.site is :end | :junction and anchor.suits(pattern) }
+  claim every chain in network.chains {
+    if chain.ends is some((first, last)) { 0 <= first < result.size and 0 <= last < result.size }
+  }
+
   var anchors = network.nodes.map(node => {
     anchor_at(if node.arms == 1 { :end } else { :junction }, pattern)
   })
@@ -134,28 +235,197 @@ fn corner_cap(pattern: Pattern) -> Slot {
 
 data Stop { at: Int, anchor: Int }
 
-fn Plan.add_runs(edit self, index: Int, chain: Chain, kept: [Corner], pattern: Pattern) {
-  var stops = List<Stop>()
-  for corner in kept { stops.push(@add_stop(corner.at, :corner(corner), pattern)) }
+// Gives each kept corner an anchor, and returns all the stops along the chain. A loop's last stop
+// is its first, a lap later.
+fn Plan.add_stops(edit self, chain: Chain, kept: [Corner], pattern: Pattern) -> List<Stop> {
+  spec first_kept = if chain.ends is none { 0 } else { 1 }
+  spec length = chain.track.length()
 
-  length = chain.track.length()
+  claim @adds_to(old self, 0, pattern)
+    and identical(@runs, old @runs)
+    and identical(@dropped, old @dropped)
+  claim every i, corner in kept {
+    stop = result[first_kept + i]
+    stop.at == corner.at
+      and @anchors.get(stop.anchor) is some(anchor)
+      and anchor.is_at(corner)
+      and anchor.cap == corner_cap(pattern)
+  }
+
+  claim if chain.ends is some((first, last)) {
+    result.size == kept.size + 2
+      and result[0] == Stop { at: 0, anchor: first }
+      and result[result.size - 1] == Stop { at: length, anchor: last }
+  } else {
+    result.size == max(kept.size, 1) + 1
+      and result[result.size - 1].at == result[0].at + length
+      and result[result.size - 1].anchor == result[0].anchor
+      and (kept.size > 0 or (@anchors.get(result[0].anchor) is some(seam) and seam.site is :seam))
+  }
+
+  var stops = List<Stop>()
+  for at, corner in kept {
+    invariant stops.size == at
+    invariant @adds_to(old self, 0, pattern)
+      and identical(@runs, old @runs)
+      and identical(@dropped, old @dropped)
+    invariant every i, stop in stops {
+      stop.at == kept[i].at
+        and @anchors.get(stop.anchor) is some(anchor)
+        and anchor.is_at(kept[i])
+        and anchor.cap == corner_cap(pattern)
+    }
+
+    stops.push(@add_stop(corner.at, :corner(corner), pattern))
+  }
+
   if chain.ends is some((first, last)) {
     stops.insert(0, Stop { at: 0, anchor: first })
-    stops.push(Stop { at: length, anchor: last })
+    stops.push(Stop { at: chain.track.length(), anchor: last })
   } else {
     if stops.is_empty() { stops.push(@add_stop(0, :seam, pattern)) }
-    stops.push(Stop { at: stops[0].at + length, anchor: stops[0].anchor })
+    stops.push(Stop { at: stops[0].at + chain.track.length(), anchor: stops[0].anchor })
   }
 
-  for i in 1..stops.size {
-    (from, to) = (stops[i - 1], stops[i])
-    @runs.push(Run { chain: index, from: from.at, to: to.at, first: from.anchor, last: to.anchor })
+  stops
+}
+
+fn runs_between(stops: [Stop], chain: Int) -> List<Run> {
+  require stops.size >= 2
+
+  claim result.size == stops.size - 1
+  claim every i, run in result {
+    (from, to) = (stops[i], stops[i + 1])
+    run == Run { chain, from: from.at, to: to.at, first: from.anchor, last: to.anchor }
   }
+
+  claim result.sum(run => run.to - run.from) == stops[stops.size - 1].at - stops[0].at
+
+  var runs = List<Run>()
+  for i in 1..stops.size {
+    invariant runs.sum(run => run.to - run.from) == stops[i - 1].at - stops[0].at
+
+    (from, to) = (stops[i - 1], stops[i])
+    runs.push(Run { chain, from: from.at, to: to.at, first: from.anchor, last: to.anchor })
+  }
+
+  runs
 }
 
 fn Plan.add_stop(edit self, at: Int, site: Site, pattern: Pattern) -> Stop {
   @anchors.push(anchor_at(site, pattern))
   Stop { at, anchor: @anchors.size - 1 }
+}
+
+// The claims above are written in these terms, which are never compiled.
+
+// Everything that's promised of a plan.
+pub spec fn Plan.is_sound(
+  self,
+  network: Network,
+  pattern: Pattern,
+  rhythm: Rhythm,
+  rule: Rule,
+) -> Bool {
+  (every anchor in @anchors { anchor.suits(pattern) })
+    and (every run in @runs { @has_room_for(run, rhythm) })
+    and (every dropped in @dropped {
+      network.chains.get(dropped.chain) is some(chain)
+        and @has_no_room_for(dropped, chain, pattern, rhythm)
+    })
+    and every index, chain in network.chains {
+      @length_of(index) == chain.track.length()
+        and corners.find(chain.track, rule) returns _
+        and @accounts_for(corners.find(chain.track, rule), index)
+    }
+}
+
+// It has the motif that the pattern gives its site. Only an end or a junction may be left blank.
+spec fn Anchor.suits(self, pattern: Pattern) -> Bool {
+  wanted = match @site {
+    :end => pattern.end
+    :junction => pattern.junction
+    :corner(_) => pattern.corner
+    :seam => none
+  }
+
+  chosen = if wanted is none { pattern.repeat.first().map(step => step.motif) } else { wanted }
+  motif = chosen else return false
+  whole = if @site is :end { @cap.length } else { 2 * @cap.length }
+  units.is_rounded(whole, motif.length) and match @motif {
+    some(own) => identical(own, motif) and @cap.kind == motif.kind()
+    none => @site is :end | :junction and @cap.kind == :gap
+  }
+}
+
+spec fn Anchor.is_at(self, corner: Corner) -> Bool {
+  @site is :corner(own) and identical(own, corner)
+}
+
+// A run that starts or stops at a corner can hold a repeat.
+spec fn Plan.has_room_for(self, run: Run, rhythm: Rhythm) -> Bool {
+  first = @anchors.get(run.first) else return false
+  last = @anchors.get(run.last) else return false
+  (first.site is not :corner(_) and last.site is not :corner(_))
+    or has_room(rhythm, first.cap, last.cap, run.to - run.from)
+}
+
+// If the corner were kept, a repeat wouldn't fit between it and some end, junction or kept corner
+// of its chain, or around the chain if that's a loop.
+spec fn Plan.has_no_room_for(
+  self,
+  dropped: DroppedCorner,
+  chain: Chain,
+  pattern: Pattern,
+  rhythm: Rhythm,
+) -> Bool {
+  at = dropped.corner.at
+  any if_kept: Anchor {
+    if_kept.is_at(dropped.corner)
+      and if_kept.suits(pattern)
+      and (not @leaves_room(chain, at, if_kept.cap, rhythm) or any run in @runs {
+        run.chain == dropped.chain
+          and run.from != at
+          and @anchors.get(run.first) is some(kept)
+          and kept.site is :corner(_)
+          and not has_room(rhythm, kept.cap, if_kept.cap, gap(run.from, at, lap_of(chain.track)))
+      })
+      and @has_nodes_of(chain)
+  }
+}
+
+// Each corner that was found on a chain starts one of its runs, or else is listed as dropped.
+spec fn Plan.accounts_for(self, found: [Corner], chain: Int) -> Bool {
+  every corner in found {
+    (any dropped in @dropped { dropped.chain == chain and identical(dropped.corner, corner) })
+      or any run in @runs {
+        run.chain == chain
+          and run.from == corner.at
+          and @anchors.get(run.first) is some(anchor)
+          and anchor.is_at(corner)
+      }
+  }
+}
+
+spec fn Plan.length_of(self, chain: Int) -> Int {
+  @runs.sum(run => if run.chain == chain { run.to - run.from } else { 0 })
+}
+
+spec fn Plan.has_nodes_of(self, chain: Chain) -> Bool {
+  (first, last) = chain.ends else return true
+  [first, last].all(node => @anchors.get(node) is some(anchor) and anchor.site is :end | :junction)
+}
+
+// It has all that an earlier plan had, and its new runs are on this chain.
+spec fn Plan.adds_to(self, earlier: Plan, chain: Int, pattern: Pattern) -> Bool {
+  @anchors.size >= earlier.anchors.size
+    and @runs.size >= earlier.runs.size
+    and @dropped.size >= earlier.dropped.size
+    and identical(@anchors[..earlier.anchors.size], earlier.anchors)
+    and @runs[..earlier.runs.size] == earlier.runs
+    and identical(@dropped[..earlier.dropped.size], earlier.dropped)
+    and (every i in earlier.anchors.size..@anchors.size { @anchors[i].suits(pattern) })
+    and every i in earlier.runs.size..@runs.size { @runs[i].chain == chain }
 }
 
 pub spec fn Plan.has_anchors_of(self, run: Run) -> Bool {
