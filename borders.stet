@@ -80,6 +80,37 @@ Refusal is Shown {
 // is still filled, and is listed by the layout's `problems`.
 pub fn fit(paths: [Contour], pattern: Pattern, options: Options = Options {}) -> Layout
     fails Refusal {
+  // Rules 1 to 5 in NOTES.md hold, for the chains and corners that the geometry finds.
+  claim if survey(paths, pattern, options) returns found {
+    succeeds and patterns.is_rhythm_of(found.rhythm, pattern) and any plan: Plan {
+      plan.is_sound(found.network, pattern, found.rhythm, found.rule)
+        and layouts.follows(result, plan, pattern, found.rhythm)
+    }
+  } else {
+    fails
+  }
+
+  // Whatever the plan was, no ornament is resized, and no corner is left beside a stub.
+  claim if succeeds {
+    every piece in result.pieces { layouts.is_from(piece, pattern) }
+  }
+
+  claim if succeeds {
+    every stretch in result.stretches {
+      stretch.repeats > 0 or not layouts.meets_corner(stretch, result.pieces)
+    }
+  }
+
+  Survey { network, rhythm, rule } = survey(paths, pattern, options)
+  layouts.lay_out(network, Plan.of(network, pattern, rhythm, rule), pattern, rhythm)
+}
+
+// The caller's input, once it's been checked and its paths have been joined and measured.
+data Survey { network: Network, rhythm: spacing.Rhythm, rule: corners.Rule }
+
+fn survey(paths: [Contour], pattern: Pattern, options: Options) -> Survey fails Refusal {
+  claim if succeeds { patterns.is_rhythm_of(result.rhythm, pattern) }
+
   rhythm = patterns.rhythm_of(pattern) catch reason { fail Refusal.bad_pattern(reason) }
   repeat = units.from_ticks(rhythm.length())
   tolerance = length_or(options.tolerance, min(0.01, repeat / 1000.0)) else fail :bad_tolerance
@@ -95,7 +126,7 @@ pub fn fit(paths: [Contour], pattern: Pattern, options: Options = Options {}) ->
   contacts.tighten(edit drawing, tolerance, reach)
   network = Network.of(drawing) else fail :too_long
   rule = corners.Rule { min_turn: options.corner_angle, reach: units.to_ticks(reach) }
-  layouts.lay_out(network, Plan.of(network, pattern, rhythm, rule), pattern, rhythm)
+  Survey { network, rhythm, rule }
 }
 
 // Returns none if the caller gave a length that's out of range.

@@ -69,7 +69,10 @@ pub fn Layout.problems(self) -> List<Stretch> {
 data Arm { line: List<Point>, angle: F64, ticks: Int, middle: Point, starts_stretch: Bool }
 
 pub fn lay_out(network: Network, plan: Plan, pattern: Pattern, rhythm: Rhythm) -> Layout {
-  claim result.follows(plan, pattern, rhythm)
+  proved require every anchor in plan.anchors { anchor.suits(pattern) }
+
+  claim follows(result, plan, pattern, rhythm)
+  claim every piece in result.pieces { is_from(piece, pattern) }
 
   spacings = plan.runs.map(run => rhythm.space(plan.caps(run), run.to - run.from))
   var arms = List.filled(plan.anchors.size, List<Arm>())
@@ -82,6 +85,8 @@ pub fn lay_out(network: Network, plan: Plan, pattern: Pattern, rhythm: Rhythm) -
 
   var layout = Layout { pieces: [], stretches: [], dropped: [] }, anchor_pieces = List<Int?>()
   for index, anchor in plan.anchors {
+    invariant every piece in layout.pieces { is_from(piece, pattern) }
+    invariant every entry in layout.dropped { entry.role is not :corner(_) }
     invariant anchor_pieces.size == index and layout.stretches.is_empty()
     invariant every i in 0..index {
       is_drawn_as(plan.anchors[i], anchor_pieces[i], layout.pieces)
@@ -92,6 +97,8 @@ pub fn lay_out(network: Network, plan: Plan, pattern: Pattern, rhythm: Rhythm) -
 
   for index, run in plan.runs {
     invariant layout.stretches.size == index
+    invariant every piece in layout.pieces { is_from(piece, pattern) }
+    invariant every entry in layout.dropped { entry.role is not :corner(_) }
     invariant every i, anchor in plan.anchors {
       is_drawn_as(anchor, anchor_pieces[i], layout.pieces)
     }
@@ -147,7 +154,8 @@ fn Layout.add_stretch(
 ) {
   proved require spacing.lengths.size >= 3
 
-  claim @stretches.size == old @stretches.size + 1
+  claim @stretches.size == old @stretches.size + 1 and identical(@dropped, old @dropped)
+  claim every i in (old @pieces).size..@pieces.size { is_from(@pieces[i], pattern) }
   claim every i, stretch in old @stretches { identical(@stretches[i], stretch) }
   claim extends(@pieces, old @pieces)
   claim @stretches.last() is some(added)
@@ -160,6 +168,7 @@ fn Layout.add_stretch(
   for index, ticks in spacing.lengths {
     invariant spans.size == index and identical(@stretches, old @stretches)
     invariant extends(@pieces, old @pieces)
+    invariant every i in (old @pieces).size..@pieces.size { is_from(@pieces[i], pattern) }
     invariant every i, span in spans { identical(span.length, in_units(spacing.lengths[i])) }
     invariant index == 0 or spans[0].piece == ends.0
     invariant index < spacing.lengths.size or spans[index - 1].piece == ends.1
@@ -215,6 +224,10 @@ fn piece_along(track: Track, from: Int, ticks: Int, motif: Motif) -> Piece {
 fn Layout.add_anchor(edit self, anchor: Anchor, arms: [Arm], pattern: Pattern) -> Int? {
   claim is_drawn_as(anchor, result, @pieces)
   claim extends(@pieces, old @pieces) and identical(@stretches, old @stretches)
+  claim every i in (old @pieces).size..@pieces.size { result == i }
+  claim every entry in @dropped {
+    entry.role is not :corner(_) or any earlier in old @dropped { identical(earlier, entry) }
+  }
 
   motif = anchor.motif else {
     role: Role = if anchor.site == :end { :end } else { :junction(arms.map(arm => arm.angle)) }
@@ -293,14 +306,50 @@ fn junction_piece(motif: Motif, arms: [Arm]) -> Piece {
 
 // Each of the plan's runs has a stretch, whose lengths keep the rules of spacing, and whose pieces
 // are the pattern's.
-internal spec fn Layout.follows(self, plan: Plan, pattern: Pattern, rhythm: Rhythm) -> Bool {
-  @stretches.size == plan.runs.size and every i, run in plan.runs {
-    stretch = @stretches[i]
-    stretch.has_repeats(pattern, @pieces)
-      and stretch.joins(plan, run, @pieces)
-      and any spacing: Spacing {
-        stretch.shows(run, spacing) and rhythm.accepts(plan.caps(run), run.to - run.from, spacing)
-      }
+pub spec fn follows(layout: Layout, plan: Plan, pattern: Pattern, rhythm: Rhythm) -> Bool {
+  layout.lists_dropped(plan)
+    and layout.stretches.size == plan.runs.size
+    and every i, run in plan.runs {
+      stretch = layout.stretches[i]
+      stretch.has_repeats(pattern, layout.pieces)
+        and stretch.joins(plan, run, layout.pieces)
+        and any spacing: Spacing {
+          stretch.shows(run, spacing) and rhythm.accepts(plan.caps(run), run.to - run.from, spacing)
+        }
+    }
+}
+
+// The corners that it lists as dropped are the plan's, and come after any ends and junctions.
+spec fn Layout.lists_dropped(self, plan: Plan) -> Bool {
+  others = @dropped.size - plan.dropped.size
+  others >= 0 and every i, entry in @dropped {
+    if i < others {
+      entry.role is not :corner(_)
+    } else {
+      entry.role is :corner(turn) and identical(turn, plan.dropped[i - others].corner.turn)
+    }
+  }
+}
+
+pub spec fn meets_corner(stretch: Stretch, pieces: [Piece]) -> Bool {
+  any span in stretch.spans {
+    span.piece is some(index) and pieces.get(index) is some(piece) and piece.role is :corner(_)
+  }
+}
+
+// It's the pattern's special piece for its role, or if there's none, one of the repeat's motifs.
+pub spec fn is_from(piece: Piece, pattern: Pattern) -> Bool {
+  special = match piece.role {
+    :repeat => none
+    :corner(_) => pattern.corner
+    :end => pattern.end
+    :junction(_) => pattern.junction
+  }
+
+  if special is some(motif) {
+    piece.is_a(motif)
+  } else {
+    any step in pattern.repeat { piece.is_a(step.motif) }
   }
 }
 

@@ -58,7 +58,7 @@ BadPattern is Shown {
 
 // Checks the whole pattern, and returns its repeat and limits in whole numbers.
 pub fn rhythm_of(pattern: Pattern) -> Rhythm {
-  claim if succeeds { pattern.has_rhythm(result) }
+  claim if succeeds { is_rhythm_of(result, pattern) }
 
   for step in pattern.repeat {
     step.motif.check()
@@ -110,12 +110,12 @@ internal fn Motif.slot(self) -> Slot {
 
 internal fn Motif.half_slot(self) -> Slot { Slot { ..@slot(), length: @slot().length / 2 } }
 
-// Whether a rhythm has this pattern's motifs, gaps and limits, rounded to millionths.
-internal spec fn Pattern.has_rhythm(self, rhythm: Rhythm) -> Bool {
-  rhythm.repeat.size == 2 * @repeat.size
-    and F64(rhythm.limits.min_scale) == (@min_scale * 1e6).round()
-    and F64(rhythm.limits.max_scale) == (@max_scale * 1e6).round()
-    and every i, step in @repeat {
+// Whether a rhythm has a pattern's motifs, gaps and limits, rounded to millionths.
+pub spec fn is_rhythm_of(rhythm: Rhythm, pattern: Pattern) -> Bool {
+  rhythm.repeat.size == 2 * pattern.repeat.size
+    and F64(rhythm.limits.min_scale) == (pattern.min_scale * 1e6).round()
+    and F64(rhythm.limits.max_scale) == (pattern.max_scale * 1e6).round()
+    and every i, step in pattern.repeat {
       step.has_slots(rhythm.repeat[2 * i], rhythm.repeat[2 * i + 1])
     }
 }

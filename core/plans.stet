@@ -29,7 +29,7 @@ pub fn Plan.of(network: Network, pattern: Pattern, rhythm: Rhythm, rule: Rule) -
     invariant plan.anchors.size >= network.nodes.size
     invariant every i in 0..network.nodes.size { plan.anchors[i].site is :end | :junction }
     invariant every anchor in plan.anchors { anchor.suits(pattern) }
-    invariant every run in plan.runs { run.chain < index and plan.has_room_for(run, rhythm) }
+    invariant every run in plan.runs { 0 <= run.chain < index and plan.has_room_for(run, rhythm) }
     invariant every dropped in plan.dropped {
       0 <= dropped.chain < index
         and plan.has_no_room_for(dropped, network.chains[dropped.chain], pattern, rhythm)
@@ -130,6 +130,8 @@ fn dropped_from(found: [Corner], kept: [Corner], chain: Int) -> List<DroppedCorn
 }
 
 pub fn Plan.caps(self, run: Run) -> Caps {
+  claim result.lead == @anchors[run.first].cap and result.tail == @anchors[run.last].cap
+
   Caps { lead: @anchors[run.first].cap, tail: @anchors[run.last].cap }
 }
 
@@ -328,7 +330,9 @@ pub spec fn Plan.is_sound(
   rule: Rule,
 ) -> Bool {
   (every anchor in @anchors { anchor.suits(pattern) })
-    and (every run in @runs { @has_room_for(run, rhythm) })
+    and (every run in @runs {
+      0 <= run.chain < network.chains.size and @has_room_for(run, rhythm)
+    })
     and (every dropped in @dropped {
       network.chains.get(dropped.chain) is some(chain)
         and @has_no_room_for(dropped, chain, pattern, rhythm)
@@ -341,7 +345,7 @@ pub spec fn Plan.is_sound(
 }
 
 // It has the motif that the pattern gives its site. Only an end or a junction may be left blank.
-spec fn Anchor.suits(self, pattern: Pattern) -> Bool {
+pub spec fn Anchor.suits(self, pattern: Pattern) -> Bool {
   wanted = match @site {
     :end => pattern.end
     :junction => pattern.junction

@@ -13,6 +13,8 @@ pub type Kind = rigid | elastic | gap
 pub data Slot { kind: Kind, length: Ticks }
 
 fn Slot.rigid_length(self) -> Ticks {
+  claim (@kind == :rigid and result == @length) or (@kind != :rigid and result == 0)
+
   if @kind == :rigid { @length } else { 0 }
 }
 
@@ -265,7 +267,7 @@ spec fn Rhythm.has_whole_repeats(self, caps: Caps, length: Int, spacing: Spacing
 // This leaves out only a stretch that's shorter than the rigid pieces at its ends.
 spec fn Rhythm.keeps_rigid_lengths(self, caps: Caps, length: Int, spacing: Spacing) -> Bool {
   if spacing.repeats == 0 {
-    return caps.rigid_length() > length
+    return caps.lead.rigid_length() + caps.tail.rigid_length() > length
       or (caps.lead.is_kept(spacing.lengths.first()) and caps.tail.is_kept(spacing.lengths.last()))
   }
 
