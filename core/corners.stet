@@ -31,7 +31,6 @@ pub fn find(track: Track, rule: Rule) -> List<Corner> {
   // comes before the test for a curve, which the two shoulders of a short arc would pass.
   var peaks = List<Corner>()
   for index, bend in bends {
-    invariant lie_along(peaks, track)
     invariant every peak in peaks {
       peak.at < track.length() and every i in index..bends.size { peak.at < bends[i].at }
     }
@@ -112,7 +111,6 @@ pub fn thin_out(corners: [Corner], spacing: Int, lap: Ticks?) -> List<Corner> {
   is_dropped = choose_dropped(corners, spacing, lap)
   var kept = List<Corner>()
   for index, corner in corners {
-    invariant are_in_order(kept, lap)
     invariant every one in kept {
       any i in 0..index { not is_dropped[i] and identical(one, corners[i]) }
     }
@@ -143,7 +141,6 @@ fn choose_dropped(corners: [Corner], spacing: Int, lap: Ticks?) -> List<Bool> {
   order = sharpest_first(corners, lap)
   var is_dropped = List.filled(corners.size, false)
   for turn, index in order {
-    invariant is_dropped.size == corners.size
     invariant every t in 0..turn {
       i = order[t]
       every j, b in corners {
@@ -184,7 +181,6 @@ fn drop_near(
 
   var steps = 1
   while distance_to(corners, index, way * steps, lap) is some(apart) and apart < spacing {
-    invariant steps >= 1
     invariant every j, corner in corners {
       ahead = if way == 1 { j - index } else { index - j }
       is_passed = 0 < ahead < steps or (ahead < 0 and ahead + corners.size < steps)

@@ -97,8 +97,6 @@ pub fn lay_out(network: Network, plan: Plan, pattern: Pattern, rhythm: Rhythm) -
 
   for index, run in plan.runs {
     invariant layout.stretches.size == index
-    invariant every piece in layout.pieces { is_from(piece, pattern) }
-    invariant every entry in layout.dropped { entry.role is not :corner(_) }
     invariant every i, anchor in plan.anchors {
       is_drawn_as(anchor, anchor_pieces[i], layout.pieces)
     }
@@ -166,10 +164,6 @@ fn Layout.add_stretch(
 
   var spans = List<Span>(), at = run.from
   for index, ticks in spacing.lengths {
-    invariant spans.size == index and identical(@stretches, old @stretches)
-    invariant extends(@pieces, old @pieces)
-    invariant every i in (old @pieces).size..@pieces.size { is_from(@pieces[i], pattern) }
-    invariant every i, span in spans { identical(span.length, in_units(spacing.lengths[i])) }
     invariant index == 0 or spans[0].piece == ends.0
     invariant index < spacing.lengths.size or spans[index - 1].piece == ends.1
     invariant every i in 1..min(index, spacing.lengths.size - 1) {

@@ -73,35 +73,16 @@ fn Plan.add_chain(
 
   spec half = corner_cap(pattern)
   spec first_kept = if chain.ends is none { 0 } else { 1 }
-  prove @has_nodes_of(chain)
-  prove every corner in found {
-    @leaves_room(chain, corner.at, half, rhythm)
-      == (old self).leaves_room(chain, corner.at, half, rhythm)
-  }
 
+  // A run has room whether it's beside an end or between two corners.
   prove every corner in kept { @leaves_room(chain, corner.at, half, rhythm) }
-  prove every i, corner in kept {
-    runs[first_kept + i].from == corner.at
-      and @anchors.get(runs[first_kept + i].first) is some(anchor)
-      and anchor.is_at(corner)
-      and anchor.cap == half
-  }
-
   prove every i in 1..kept.size { @has_room_for(runs[first_kept + i - 1], rhythm) }
-  prove kept.is_empty() or chain.ends is none or @has_room_for(runs[0], rhythm)
-  prove @has_room_for(runs[runs.size - 1], rhythm) by {
-    cases chain.ends is none
-    cases kept.size > 1
-  }
-
   prove every run in runs { @has_room_for(run, rhythm) }
 
   @runs.extend(runs)
   @dropped.extend(dropped)
-  prove every i in 0..kept.size {
-    @runs[(old @runs).size + first_kept + i] == runs[first_kept + i]
-  }
 
+  // This names the anchor that each dropped corner would have had.
   prove every one in dropped { @has_no_room_for(one, chain, pattern, rhythm) } by {
     if_kept = Anchor {
       site: :corner(one.corner),
@@ -243,9 +224,8 @@ fn Plan.add_stops(edit self, chain: Chain, kept: [Corner], pattern: Pattern) -> 
   spec first_kept = if chain.ends is none { 0 } else { 1 }
   spec length = chain.track.length()
 
-  claim @adds_to(old self, 0, pattern)
-    and identical(@runs, old @runs)
-    and identical(@dropped, old @dropped)
+  claim @adds_anchors_to(old self, pattern)
+  claim @runs == old @runs and identical(@dropped, old @dropped)
   claim every i, corner in kept {
     stop = result[first_kept + i]
     stop.at == corner.at
@@ -268,9 +248,6 @@ fn Plan.add_stops(edit self, chain: Chain, kept: [Corner], pattern: Pattern) -> 
   var stops = List<Stop>()
   for at, corner in kept {
     invariant stops.size == at
-    invariant @adds_to(old self, 0, pattern)
-      and identical(@runs, old @runs)
-      and identical(@dropped, old @dropped)
     invariant every i, stop in stops {
       stop.at == kept[i].at
         and @anchors.get(stop.anchor) is some(anchor)
@@ -305,8 +282,6 @@ fn runs_between(stops: [Stop], chain: Int) -> List<Run> {
 
   var runs = List<Run>()
   for i in 1..stops.size {
-    invariant runs.sum(run => run.to - run.from) == stops[i - 1].at - stops[0].at
-
     (from, to) = (stops[i - 1], stops[i])
     runs.push(Run { chain, from: from.at, to: to.at, first: from.anchor, last: to.anchor })
   }
@@ -422,14 +397,18 @@ spec fn Plan.has_nodes_of(self, chain: Chain) -> Bool {
 
 // It has all that an earlier plan had, and its new runs are on this chain.
 spec fn Plan.adds_to(self, earlier: Plan, chain: Int, pattern: Pattern) -> Bool {
-  @anchors.size >= earlier.anchors.size
+  @adds_anchors_to(earlier, pattern)
     and @runs.size >= earlier.runs.size
     and @dropped.size >= earlier.dropped.size
-    and identical(@anchors[..earlier.anchors.size], earlier.anchors)
     and @runs[..earlier.runs.size] == earlier.runs
     and identical(@dropped[..earlier.dropped.size], earlier.dropped)
-    and (every i in earlier.anchors.size..@anchors.size { @anchors[i].suits(pattern) })
     and every i in earlier.runs.size..@runs.size { @runs[i].chain == chain }
+}
+
+spec fn Plan.adds_anchors_to(self, earlier: Plan, pattern: Pattern) -> Bool {
+  @anchors.size >= earlier.anchors.size
+    and identical(@anchors[..earlier.anchors.size], earlier.anchors)
+    and every i in earlier.anchors.size..@anchors.size { @anchors[i].suits(pattern) }
 }
 
 pub spec fn Plan.has_anchors_of(self, run: Run) -> Bool {

@@ -20,11 +20,6 @@ pub type Track {
 pub fn Track.through(take points: List<Point>, is_loop: Bool) -> Track? {
   var distances: List<Ticks> = [0], total = 0.0
   for i in 1..points.size {
-    invariant distances.size == i and distances[0] == 0
-    invariant every j, further in distances {
-      every k in 0..j { distances[k] < further }
-    }
-
     total += distance(points[i - 1], points[i])
     if total > units.longest_run { return none }
 
