@@ -40,7 +40,7 @@ pub fn find(track: Track, rule: Rule) -> List<Corner> {
     }
   }
 
-  thin_out(peaks, rule.reach, lap)
+  thin_out(peaks, rule.reach, track.length(), lap)
 }
 
 pub fn lap_of(track: Track) -> Ticks? {
@@ -92,8 +92,8 @@ fn thousandths(degrees: F64) -> Int {
 }
 
 // Keeps corners that are at least `spacing` apart, and drops one only for a corner that's as sharp
-// or sharper. `lap` is the track's length, if it's a loop.
-pub fn thin_out(corners: [Corner], spacing: Int, lap: Ticks?) -> List<Corner> {
+// or sharper. `length` is the track's, and so is `lap` if it's a loop.
+pub fn thin_out(corners: [Corner], spacing: Int, length: Ticks, lap: Ticks?) -> List<Corner> {
   proved require are_in_order(corners, lap)
 
   claim are_in_order(result, lap)
@@ -108,7 +108,7 @@ pub fn thin_out(corners: [Corner], spacing: Int, lap: Ticks?) -> List<Corner> {
     }
   }
 
-  is_dropped = choose_dropped(corners, spacing, lap)
+  is_dropped = choose_dropped(corners, spacing, length, lap)
   var kept = List<Corner>()
   for index, corner in corners {
     invariant every one in kept {
@@ -123,7 +123,7 @@ pub fn thin_out(corners: [Corner], spacing: Int, lap: Ticks?) -> List<Corner> {
   kept
 }
 
-fn choose_dropped(corners: [Corner], spacing: Int, lap: Ticks?) -> List<Bool> {
+fn choose_dropped(corners: [Corner], spacing: Int, length: Ticks, lap: Ticks?) -> List<Bool> {
   proved require are_in_order(corners, lap)
 
   claim result.size == corners.size
@@ -138,7 +138,7 @@ fn choose_dropped(corners: [Corner], spacing: Int, lap: Ticks?) -> List<Bool> {
       or any i, kept in corners { not result[i] and kept.displaces(corner, spacing, lap) }
   }
 
-  order = sharpest_first(corners, lap)
+  order = sharpest_first(corners, length, lap)
   var is_dropped = List.filled(corners.size, false)
   for turn, index in order {
     invariant every t in 0..turn {
@@ -195,7 +195,7 @@ fn drop_near(
 
 // Of two equal corners, the one beside the longer side comes first. That keeps the border of a
 // symmetrical shape, such as a rectangle with cut corners, symmetrical too.
-fn sharpest_first(corners: [Corner], lap: Ticks?) -> List<Int> {
+fn sharpest_first(corners: [Corner], length: Ticks, lap: Ticks?) -> List<Int> {
   claim every index in result { 0 <= index < corners.size }
   claim every index in 0..corners.size { result.has(index) }
   claim every j, later in result {
@@ -203,8 +203,9 @@ fn sharpest_first(corners: [Corner], lap: Ticks?) -> List<Int> {
   }
 
   ranks = List.filled_by(corners.size, index => {
-    sides = [-1, 1].filter_map(way => distance_to(corners, index, way, lap))
-    (-corners[index].sharpness, -(sides.max() else 0), index)
+    behind = distance_to(corners, index, -1, lap) else corners[index].at
+    ahead = distance_to(corners, index, 1, lap) else (length - corners[index].at)
+    (-corners[index].sharpness, -max(behind, ahead), index)
   })
 
   ranks.sorted().map(rank => rank.2)

@@ -87,7 +87,7 @@ test "thinning keeps corners apart, and drops one only for a neighbor that's as 
   }
 
   lap: Ticks? = if is_loop { length } else { none }
-  kept = thin_out(corners, spacing, lap)
+  kept = thin_out(corners, spacing, length, lap)
   dropped = corners.filter(corner => not kept.has(corner))
   expect (kept + dropped).sorted_by(corner => corner.at) == corners
   expect kept.map(corner => corner.at).is_sorted()

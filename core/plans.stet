@@ -204,12 +204,12 @@ fn Plan.corners_with_room(
   spacing = rhythm.shortest(Caps { lead: cap, tail: cap })
   length = chain.track.length()
   (first, last) = chain.ends else {
-    return if length < spacing { [] } else { corners.thin_out(found, spacing, length) }
+    return if length < spacing { [] } else { corners.thin_out(found, spacing, length, lap: length) }
   }
 
   from = rhythm.shortest(Caps { lead: @anchors[first].cap, tail: cap })
   to = length - rhythm.shortest(Caps { lead: cap, tail: @anchors[last].cap })
-  corners.thin_out(found.filter(corner => from <= corner.at <= to), spacing, none)
+  corners.thin_out(found.filter(corner => from <= corner.at <= to), spacing, length, lap: none)
 }
 
 fn corner_cap(pattern: Pattern) -> Slot {

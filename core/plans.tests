@@ -37,6 +37,12 @@ test "the sharper corner is the one that's kept" {
   expect plan.dropped is [dropped] and dropped.corner.at == to_ticks(40.0)
 }
 
+test "of two equal corners, the one beside the longer side is kept" {
+  (before, after, lengths) = each((30, 40, [35.0, 40.0]), (40, 30, [40.0, 35.0]))
+  step = through([(-before, 0), (0, 0), (0, 5), (after, 5)])
+  expect plan_of([step], dashes).lengths() == lengths
+}
+
 test "a corner needs more room beside an end, which has a whole dash" {
   expect plan_of([through([(0, 0), (9, 0), (9, 40)])], dashes).lengths() == [49.0]
   expect plan_of([through([(0, 0), (40, 0), (40, 9)])], dashes).lengths() == [49.0]
