@@ -122,6 +122,30 @@ test "the options decide what's a corner and what's shared" {
   expect fit(rails, dashes, Options { tolerance: 0.5 }).stretches.size == 1
 }
 
+test "the default options shrink with a small pattern" {
+  (size, tolerance) = each((0.1, 0.001), (1.0, 0.01), (100.0, 0.01))
+  pattern = Pattern.dashed(6.0 * size, 4.0 * size)
+  for (apart, count) in [(0.9 * tolerance, 1), (1.1 * tolerance, 2)] {
+    rails = [0.0, apart].map(y => line(0.0, y, 40.0 * size, y))
+    expect fit(rails, pattern).stretches.size == count
+  }
+
+  // A right angle is a corner if it's rounded by up to about 1.5 quarters of a repeat.
+  for (radius, count) in [(3.6 * size, 2), (3.9 * size, 1)] {
+    segments: List<Segment> = [:arc(point(0.0, radius), 90.0), :line(point(radius, 50.0 * size))]
+    elbow = Contour { start: point(-50.0 * size, 0.0), segments: [:line(Point.zero())] + segments }
+    expect fit([elbow], pattern).stretches.size == count
+  }
+}
+
+test "a junction that's dropped still has its arms' angles" {
+  ladder = [line(0.0, -20.0, 0.0, 20.0), line(-20.0, 0.0, 1.0, 0.0), line(1.0, -20.0, 1.0, 20.0)]
+  expect fit(ladder, dots).dropped is [dropped]
+    and dropped.position == point(1.0, 0.0)
+    and dropped.role is :junction(arms)
+    and arms.map(angle => angle.floor_mod(360.0)).sorted_by(angle => angle) == [90.0, 180.0, 270.0]
+}
+
 test "nothing to draw gives an empty layout" {
   empty = Layout { pieces: [], stretches: [], dropped: [] }
   expect fit([], dashes) == empty

@@ -32,6 +32,13 @@ test "an edge that's drawn twice is kept once, in its first direction" {
   expect mesh.edges == [Edge { from: 0, to: 1 }]
 }
 
+test "ends that are within the tolerance are one point, wherever they are" {
+  first = point(0.007, 0.005) * F64(each(0..24))
+  second = first + rotated(point(0.009, 0.0), F64(each(0..8)) * 45.0)
+  far = point(9.0, 0.0)
+  expect Mesh.of([[first, far], [second, far]], tolerance).points == [first, far]
+}
+
 test "lines further apart than the tolerance stay apart" {
   expect mesh_of([line(0.0, 0.0, 9.0, 0.0), line(0.0, 0.011, 9.0, 0.011)]).edges.size == 2
 }

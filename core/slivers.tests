@@ -39,6 +39,13 @@ test "a sliver is closed in the direction that it was first drawn" {
   expect mesh.edges.map(edge => mesh.points[edge.to].x) == [0.0, 3.0, 6.0, 9.0]
 }
 
+test "two slivers that lie side by side are both closed" {
+  straight = through([(-1.0, 0.0), (0.0, 0.0), (9.0, 0.0)])
+  bowed = through([(0.0, 0.0), (6.0, 0.015), (9.0, 0.0)])
+  further = through([(0.0, 0.0), (3.0, 0.023), (6.0, 0.015)])
+  expect closed_mesh([straight, bowed, further]).extra_edges() == -1
+}
+
 test "a gap of more than two tolerances stays open" {
   bowed = through([(0.0, 0.0), (4.0, 0.021), (9.0, 0.0)])
   expect closed_mesh([through([(-1.0, 0.0), (0.0, 0.0), (9.0, 0.0)]), bowed]).extra_edges() == 0

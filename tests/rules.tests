@@ -1,6 +1,7 @@
 // Checks the rules in NOTES.md on generated drawings, using only what a caller can see.
 
-import borders { Contour, Options, Pattern, fit, point }
+import borders { Contour, Motif, Options, Pattern, fit, point }
+import ./curves { curves_of }
 import ./samples { Drawing, Spot, Style, Zoom, distance_to_line, length_of, motif_of }
 
 test "every stretch is whole repeats that add up to its length" (drawing: Drawing, style: Style) {
@@ -127,6 +128,33 @@ test "straight paths are covered once, and nothing else is" (
 
   expect inked.sum(ink => length_of(ink)).is_near(total, 1e-4)
 }
+
+// The claims on `fit` cover the calls that return, so this looks for a panic. Patterns are kept to
+// the drawing's own size, since nothing limits the number of pieces.
+test "the smallest and largest drawings are laid out" (drawing: Drawing, style: Style) {
+  (size, shift) = each((1e-6, 0.0), (1e-3, 9.9e8), (1.0, -9.9e8), (5e6, 0.0))
+  (min_scale, max_scale) = each((0.0, 1e9), (1.0, 1.0))
+  usual = style.pattern()
+  pattern = Pattern {
+    repeat: usual.repeat.map(step => resized(step.motif, size).then_gap(step.gap * size)),
+    min_scale,
+    max_scale,
+    corner: usual.corner.map(motif => resized(motif, size)),
+    end: usual.end.map(motif => resized(motif, size)),
+    junction: usual.junction.map(motif => resized(motif, size)),
+  }
+
+  paths = drawing.straight_paths().map(path => {
+    points = curves_of([path]).flat_map(curve => [curve.start, curve.at(1.0)])
+    Contour.polyline(points.map(at => at * size + point(shift, shift)))
+  })
+
+  for piece in fit(paths, pattern).pieces {
+    expect [piece.position.x, piece.position.y, piece.angle, piece.length].all(x => x.is_finite())
+  }
+}
+
+fn resized(motif: Motif, size: F64) -> Motif { Motif { ..motif, length: motif.length * size } }
 
 type Sides = Int where 3 <= it <= 12
 
