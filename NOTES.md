@@ -22,5 +22,5 @@
 - A stretch that's too short holds just the pieces at its ends. Dashes shrink until they meet. If ornaments would overlap, the end or junction with fewer arms gets no piece. An ornament that's longer than the stretch overhangs it: the piece keeps its length, and its span and lines have only the part that's on the stretch.
 - A piece follows the direction of the first path that drew any of the run between two ends or junctions. On a curve it lies along its chord, and at a corner it's halfway between the directions in and out. A special end piece faces outward. A junction's piece points along the arm that follows its widest opening.
 - A path that stops and another that starts at the same place are one path. A path that doubles back on itself has an end there.
-- Junctions under four tolerances apart are one junction. So are the two ends of a tangent contact that's shorter than `corner_reach`. An edge and another way between its ends that stays within two tolerances of it are one, if a junction is at either end. Joining can move an edge by a few tolerances.
+- Junctions under four tolerances apart are one junction. So are the two ends of a tangent contact that's shorter than `corner_reach`. A sliver beside a junction is closed, if one side is straight and the other stays within two tolerances of it. Joining can move an edge by a few tolerances.
 - A path that's smaller than the tolerance draws nothing.

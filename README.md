@@ -63,12 +63,23 @@ Use any unit. Lengths are worked out to a millionth of it, and coordinates and l
 NOTES.md has the finer rules.
 
 ## What's proved
-These are proved of the step that spaces a stretch (core/spacing.stet), which works in whole half-millionths, for every call that returns:
-- The stretch's pieces and gaps add up to exactly its length.
-- It holds a whole number of repeats. That's zero only if one won't fit within the limits, and then it's reported.
-- In a stretch that holds a repeat, each rigid ornament gets exactly its own length.
-- If it isn't reported, no piece or gap is outside the limits by as much as a half-millionth.
-- It's never reported if some number of repeats would fit within the limits.
+These are proved of the layout that `fit` returns, for any paths, pattern and options. The proofs begin once the paths have been joined and measured and their corners found, and take all that as given. They use the pattern's lengths and limits as rounded to millionths, and count in whole half-millionths, which the layout gives as floats.
+- A stretch's spans add up to exactly its length, and the stretches add up to the length of the joined paths.
+- A stretch holds a whole number of repeats, with the pattern's motifs and gaps in order. That's zero only if one won't fit within the limits, and then it's reported.
+- Every piece is the pattern's special piece for its role, or if there's none, one of the repeat's motifs. A rigid one has its own `length`. Its spans aren't resized either, except in a stretch that's shorter than the ornaments at its two ends.
+- Every corner that's found is kept or listed in `dropped`. A kept corner has a piece, and each stretch that starts or stops on it holds a repeat.
+- A corner is only dropped if a repeat wouldn't fit between it and an end, a junction or a kept corner, or around its whole loop.
+- If a stretch isn't reported, none of its spans is outside the limits by as much as a half-millionth. If it is, its `problem` is the right one, and no number of repeats would have fit. `problems()` lists just the reported stretches.
+
+The proofs cover the calls that return. That `fit` doesn't panic, and that it accepts valid input, is only tested.
 
 ## What's only tested
-All the geometry is only tested, on examples and on generated drawings: following curves, joining paths, drawing shared edges once, finding corners, merging short stretches, giving each kept corner its piece, and turning a stretch's spacing into pieces with positions, angles and lengths. A drawing of a million edges takes a few seconds.
+All the geometry is only tested, on examples and on generated drawings of lines, arcs and Béziers. The tests in tests/ measure layouts against the exact curves.
+- **Every path is drawn, and a shared edge only once.** That's tested at the default tolerance, with curves that are drawn again in parts and backward. What's drawn has to stay within four tolerances of the curves, and within half of one on a lone arc.
+- **Ends, junctions and corners are in the right places.** On straight paths, the tests know every one. On curves, they know each clean crossing or end, and check that there's no junction where nothing branches. Corners on curves, and curves that only touch, are checked on chosen shapes.
+- **Every position, angle and line,** a stretch's `scale`, and the `length` of a dash at a corner, an end, a junction or a loop's start.
+- **The finer rules in NOTES.md,** such as which count of repeats is chosen, and when an end or a junction is left without a piece.
+
+One fault is known. At the tip of a cusp that several paths retrace, an edge can still be doubled for a few tolerances, with a junction at each end of it. That was seen once in 60,000 random drawings of retraced curves.
+
+A drawing of a million edges takes a few seconds.
