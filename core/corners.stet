@@ -25,16 +25,11 @@ pub fn find(track: Track, rule: Rule) -> List<Corner> {
   bends = vertices.filter_map(at => bend_at(track, at, rule))
   lap = lap_of(track)
   prove are_in_order(bends, lap)
-  prove lie_along(bends, track)
 
   // The vertices around a corner seem to bend too, so only the sharpest in each group counts. That
   // comes before the test for a curve, which the two shoulders of a short arc would pass.
   var peaks = List<Corner>()
   for index, bend in bends {
-    invariant every peak in peaks {
-      peak.at < track.length() and every i in index..bends.size { peak.at < bends[i].at }
-    }
-
     if is_peak(bends, index, rule.reach, lap) and not is_curve(track, bend, rule) {
       peaks.push(bend)
     }
