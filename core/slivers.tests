@@ -50,3 +50,10 @@ test "a gap of more than two tolerances stays open" {
   bowed = through([(0.0, 0.0), (4.0, 0.021), (9.0, 0.0)])
   expect closed_mesh([through([(-1.0, 0.0), (0.0, 0.0), (9.0, 0.0)]), bowed]).extra_edges() == 0
 }
+
+test "a sliver is closed though a branch leaves it at a shallow angle" {
+  branch = through([(3.0, 0.012), (8.0, 0.019), (20.0, 0.3)])
+  bowed = through([(0.0, 0.0), (3.0, 0.012), (9.0, 0.0)])
+  straight = through([(-1.0, 0.0), (0.0, 0.0), (9.0, 0.0)])
+  expect closed_mesh([branch, bowed, straight]).extra_edges() == -1
+}

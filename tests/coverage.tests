@@ -3,7 +3,7 @@
 
 import borders { Contour, Layout, Pattern, Point, fit, point }
 import ./curves { Curve, curves_of, passes }
-import ./samples { Drawing, Sweep, distance, distance_to_line, length_of }
+import ./samples { Drawing, Sweep, direction, distance, distance_to_line, length_of }
 
 const solid = Pattern.dashed(10.0, 0.0)
 
@@ -127,4 +127,15 @@ test "a curve that crosses a shared arc doesn't double part of it" {
 
   paths = retraced(drawing.paths(), [Retrace { curve: 1, from: 3, to: 1 }])
   expect length_drawn(paths).is_near(length_drawn(drawing.paths()), tolerance)
+}
+
+test "a cusp that's drawn again in parts is still one corner" {
+  [first, second, to] = [point(-4.5, 15.0), point(-7.5, 15.0), point(3.0, 0.0)].map(
+    at => at.rotate(direction(253.0))
+  ) else panic("there are three")
+  cusp = Contour { start: Point.zero(), segments: [:cubic(first, second, to)] }
+  parts: Retraces = [Retrace { curve: 0, from: 6, to: 2 }, Retrace { curve: 0, from: 3, to: 12 }]
+  layout = fit(retraced([cusp], parts), solid)
+  expect layout.stretches.size == 2
+  expect layout.pieces.count(piece => piece.role is :corner(_)) == 1
 }
