@@ -2,6 +2,7 @@
 // all that's drawn.
 
 import borders { Contour, Layout, Pattern, Point, fit, point }
+import random
 import ./curves { Curve, curves_of, passes }
 import ./samples { Drawing, Sweep, direction, distance, distance_to_line, length_of }
 
@@ -110,6 +111,45 @@ test "a circle or an arc is followed to half a tolerance, however it's cut up" (
   for [a, b] in ink {
     expect [a, a.mix(b, 0.5), b].all(at => at.length().is_near(size, tolerance / 2.0))
   }
+}
+
+// A curve whose two sides close in on each other until they meet at t = 0.5, and never cross.
+fn cusp_from(edit rng: random.Rng) -> Curve {
+  turn = direction(F64(rng.below(360)))
+  across = point(F64(rng.between(1, 40)), 0.0).rotate(turn)
+  up = point(F64(rng.between(-40, 40)), F64(rng.between(10, 40))).rotate(turn)
+  Curve { start: Point.zero(), segment: :cubic(across + up, up, across) }
+}
+
+// Without a loop, a drawing that's all joined up has one stretch fewer than places where they stop.
+fn loops_in(layout: Layout) -> Int {
+  var stops = List<Point>()
+  for stretch in layout.stretches {
+    for at in [stretch.start, stretch.end] { stops.push_unique(at) }
+  }
+
+  layout.stretches.size + 1 - stops.size
+}
+
+// Ten cusps, each of whose tips is drawn again by three other paths.
+fn retraced_cusps(seed: u64) -> List<List<Contour>> {
+  var rng = random.new(seed), drawings = List<List<Contour>>()
+  for _ in 0..10 {
+    cusp = cusp_from(edit rng)
+    var paths: List<Contour> = [cusp.path()]
+    for _ in 0..3 {
+      paths.push(cusp.part(rng.float() / 2.0, 1.0 - rng.float() / 2.0).path())
+    }
+
+    drawings.push(paths)
+  }
+
+  drawings
+}
+
+// The test of shared curves skips a cusp. A strand that's doubled there closes a loop.
+test "a curve that doesn't cross itself encloses nothing, however it's retraced" (seed: u64) {
+  for paths in retraced_cusps(seed) { expect loops_in(fit(paths, solid)) == 0 }
 }
 
 test "a junction doesn't slide along its stub, and cut off a curve that bends back" {
