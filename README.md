@@ -80,6 +80,6 @@ All the geometry is only tested, on examples and on generated drawings of lines,
 - **Every position, angle and line,** a stretch's `scale`, and the `length` of a dash at a corner, an end, a junction or a loop's start.
 - **The finer rules in NOTES.md,** such as which count of repeats is chosen, and when an end or a junction is left without a piece.
 
-One fault is known. At the tip of a cusp that several paths retrace, an edge can still be doubled for a few tolerances, with a junction at each end of it. That was seen once in 60,000 random drawings of retraced curves.
+One fault is known. A cusp that other paths retrace can come out as a junction with a short stub, in place of a corner. The stub is reported as too short. That happens to about 1 in 400 random cusps that are each retraced three times.
 
 A drawing of a million edges takes a few seconds.

@@ -28,22 +28,26 @@ pub fn close(edit mesh: Mesh, tolerance: F64) {
 // The points of another way between an edge's ends, which stays within `width` of it. Its edges
 // have to be shorter, or two sides of a small triangle could each give way to the other.
 fn detour(mesh: Mesh, edges_at: [List<Int>], edge: Edge, width: F64) -> List<Int>? {
-  if edges_at[edge.from].size < 3 and edges_at[edge.to].size < 3 { return none }
-
+  // The first step that stays near may lead to a dead end, so every such step is tried.
   (a, b) = (mesh.points[edge.from], mesh.points[edge.to])
-  var route = List<Int>(), at = edge.from
-  while at != edge.to {
-    here = mesh.points[at]
-    step = try edges_at[at].first_where(index => {
-      next = mesh.points[mesh.edges[index].other_end(at)]
-      distance(next, b) < distance(here, b)
-        and distance(here, next) < distance(a, b)
-        and distance_to_line(next, a, b) <= width
-    })
-
-    route.push(at)
-    at = mesh.edges[step].other_end(at)
+  var reached: List<Int> = [edge.to], leads_to = Map<Int, Int>(), searched = 0
+  while not leads_to.has(edge.from) {
+    at = try reached.get(searched)
+    searched += 1
+    for index in edges_at[at] {
+      next = mesh.edges[index].other_end(at)
+      is_near = distance(mesh.points[at], mesh.points[next]) < distance(a, b)
+        and distance_to_line(mesh.points[next], a, b) <= width
+      if is_near and next != edge.to and not leads_to.has(next) {
+        leads_to[next] = at
+        reached.push(next)
+      }
+    }
   }
 
-  route + [edge.to]
+  var route: List<Int> = [edge.from]
+  while leads_to.get(route[route.size - 1]) is some(next) { route.push(next) }
+
+  // A loop that meets nothing is the caller's own, however thin it is.
+  if route.any(at => edges_at[at].size >= 3) { route } else { none }
 }

@@ -57,3 +57,8 @@ test "a sliver is closed though a branch leaves it at a shallow angle" {
   straight = through([(-1.0, 0.0), (0.0, 0.0), (9.0, 0.0)])
   expect closed_mesh([branch, bowed, straight]).extra_edges() == -1
 }
+
+test "a thin loop that meets nothing stays a loop" {
+  thin = through([(0.0, 0.0), (4.0, 0.015), (9.0, 0.0), (0.0, 0.0)])
+  expect closed_mesh([thin]).extra_edges() == 0
+}

@@ -179,3 +179,7 @@ test "a cusp that's drawn again in parts is still one corner" {
   expect layout.stretches.size == 2
   expect layout.pieces.count(piece => piece.role is :corner(_)) == 1
 }
+
+test "a sliver at a cusp is closed though its longest edge isn't at a junction" {
+  for paths in retraced_cusps(532132993745411793) { expect loops_in(fit(paths, solid)) == 0 }
+}
