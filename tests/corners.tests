@@ -1,6 +1,9 @@
 // Checks that only real corners are found, however a path is drawn and whatever the options are.
 
-import borders { Contour, Layout, Options, Pattern, Point, fit }
+import arrays
+import borders { Contour, Layout, Options, Pattern, Point, fit, point }
+import ./curves { Curve }
+import ./samples { Coordinate, Sweep, Zoom, distance }
 
 const dashes = Pattern.dashed(6.0, 4.0)
 
@@ -8,6 +11,55 @@ const dashes = Pattern.dashed(6.0, 4.0)
 fn corners_of(layout: Layout) -> List<Point> {
   layout.pieces.filter(piece => piece.role is :corner(_)).map(piece => piece.position)
     + layout.dropped.filter(entry => entry.role is :corner(_)).map(entry => entry.position)
+}
+
+data Setting { tolerance: F64, angle: F64, reach: F64 }
+
+fn each_setting(check: fn(Setting)) {
+  for tolerance in [0.01, 0.1, 0.5] {
+    for angle in [1.0, 25.0, 60.0] {
+      for reach in [0.1, 2.5, 10.0] { check(Setting { tolerance, angle, reach }) }
+    }
+  }
+}
+
+fn Setting.corners_on(self, path: Contour) -> List<Point> {
+  options = Options { tolerance: @tolerance, corner_angle: @angle, corner_reach: @reach }
+  corners_of(fit([path], dashes, options))
+}
+
+test "a circle or an arc has no corners, unless the tolerance is too coarse to follow it" (
+  size: u8,
+  sweep: Sweep,
+) {
+  each_setting(setting => {
+    // NOTES.md gives this limit.
+    radius = 3.0 * setting.tolerance / setting.angle.to_radians() + F64(size) / 8.0
+    arc = Contour { start: point(radius, 0.0), segments: [:arc(Point.zero(), F64(sweep) * 15.0)] }
+    expect setting.corners_on(arc) == []
+    expect setting.corners_on(Contour.circle(Point.zero(), radius)) == []
+  })
+}
+
+// The most that a curve's direction varies within some distance of a point, in degrees.
+fn turn_near(curve: Curve, at: Point, reach: F64) -> F64 {
+  headings = List
+    .filled_by(4000, i => (F64(i) + 0.5) / 4000.0)
+    .filter(t => distance(curve.at(t), at) <= reach)
+    .map(t => curve.heading(t))
+  turns = headings.map(way => headings[0].cross(way).atan2(headings[0].dot(way)).to_degrees())
+  (turns.max() else 0.0) - (turns.min() else 0.0)
+}
+
+// These keep going along x. Where a curve meets itself, joining may bend it by a tolerance.
+test "a Bézier only has a corner where it really turns" (heights: [Coordinate; 4], zoom: Zoom) {
+  [a, b, c, d] = arrays.map([0, 1, 2, 3], i => point(F64(2 * i), F64(heights[i])) * F64(zoom))
+  curve = Curve { start: a, segment: :cubic(b, c, d) }
+  each_setting(setting => {
+    for corner in setting.corners_on(curve.path()) {
+      expect turn_near(curve, corner, setting.reach + 4.0 * setting.tolerance) >= setting.angle
+    }
+  })
 }
 
 test "a circle has no corners at a coarse tolerance, or at a small corner angle" {
