@@ -16,6 +16,7 @@
 - Of two corners that are too close, the sharper is kept. If they're equal, it's the one beside the longer side. An end or a junction always wins over a corner.
 - Bends that are within `corner_reach` of each other count as one corner, so the others aren't listed as dropped.
 - A bend that keeps turning is a curve and not a corner. A right angle that's rounded by up to about 1.5 times `corner_reach` is one corner, at its middle.
+- A curve can get corners if it's too tight for the tolerance to follow, which is if it turns by `corner_angle` within three tolerances.
 - A closed outline with no corners has a piece centered on its first point.
 - If two counts of repeats are both within the limits, or neither is, the one whose scale is nearer to 1 as a ratio is used.
 - A pattern with nothing that can stretch, such as beads that touch, is spread out evenly and reported, unless it fits exactly.

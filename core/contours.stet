@@ -1,6 +1,6 @@
 // The caller's paths, and how their curves become straight lines.
 
-import ./geometry { Point, distance, point, rotated }
+import ./geometry { Point, distance, point, rotated, turn_between }
 import ./units
 
 // Each segment starts where the one before it stopped.
@@ -50,9 +50,18 @@ pub fn is_in_range(contour: Contour) -> Bool {
 
 fn is_valid(at: Point) -> Bool { units.is_length(at.x.abs()) and units.is_length(at.y.abs()) }
 
+// The joints between a curve's lines mustn't pass for corners. So a line covers no more of a curve
+// than turns by `max_turn` degrees, unless it's no longer than `short`.
+pub data Smoothing { max_turn: F64, short: F64 }
+
 // Returns points on the contour, whose straight lines never stray from it by more than `error`.
 // But points that come within `clearance` of an end, just before it, are left out.
-pub fn flatten(contour: Contour, error: F64, clearance: F64 = 0.0) -> List<Point> {
+pub fn flatten(
+  contour: Contour,
+  error: F64,
+  clearance: F64 = 0.0,
+  smoothing: Smoothing = Smoothing { max_turn: 360.0, short: 1.0 },
+) -> List<Point> {
   var points: List<Point> = [contour.start]
   for segment in contour.segments {
     first_new = points.size
@@ -61,10 +70,16 @@ pub fn flatten(contour: Contour, error: F64, clearance: F64 = 0.0) -> List<Point
       :line(to) => points.push(to)
       :quadratic(control, to) => {
         third = 1.0 / 3.0
-        add_cubic(edit points, [from, control.mix(from, third), control.mix(to, third), to], error)
+        add_cubic(
+          edit points,
+          [from, control.mix(from, third), control.mix(to, third), to],
+          error,
+          smoothing,
+        )
       }
-      :cubic(first, second, to) => add_cubic(edit points, [from, first, second, to], error)
-      :arc(center, sweep) => add_arc(edit points, center, from - center, sweep, error)
+      :cubic(first, second, to) =>
+        add_cubic(edit points, [from, first, second, to], error, smoothing)
+      :arc(center, sweep) => add_arc(edit points, center, from - center, sweep, error, smoothing)
     }
 
     clear_end(edit points, first_new, clearance)
@@ -83,29 +98,74 @@ fn clear_end(edit points: List<Point>, first: Int, clearance: F64) {
   }
 }
 
-fn add_cubic(edit points: List<Point>, controls: [Point; 4], error: F64) {
+fn add_cubic(edit points: List<Point>, controls: [Point; 4], error: F64, smoothing: Smoothing) {
   [a, b, c, d] = controls
   acceleration = 6.0 * max(distance(b - a, c - b), distance(c - b, d - c))
-  steps = steps_for(acceleration, error)
-  for step in 1..steps {
-    t = F64(step) / F64(steps)
-    middle = b.mix(c, t)
-    points.push(a.mix(b, t).mix(middle, t).mix(middle.mix(c.mix(d, t), t), t))
-  }
 
-  points.push(d)
+  // A cubic that's a straight line needs no points inside it, but still has to reach its end.
+  steps = max(steps_for(acceleration, error), 1)
+  for step in 1..=steps {
+    (from, to) = (F64(step - 1) / F64(steps), F64(step) / F64(steps))
+    add_between(edit points, controls, from, to, smoothing)
+    points.push(if step < steps { cubic_at(controls, to) } else { d })
+  }
 }
 
-fn add_arc(edit points: List<Point>, center: Point, radius: Point, sweep: F64, error: F64) {
-  steps = steps_for(radius.length() * sweep.to_radians().powi(2), error)
+// Adds the points that a step along a cubic needs inside it, if it turns too much.
+fn add_between(
+  edit points: List<Point>,
+  controls: [Point; 4],
+  from: F64,
+  to: F64,
+  smoothing: Smoothing,
+) {
+  middle = (from + to) / 2.0
+  (first, second, third) =
+    (velocity_at(controls, from), velocity_at(controls, middle), velocity_at(controls, to))
+  if (to - from) * second.length() <= smoothing.short { return }
+  if turn_between(first, second).abs() + turn_between(second, third).abs() <= smoothing.max_turn {
+    return
+  }
+
+  // allow(deep-input): each level halves the step, and it stops at one that's short.
+  add_between(edit points, controls, from, middle, smoothing)
+  points.push(cubic_at(controls, middle))
+  add_between(edit points, controls, middle, to, smoothing)
+}
+
+fn cubic_at(controls: [Point; 4], t: F64) -> Point {
+  [a, b, c, d] = controls
+  middle = b.mix(c, t)
+  a.mix(b, t).mix(middle, t).mix(middle.mix(c.mix(d, t), t), t)
+}
+
+fn velocity_at(controls: [Point; 4], t: F64) -> Point {
+  [a, b, c, d] = controls
+  (b - a).mix(c - b, t).mix((c - b).mix(d - c, t), t) * 3.0
+}
+
+fn add_arc(
+  edit points: List<Point>,
+  center: Point,
+  radius: Point,
+  sweep: F64,
+  error: F64,
+  smoothing: Smoothing,
+) {
+  length = radius.length() * sweep.abs().to_radians()
+  smooth_steps = whole_steps(min(sweep.abs() / smoothing.max_turn, length / smoothing.short))
+  steps = max(steps_for(radius.length() * sweep.to_radians().powi(2), error), smooth_steps)
   for step in 1..=steps {
     points.push(center + rotated(radius, sweep * F64(step) / F64(steps)))
   }
 }
 
 // A chord that covers 1/n of a curve strays by at most its greatest second derivative over 8n².
-// With a multiple of four steps, a curve's middle and a circle's extremes are among the points.
 fn steps_for(acceleration: F64, error: F64) -> Int {
-  steps = (acceleration / (8.0 * error)).sqrt().ceil().to_int() else panic("points are in range")
-  steps.round_up(4)
+  whole_steps((acceleration / (8.0 * error)).sqrt())
+}
+
+// With a multiple of four steps, a curve's middle and a circle's extremes are among the points.
+fn whole_steps(least: F64) -> Int {
+  (least.ceil().to_int() else panic("points are in range")).round_up(4)
 }
