@@ -68,3 +68,9 @@ test "a circle has no corners at a coarse tolerance, or at a small corner angle"
   layout = fit([Contour.circle(Point.zero(), radius)], dashes, options)
   expect corners_of(layout).is_empty() and layout.problems().is_empty()
 }
+
+test "a point in the middle of a narrow end doesn't take its corners away" {
+  slot = [(-50.0, 0.0), (0.0, 0.0), (0.0, 1.325), (0.0, 2.65), (-50.0, 2.65)]
+  layout = fit([Contour.polyline(slot.map(((x, y)) => point(x, y)))], dashes)
+  expect corners_of(layout) == [point(0.0, 0.0), point(0.0, 2.65)]
+}
