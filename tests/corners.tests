@@ -3,7 +3,7 @@
 import arrays
 import borders { Contour, Layout, Options, Pattern, Point, fit, point }
 import ./curves { Curve }
-import ./samples { Coordinate, Sweep, Zoom, distance }
+import ./samples { Coordinate, Sweep, Zoom, direction, distance }
 
 const dashes = Pattern.dashed(6.0, 4.0)
 
@@ -60,6 +60,42 @@ test "a Bézier only has a corner where it really turns" (heights: [Coordinate; 
       expect turn_near(curve, corner, setting.reach + 4.0 * setting.tolerance) >= setting.angle
     }
   })
+}
+
+// A side, in tenths, that follows a turn in steps of about 20 degrees.
+data Side { turn: Turn, length: Tenths }
+type Turn = Int where -5 <= it <= 5
+type Tenths = Int where 10 <= it <= 60
+type Parts = Int where 2 <= it <= 9
+
+test "points along its straight sides don't change a path's corners" (
+  sides: [Side; 2],
+  last_turn: Turn,
+  parts: Parts,
+) {
+  var plain: List<Point> = [point(-50.0, 0.0), Point.zero()], heading = 0.0
+
+  // The odd amounts keep corners from being equal or just a reach apart, where rounding decides.
+  for i, side in sides {
+    heading += (21.3 + 0.4 * F64(i)) * F64(side.turn)
+    length = F64(side.length) / 10.0 + 0.013
+    plain.push(plain[plain.size - 1] + direction(heading) * length)
+  }
+
+  plain.push(plain[plain.size - 1] + direction(heading + 20.0 * F64(last_turn)) * 50.0)
+  var sampled: List<Point> = [plain[0]]
+  for i in 1..plain.size {
+    for part in 1..parts {
+      sampled.push(plain[i - 1].mix(plain[i], F64(part) / F64(parts)))
+    }
+
+    sampled.push(plain[i])
+  }
+
+  found = corners_of(fit([Contour.polyline(sampled)], dashes))
+  expected = corners_of(fit([Contour.polyline(plain)], dashes))
+  expect found.size == expected.size
+  for i, corner in found { expect distance(corner, expected[i]) < 1e-6 }
 }
 
 test "a circle has no corners at a coarse tolerance, or at a small corner angle" {
