@@ -16,6 +16,9 @@ pub data Rule { min_turn: F64, reach: Ticks }
 // has at least this share of the wider turn.
 const least_share = 0.6
 
+// For its length, the track turns at a corner itself by at least this share of how it turns nearby.
+const least_own_share = 0.1
+
 // Returns the corners in order along the track.
 pub fn find(track: Track, rule: Rule) -> List<Corner> {
   claim lie_along(result, track)
@@ -49,6 +52,7 @@ fn bend_at(track: Track, at: Ticks, rule: Rule) -> Corner? {
   reach = reach_at(track, at, rule)
   turn = turn_at(track, at, reach)
   if thousandths(turn.abs()) < thousandths(rule.min_turn) { return none }
+  if goes_straight_on(track, at, turn, reach) { return none }
 
   incoming = track.point_at(at) - track.point_at(at - reach)
   Corner {
@@ -57,6 +61,13 @@ fn bend_at(track: Track, at: Ticks, rule: Rule) -> Corner? {
     turn,
     sharpness: thousandths(turn.abs() + turn_at(track, at, 2 * reach).abs()),
   }
+}
+
+// A point along a straight side seems to bend if there are corners in reach, and could outrank
+// them.
+fn goes_straight_on(track: Track, at: Ticks, turn: F64, reach: Ticks) -> Bool {
+  own_reach = min(track.to_nearest_vertex(at), reach)
+  turn_at(track, at, own_reach).abs() * F64(reach) < least_own_share * turn.abs() * F64(own_reach)
 }
 
 fn is_peak(bends: [Corner], index: Int, reach: Ticks, lap: Ticks?) -> Bool {

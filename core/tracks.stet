@@ -62,6 +62,12 @@ pub fn Track.point_at(self, at: Int) -> Point {
   @vertex(edge) + (@vertex(edge + 1) - @vertex(edge)) * (F64(at - start) / F64(end - start))
 }
 
+// How far it is from a vertex to the nearer of its neighbors. It mustn't be an open track's end.
+pub fn Track.to_nearest_vertex(self, at: Int) -> Ticks {
+  edge = @edge_at(at)
+  min(at - @distance_to(edge - 1), @distance_to(edge + 1) - at)
+}
+
 // The part of the track between two distances, with every vertex on the way.
 pub fn Track.between(self, from: Int, to: Int) -> List<Point> {
   var points: List<Point> = [@point_at(from)], next = @edge_at(from) + 1
