@@ -48,7 +48,7 @@ test "a circle or an arc has no corners, at any size" {
 
 test "a shaky line has no corners" {
   points = List.filled_by(300, i => point(F64(i) * 0.2, F64(i % 2) * 0.2))
-  expect positions(Contour.polyline(points)).all(at => at.x < 2.5 or at.x > 57.0)
+  expect positions(Contour.polyline(points)).is_empty()
 }
 
 test "a gentle bend isn't a corner" {

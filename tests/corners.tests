@@ -110,3 +110,9 @@ test "a point in the middle of a narrow end doesn't take its corners away" {
   layout = fit([Contour.polyline(slot.map(((x, y)) => point(x, y)))], dashes)
   expect corners_of(layout) == [point(0.0, 0.0), point(0.0, 2.65)]
 }
+
+test "a shaky line has no corners near its ends either" {
+  stroke = Contour.polyline(List.filled_by(100, i => point(F64(i) * 8.0, F64(i % 2) * 4.0)))
+  layout = fit([stroke], dashes, Options { corner_reach: 60.0 })
+  expect corners_of(layout) == [] and layout.stretches.size == 1
+}
