@@ -2,6 +2,7 @@
 
 import arrays
 import borders { Contour, Layout, Options, Pattern, Point, fit, point }
+import random
 import ./curves { Curve }
 import ./samples { Coordinate, Sweep, Zoom, direction, distance }
 
@@ -96,6 +97,35 @@ test "points along its straight sides don't change a path's corners" (
   expected = corners_of(fit([Contour.polyline(plain)], dashes))
   expect found.size == expected.size
   for i, corner in found { expect distance(corner, expected[i]) < 1e-6 }
+}
+
+// A line along the x axis, whose points stray to either side by up to a fortieth of the reach.
+fn shaky_line(seed: u64, length: F64, reach: F64) -> Contour {
+  var rng = random.new(seed), points = List<Point>(), x = 0.0
+  while x < length {
+    points.push(point(x, (rng.float() - 0.5) * reach / 20.0))
+    x += (0.05 + 0.2 * rng.float()) * reach
+  }
+
+  Contour.polyline(points)
+}
+
+test "small wiggles are never corners, beside an end or a junction or anywhere else" (
+  seed: u64,
+  length: u8,
+  crossing: u8,
+) {
+  reach = each(2.5, 40.0)
+  x = F64(crossing) * reach / 50.0
+  across = Contour.polyline([point(x, -90.0), point(x, 90.0)])
+  stroke = shaky_line(seed, F64(length) * reach / 25.0, reach)
+  expect corners_of(fit([stroke, across], dashes, Options { corner_reach: reach })) == []
+}
+
+test "a real corner near an end is still found" {
+  (degrees, leg) = each((26.0, 1.3), (45.0, 0.8), (90.0, 0.4))
+  hook: List<Point> = [point(-50.0, 0.0), Point.zero(), direction(degrees) * leg]
+  expect corners_of(fit([Contour.polyline(each(hook, hook.reversed()))], dashes)) == [Point.zero()]
 }
 
 test "a circle has no corners at a coarse tolerance, or at a small corner angle" {
