@@ -15,6 +15,7 @@
 ## Other rules
 - Of two corners that are too close, the sharper is kept. If they're equal, it's the one beside the longer side. An end or a junction always wins over a corner.
 - Bends that are within `corner_reach` of each other count as one corner, so the others aren't listed as dropped.
+- Within half of `corner_reach` of an end or a junction, a bend has to be sharper to be a corner: twice `corner_angle` at half that distance, and so on.
 - A bend that keeps turning is a curve and not a corner. A right angle that's rounded by up to about 1.5 times `corner_reach` is one corner, at its middle.
 - A curve can get corners if it's too tight for the tolerance to follow, which is if it turns by `corner_angle` within three tolerances.
 - A closed outline with no corners has a piece centered on its first point.

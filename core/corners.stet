@@ -52,7 +52,7 @@ fn bend_at(track: Track, at: Ticks, rule: Rule) -> Corner? {
   reach = reach_at(track, at, rule)
   turn = turn_at(track, at, reach)
   if thousandths(turn.abs()) < thousandths(rule.min_turn) { return none }
-  if goes_straight_on(track, at, turn, reach) { return none }
+  if goes_straight_on(track, at, turn, reach) or is_wiggle(track, at, rule) { return none }
 
   incoming = track.point_at(at) - track.point_at(at - reach)
   Corner {
@@ -68,6 +68,18 @@ fn bend_at(track: Track, at: Ticks, rule: Rule) -> Corner? {
 fn goes_straight_on(track: Track, at: Ticks, turn: F64, reach: Ticks) -> Bool {
   own_reach = min(track.to_nearest_vertex(at), reach)
   turn_at(track, at, own_reach).abs() * F64(reach) < least_own_share * turn.abs() * F64(own_reach)
+}
+
+// Near an end the reach shrinks, until any wiggle seems to bend. So the turn also has to show from
+// as far away as the track allows, and counts for less if the end is within half the reach.
+fn is_wiggle(track: Track, at: Ticks, rule: Rule) -> Bool {
+  if track.is_loop { return false }
+
+  (behind, ahead) = (min(rule.reach, at), min(rule.reach, track.length() - at))
+  here = track.point_at(at)
+  turn = turn_between(here - track.point_at(at - behind), track.point_at(at + ahead) - here)
+  weight = min(2.0 * F64(min(behind, ahead)) / F64(rule.reach), 1.0)
+  thousandths(turn.abs() * weight) < thousandths(rule.min_turn)
 }
 
 fn is_peak(bends: [Corner], index: Int, reach: Ticks, lap: Ticks?) -> Bool {
