@@ -127,7 +127,7 @@ fn add_between(
     return
   }
 
-  // allow(deep-input): each level halves the step, and it stops at one that's short.
+  // allow(may-not-terminate): each level halves the step, and it stops at one that's short.
   add_between(edit points, controls, from, middle, smoothing)
   points.push(cubic_at(controls, middle))
   add_between(edit points, controls, middle, to, smoothing)
