@@ -109,3 +109,13 @@ test "edges cover the lines once, and meet only at their ends" (drawing: Drawing
 fn is_on(at: Point, a: Point, b: Point) -> Bool {
   distance(a, at) + distance(at, b) <= distance(a, b) + 1e-9
 }
+
+test "parts of one line don't cross each other, though rounding puts them out of line" {
+  lines: List<List<Point>> = [(1, 0, 0, 3), (3, 3, 0, 2), (2, 2, 0, 3)].map(((x0, y0, x1, y1)) => {
+    [point(F64(x0), F64(y0)), point(F64(x1), F64(y1))].map(at => rotated(at * 100.0, 64.0))
+  })
+
+  mesh = Mesh.of(lines, tolerance)
+  ends = mesh.edges.map(edge => (mesh.points[edge.from], mesh.points[edge.to]))
+  for (a, b) in ends { expect ends.all(((c, d)) => crossing(a, b, c, d) is none) }
+}
