@@ -154,5 +154,8 @@ fn crossing(a: Point, b: Point, c: Point, d: Point) -> Point? {
   (side_a, side_b) = ((d - c).cross(a - c), (d - c).cross(b - c))
   (side_c, side_d) = ((b - a).cross(c - a), (b - a).cross(d - a))
   if side_a * side_b >= 0.0 or side_c * side_d >= 0.0 { return none }
-  a + (b - a) * (side_a / (side_a - side_b))
+
+  // If the two are in line, those sides are just rounding, and they may not even overlap.
+  at = a + (b - a) * (side_a / (side_a - side_b))
+  if (at - c).dot(d - at) > 0.0 { at } else { none }
 }
