@@ -76,10 +76,11 @@ The proofs cover the calls that return. That `fit` doesn't panic, and that it ac
 ## What's only tested
 All the geometry is only tested, on examples and on generated drawings of lines, arcs and Béziers. The tests in tests/ measure layouts against the exact curves.
 - **Every path is drawn, and a shared edge only once.** That's tested at the default tolerance, with curves that are drawn again in parts and backward. What's drawn has to stay within four tolerances of the curves, and within half of one on a lone arc.
-- **Ends, junctions and corners are in the right places.** On straight paths, the tests know every one. On curves, they know each clean crossing or end, and check that there's no junction where nothing branches. Corners on curves, and curves that only touch, are checked on chosen shapes.
+- **Ends, junctions and corners are in the right places.** On straight paths, the tests know every one. On curves, they know each clean crossing or end, and check that there's no junction where nothing branches. With a range of options, they check that smooth curves and small wiggles have no corners, and that points along a straight side change none. Real corners on curves, and curves that only touch, are checked on chosen shapes.
 - **Every position, angle and line,** a stretch's `scale`, and the `length` of a dash at a corner, an end, a junction or a loop's start.
+- **There are no other pieces** than those that the stretches' spans refer to.
 - **The finer rules in NOTES.md,** such as which count of repeats is chosen, and when an end or a junction is left without a piece.
 
 One fault is known. A cusp that other paths retrace can come out as a junction with a short stub, in place of a corner. The stub is reported as too short. That happens to about 1 in 400 random cusps that are each retraced three times.
 
-A drawing of a million edges takes a few seconds.
+A drawing of a million short edges takes a few seconds. The time grows with the square of the number of long edges that slant side by side or meet at one point, as in diagonal hatching or a fan: 10,000 take about half a second, and 40,000 about eight.
