@@ -1,6 +1,5 @@
 // Checks that only real corners are found, however a path is drawn and whatever the options are.
 
-import arrays
 import borders { Contour, Layout, Options, Pattern, Point, fit, point }
 import random
 import ./curves { Curve }
@@ -54,8 +53,8 @@ fn turn_near(curve: Curve, at: Point, reach: F64) -> F64 {
 
 // These keep going along x. Where a curve meets itself, joining may bend it by a tolerance.
 test "a Bézier only has a corner where it really turns" (heights: [Coordinate; 4], zoom: Zoom) {
-  [a, b, c, d] = arrays.map([0, 1, 2, 3], i => point(F64(2 * i), F64(heights[i])) * F64(zoom))
-  curve = Curve { start: a, segment: :cubic(b, c, d) }
+  controls = List.filled_by(4, i => point(F64(2 * i), F64(heights[i])) * F64(zoom))
+  curve = Curve { start: controls[0], segment: :cubic(controls[1], controls[2], controls[3]) }
   each_setting(setting => {
     for corner in setting.corners_on(curve.path()) {
       expect turn_near(curve, corner, setting.reach + 4.0 * setting.tolerance) >= setting.angle
