@@ -1,11 +1,7 @@
 # Notes
 
 ## Open questions
-- **What becomes of a short stretch that has no corner to drop?** SPEC.md merges stretches that are too short for one repeat, but one between two junctions or ends has no single neighbor to merge with. It stays, with no repeats, and is reported.
-- **Does a special piece come on top of the repeats, or in place of part of one?** Here it takes the place of the repeat's first motif, so a dash-dot border reads the same from either corner.
-- **Should a fit that's only exact before rounding count as exact?** Lengths and limits are rounded to a millionth first. So touching beads of 10/6 on a side of 10 come out as five, spread out and reported, and a stretch at exactly a `max_scale` of 4/3 is reported. Allowing for the rounding would mean overlapping rigid ornaments by up to a millionth each, against rule 3. A caller can take 0.00001 off the bead and make that the gap.
-- **Should ornaments be kept from overlapping everywhere?** Only the two at the ends of one stretch are compared. Of three junctions that are close in a row, the middle one may lose its piece while the outer two still overlap, and the stretches between them are reported. Ornaments on the two sides of a sharp corner, or on separate paths, can overlap with no report. The alternative is to drop or report those too.
-- **Should there be a limit on the size of a layout?** There's none, and a piece takes about 300 bytes, so a pattern in the wrong unit can use up memory. The alternative is an option, with a `Refusal` beyond it.
+- **How exactly does a drawing have to be made, for a side to be straight and a rounding to turn one way?** Files round their coordinates, so here lines may wobble within the tolerance, and a rounding may turn back by half a degree. A Bézier gets no such allowance, since no curve is a side however gently it bends. So a slanting one whose control points were rounded off its line isn't a side. The alternative is to allow it some share of the tolerance.
 
 ## Rules that must always hold
 1. Every stretch holds a whole number of repeats, so a border never ends in a stub and a closed outline has no seam.
@@ -14,12 +10,20 @@
 4. Every corner that's kept gets a dash or a corner piece, and a corner is only dropped when a stretch beside it would be too short for one repeat.
 5. Every stretch that breaks the stretch limits is reported, and none breaks them if some number of repeats would fit.
 6. Every part of every path is drawn, and an edge that paths share is drawn only once.
+7. Every rounding or cut that counts is exactly one corner, at its middle, with a piece there or listed as dropped.
+8. Where a path starts, which way it runs, how it's split into segments or paths, and drawing it twice never change which roundings and cuts count, or move their middles.
+9. Without `corner_size`, no rounding or cut counts. With it, rules 1 to 6 still hold.
 
 ## Other rules
+- A stretch that's too short for a repeat, and has no corner to drop, stays and is reported.
+- A special piece takes the place of the repeat's first motif.
+- Lengths and limits are rounded to a millionth first, and a fit that's only exact before that isn't forgiven.
+- Ornaments are only kept apart within a stretch.
+- A layout's size has no limit.
 - Of two corners that are too close, the sharper is kept. If they're equal, it's the one beside the longer side. An end or a junction always wins over a corner.
 - Bends that are within `corner_reach` of each other count as one corner, so the others aren't listed as dropped.
 - Within half of `corner_reach` of an end or a junction, a bend has to be sharper to be a corner: twice `corner_angle` at half that distance, and so on.
-- A bend that keeps turning is a curve and not a corner. A right angle that's rounded by up to about 1.5 times `corner_reach` is one corner, at its middle.
+- Unless it counts as a rounding, a bend that keeps turning is a curve and not a corner. A right angle that's rounded by up to about 1.5 times `corner_reach` is one corner, at its middle.
 - A curve can get corners if it's too tight for the tolerance to follow, which is if it turns by `corner_angle` within three tolerances.
 - A closed outline with no corners has a piece centered on its first point. If that's an ornament longer than the whole outline, its angle is arbitrary.
 - If two counts of repeats are both within the limits, or neither is, the one whose scale is nearer to 1 as a ratio is used.
@@ -29,3 +33,14 @@
 - A path that stops and another that starts at the same place are one path. A path that doubles back on itself has an end there.
 - Junctions under four tolerances apart are one junction. So are the two ends of a tangent contact that's shorter than `corner_reach`. A sliver beside a junction is closed, if one side is straight and the other stays within two tolerances of it. Joining can move an edge by a few tolerances.
 - A path that's smaller than the tolerance draws nothing.
+
+### Roundings and cuts
+These apply if `corner_size` is given, which has to be from 1e-6 to 1e9. The drawing is judged once its paths are joined.
+- A *side* is a straight run that's at least `corner_reach` long. Points along it don't split it, but a junction does. A straight Bézier counts, if its control points are in line to within a millionth. No part of any other curve is a side.
+- Lines that wobble within the tolerance are one straight run, unless a joint turns by `corner_angle`. Short lines that keep bending one way, until they stray by more than the tolerance, aren't part of that run.
+- A *rounding* is all that lies between one side and the next, if it only ever turns one way, by at least `corner_angle` in all, and no joint in it or at its ends turns by `corner_angle` or more. Turning back by up to half a degree is forgiven. On a loop with one side, the next side is that same one.
+- A *cut* is one straight run that directly joins two sides, each longer than it by more than the tolerance. Its ends turn the same way, by `corner_angle` to 150 degrees in all.
+- Neither counts if it's longer than `corner_size`, or has a junction on it, even at an end. A length within four tolerances of `corner_size` may go either way.
+- Each is one corner, halfway along its length to within four tolerances. Its turn is the whole turn from side to side, which may be 180 degrees or more. Its angle is the incoming side's direction plus half of that.
+- It replaces any other corner on it or at its ends, and those aren't listed as dropped.
+- Beside another corner, it ranks as a sharp corner of the same turn would. If it loses, it's listed as dropped once, at its middle.
