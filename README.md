@@ -44,6 +44,10 @@ Pattern {
 
 Dashes and gaps stretch, all by the same scale within a stretch. Ornaments are rigid. The repeat's first motif is centered on each corner and junction, and lies just inside each end. A special piece takes its place there.
 
+Ornaments are only kept apart within a stretch. Those on the two sides of a sharp corner, on separate paths, or on the outer two of three close junctions can overlap, and that isn't reported.
+
+To lay beads that touch, take 0.00001 off the bead and make that the gap: `Pattern { ..Pattern.dotted(bead - 0.00001, 0.00001), max_scale: 3.0 }`. Lengths are rounded to millionths, so with no gap at all, six beads of 10/6 don't fit on a side of 10.
+
 **Options,** as a third argument, such as `Options { tolerance: 0.5 }`:
 
 | Option | Meaning | Default |

@@ -109,6 +109,20 @@ test "a path that's too short for two dots gets one, at its own size" {
   expect layout.dropped == [Dropped { role: :end, position: point(1.0, 0.0) }]
 }
 
+test "beads touch if a little of each is made into a gap, as README.md says" {
+  count = each(2..40)
+  bead = 10.0 / F64(count)
+  beads = Pattern { ..Pattern.dotted(bead - 0.00001, 0.00001), max_scale: 3.0 }
+  (path, sides) = each((line(0.0, 0.0, 10.0, 0.0), 1), (Contour.rectangle(0.0, 0.0, 10.0, 10.0), 4))
+  layout = fit([path], beads)
+  expect layout.pieces.size == sides * count and layout.problems().is_empty()
+}
+
+test "a fit that's only exact before rounding isn't forgiven" {
+  layout = fit([Contour.rectangle(0.0, 0.0, 10.0, 10.0)], Pattern.dotted(10.0 / 6.0, 0.0))
+  expect layout.problems().map(stretch => stretch.repeats) == [5, 5, 5, 5]
+}
+
 test "the options decide what's a corner and what's shared" {
   square = [Contour.rectangle(0.0, 0.0, 40.0, 40.0)]
   expect fit(square, dashes, Options { corner_angle: 91.0 }).stretches.size == 1
