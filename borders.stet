@@ -123,7 +123,8 @@ fn survey(paths: [Contour], pattern: Pattern, options: Options) -> Survey fails 
   // Joining would undo lines much shorter than this, and a turn is measured across many of them.
   short = max(2.0 * tolerance, reach / 8.0)
   smoothing = contours.Smoothing { max_turn: options.corner_angle / 2.0, short }
-  polylines = paths.map(path => contours.flatten(path, tolerance / 2.0, tolerance, smoothing))
+  polylines =
+    paths.map(path => contours.flatten(path, tolerance / 2.0, tolerance, smoothing).points)
   var drawing = Mesh.of(polylines, tolerance)
   slivers.close(edit drawing, tolerance)
   contacts.tighten(edit drawing, tolerance, reach)

@@ -54,6 +54,15 @@ fn is_valid(at: Point) -> Bool { units.is_length(at.x.abs()) and units.is_length
 // than turns by `max_turn` degrees, unless it's no longer than `short`.
 pub data Smoothing { max_turn: F64, short: F64 }
 
+// A contour as straight lines. The line from each point to the next stands for part of the segment
+// at its index in `segments`, and stops at that segment's `ts`, which run from 0 to 1.
+pub data Outline { points: List<Point>, segments: List<Int> = [], ts: List<F64> = [] }
+
+fn Outline.add(edit self, at: Point, t: F64) {
+  @points.push(at)
+  @ts.push(t)
+}
+
 // Returns points on the contour, whose straight lines never stray from it by more than `error`.
 // But points that come within `clearance` of an end, just before it, are left out.
 pub fn flatten(
@@ -61,44 +70,56 @@ pub fn flatten(
   error: F64,
   clearance: F64 = 0.0,
   smoothing: Smoothing = Smoothing { max_turn: 360.0, short: 1.0 },
-) -> List<Point> {
-  var points: List<Point> = [contour.start]
-  for segment in contour.segments {
-    first_new = points.size
-    from = points[first_new - 1]
+) -> Outline {
+  var outline = Outline { points: [contour.start] }
+  for index, segment in contour.segments {
+    first_new = outline.points.size
+    from = outline.points[first_new - 1]
     match segment {
-      :line(to) => points.push(to)
-      :quadratic(control, to) => {
-        third = 1.0 / 3.0
-        add_cubic(
-          edit points,
-          [from, control.mix(from, third), control.mix(to, third), to],
-          error,
-          smoothing,
-        )
-      }
+      :line(to) => outline.add(to, 1.0)
+      :quadratic(control, to) =>
+        add_cubic(edit outline, as_cubic(from, control, to), error, smoothing)
       :cubic(first, second, to) =>
-        add_cubic(edit points, [from, first, second, to], error, smoothing)
-      :arc(center, sweep) => add_arc(edit points, center, from - center, sweep, error, smoothing)
+        add_cubic(edit outline, [from, first, second, to], error, smoothing)
+      :arc(center, sweep) => add_arc(edit outline, center, from - center, sweep, error, smoothing)
     }
 
-    clear_end(edit points, first_new, clearance)
+    outline.segments.grow_to(outline.ts.size, index)
+    clear_end(edit outline, first_new, clearance)
   }
 
-  if contour.is_closed { points.push(contour.start) } else { clear_end(edit points, 1, clearance) }
-  points
+  if contour.is_closed {
+    // The line that closes it counts as one more segment.
+    outline.add(contour.start, 1.0)
+    outline.segments.push(contour.segments.size)
+  } else {
+    clear_end(edit outline, 1, clearance)
+  }
+
+  outline
 }
 
 // Points crowd together where a Bézier slows to a stop. Joining keeps the first of any that are
 // close, which would move the end off whatever it touches. Those before `first` always stay.
-fn clear_end(edit points: List<Point>, first: Int, clearance: F64) {
+fn clear_end(edit outline: Outline, first: Int, clearance: F64) {
+  edit points = outline.points
   while points.size - 2 >= first
       and distance(points[points.size - 2], points[points.size - 1]) < clearance {
     points.remove(points.size - 2)
   }
+
+  // The last line is now mostly the first of those that it replaces.
+  outline.segments.truncate(outline.points.size - 1)
+  outline.ts.truncate(outline.points.size - 1)
 }
 
-fn add_cubic(edit points: List<Point>, controls: [Point; 4], error: F64, smoothing: Smoothing) {
+// The control points of the cubic that's the same curve as a quadratic.
+pub fn as_cubic(from: Point, control: Point, to: Point) -> [Point; 4] {
+  third = 1.0 / 3.0
+  [from, control.mix(from, third), control.mix(to, third), to]
+}
+
+fn add_cubic(edit outline: Outline, controls: [Point; 4], error: F64, smoothing: Smoothing) {
   [a, b, c, d] = controls
   acceleration = 6.0 * max(distance(b - a, c - b), distance(c - b, d - c))
 
@@ -106,14 +127,14 @@ fn add_cubic(edit points: List<Point>, controls: [Point; 4], error: F64, smoothi
   steps = max(steps_for(acceleration, error), 1)
   for step in 1..=steps {
     (from, to) = (F64(step - 1) / F64(steps), F64(step) / F64(steps))
-    add_between(edit points, controls, from, to, smoothing)
-    points.push(if step < steps { cubic_at(controls, to) } else { d })
+    add_between(edit outline, controls, from, to, smoothing)
+    outline.add(if step < steps { cubic_at(controls, to) } else { d }, to)
   }
 }
 
 // Adds the points that a step along a cubic needs inside it, if it turns too much.
 fn add_between(
-  edit points: List<Point>,
+  edit outline: Outline,
   controls: [Point; 4],
   from: F64,
   to: F64,
@@ -128,24 +149,24 @@ fn add_between(
   }
 
   // allow(may-not-terminate): each level halves the step, and it stops at one that's short.
-  add_between(edit points, controls, from, middle, smoothing)
-  points.push(cubic_at(controls, middle))
-  add_between(edit points, controls, middle, to, smoothing)
+  add_between(edit outline, controls, from, middle, smoothing)
+  outline.add(cubic_at(controls, middle), middle)
+  add_between(edit outline, controls, middle, to, smoothing)
 }
 
-fn cubic_at(controls: [Point; 4], t: F64) -> Point {
+pub fn cubic_at(controls: [Point; 4], t: F64) -> Point {
   [a, b, c, d] = controls
   middle = b.mix(c, t)
   a.mix(b, t).mix(middle, t).mix(middle.mix(c.mix(d, t), t), t)
 }
 
-fn velocity_at(controls: [Point; 4], t: F64) -> Point {
+pub fn velocity_at(controls: [Point; 4], t: F64) -> Point {
   [a, b, c, d] = controls
   (b - a).mix(c - b, t).mix((c - b).mix(d - c, t), t) * 3.0
 }
 
 fn add_arc(
-  edit points: List<Point>,
+  edit outline: Outline,
   center: Point,
   radius: Point,
   sweep: F64,
@@ -156,7 +177,7 @@ fn add_arc(
   smooth_steps = whole_steps(min(sweep.abs() / smoothing.max_turn, length / smoothing.short))
   steps = max(steps_for(radius.length() * sweep.to_radians().powi(2), error), smooth_steps)
   for step in 1..=steps {
-    points.push(center + rotated(radius, sweep * F64(step) / F64(steps)))
+    outline.add(center + rotated(radius, sweep * F64(step) / F64(steps)), F64(step) / F64(steps))
   }
 }
 

@@ -4,7 +4,7 @@ import ./geometry { point, rotated }
 const tolerance = 0.01
 
 fn mesh_of(contours: [Contour]) -> Mesh {
-  Mesh.of(contours.map(contour => flatten(contour, tolerance / 2.0)), tolerance)
+  Mesh.of(contours.map(contour => flatten(contour, tolerance / 2.0).points), tolerance)
 }
 
 fn line(x0: F64, y0: F64, x1: F64, y1: F64) -> Contour {

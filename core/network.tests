@@ -3,7 +3,7 @@ import ./geometry { point }
 import ./units { from_ticks }
 
 fn network_of(contours: [Contour]) -> Network {
-  mesh = Mesh.of(contours.map(contour => flatten(contour, 0.005)), 0.01)
+  mesh = Mesh.of(contours.map(contour => flatten(contour, 0.005).points), 0.01)
   Network.of(mesh) else panic("it's short")
 }
 
@@ -12,7 +12,7 @@ test "a lone outline is a loop from its own start" {
   network = network_of([square])
   expect network.nodes.is_empty()
   expect network.chains is [chain] and chain.track.is_loop and chain.ends is none
-  expect network.chains[0].track.points == flatten(square, 0.005)
+  expect network.chains[0].track.points == flatten(square, 0.005).points
 }
 
 test "paths that meet end to end become one chain, in the first one's direction" {

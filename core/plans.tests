@@ -7,7 +7,7 @@ import ./units { from_ticks, to_ticks }
 const dashes = Pattern.dashed(6.0, 4.0)
 
 fn plan_of(contours: [Contour], pattern: Pattern) -> Plan {
-  mesh = Mesh.of(contours.map(contour => flatten(contour, 0.005)), 0.01)
+  mesh = Mesh.of(contours.map(contour => flatten(contour, 0.005).points), 0.01)
   network = Network.of(mesh) else panic("it's short")
   Plan.of(network, pattern, patterns.rhythm_of(pattern), Rule {
     min_turn: 25.0,

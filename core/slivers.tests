@@ -4,7 +4,7 @@ import ./geometry { Point, point, rotated }
 const tolerance = 0.01
 
 fn closed_mesh(contours: [Contour]) -> Mesh {
-  var mesh = Mesh.of(contours.map(contour => flatten(contour, tolerance / 2.0)), tolerance)
+  var mesh = Mesh.of(contours.map(contour => flatten(contour, tolerance / 2.0).points), tolerance)
   close(edit mesh, tolerance)
   mesh
 }

@@ -1,0 +1,114 @@
+// What the caller drew where a flattened line now is. The lines alone can't tell a gentle curve
+// from a side, or how sharply two curves meet.
+
+import ./contours { Contour, Outline, Segment, as_cubic, cubic_at, velocity_at }
+import ./geometry { Point, distance, rotated }
+import ./units
+
+type Form =
+  // The way that it runs, forward or backward.
+  | straight(Point)
+  // A center, the radius to the start, and a sweep in degrees.
+  | arc(Point, Point, F64)
+  | cubic([Point; 4])
+
+// The part of a segment that one line stands for. The whole segment runs from 0 to 1.
+pub type Source { form: Form, from: F64, to: F64 }
+
+// Returns a source for each of the outline's lines.
+pub fn of(contour: Contour, outline: Outline) -> List<Source> {
+  var found = List<Source>(), start = contour.start
+  for index, segment in contour.segments + [Segment.line(contour.start)] {
+    form = form_of(start, segment)
+    var from = 0.0
+    while outline.segments.get(found.size) == index {
+      to = outline.ts[found.size]
+      found.push(Source { form, from, to })
+      from = to
+    }
+
+    start = match segment {
+      :line(to) | :quadratic(_, to) | :cubic(_, _, to) => to
+      :arc(center, sweep) => center + rotated(start - center, sweep)
+    }
+  }
+
+  found
+}
+
+fn form_of(start: Point, segment: Segment) -> Form {
+  match segment {
+    :line(to) => :straight(to - start)
+    :quadratic(control, to) => form_of_cubic(as_cubic(start, control, to))
+    :cubic(first, second, to) => form_of_cubic([start, first, second, to])
+    :arc(center, sweep) => :arc(center, start - center, sweep)
+  }
+}
+
+// The tolerance has no say in this, since even the gentlest of curves isn't straight.
+fn form_of_cubic(controls: [Point; 4]) -> Form {
+  offsets = controls.map(control => control - controls[0])
+  way = offsets.max_by(offset => offset.length()) else panic("there are four")
+  if offsets.all(offset => way.cross(offset).abs() <= units.smallest_length * way.length()) {
+    :straight(way)
+  } else {
+    :cubic(controls)
+  }
+}
+
+pub fn Source.is_straight(self) -> Bool { @form is :straight(_) }
+
+// A cubic could turn back and forth between an edge's ends, so it's looked at in this many steps.
+const steps = 4
+
+// The true directions along an edge that came from this source, from its start to its end. Joining
+// may have moved the edge's ends, split it or reversed it.
+pub fn Source.directions(self, start: Point, end: Point) -> List<Point> {
+  (first, last) = (@nearest(start), @nearest(end))
+  List.filled_by(steps + 1, step => {
+    @direction_at(first + (last - first) * F64(step) / F64(steps), end - start)
+  })
+}
+
+// The true direction in the middle of an edge that came from this source.
+pub fn Source.direction(self, start: Point, end: Point) -> Point {
+  @direction_at((@from + @to) / 2.0, end - start)
+}
+
+// Places on a segment are found to within this share of it.
+const precision = 1e-7
+
+// Of the two ways along the segment, this is the one that goes with `chord`.
+fn Source.direction_at(self, t: F64, chord: Point) -> Point {
+  way = match @form {
+    :straight(way) => way
+    :arc(_, radius, sweep) => rotated(radius, sweep * t).perpendicular()
+
+    // A cubic stands still at an end whose handle has no length.
+    :cubic(controls) => velocity_at(controls, t.clamp(precision, 1.0 - precision))
+  }
+
+  along = way.dot(chord)
+  if along > 0.0 { way } else if along < 0.0 { -way } else { chord }
+}
+
+// The place on the segment, in or around this part, that's nearest to a point.
+fn Source.nearest(self, at: Point) -> F64 {
+  var t = if @miss(@from, at) <= @miss(@to, at) { @from } else { @to }
+  var miss = @miss(t, at), step = (@to - @from) / 2.0
+  while miss > units.smallest_length and step > precision {
+    nearer = [max(t - step, 0.0), min(t + step, 1.0)].first_where(next => @miss(next, at) < miss)
+    if nearer is some(next) { (t, miss) = (next, @miss(next, at)) } else { step /= 2.0 }
+  }
+
+  t
+}
+
+// How far a place on the segment is from a point. On a straight one, any place will do.
+fn Source.miss(self, t: F64, at: Point) -> F64 {
+  match @form {
+    :straight(_) => 0.0
+    :arc(center, radius, sweep) => distance(center + rotated(radius, sweep * t), at)
+    :cubic(controls) => distance(cubic_at(controls, t), at)
+  }
+}
