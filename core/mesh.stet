@@ -3,8 +3,9 @@
 import ./box_tree { Bounds, BoxTree }
 import ./geometry { Point, distance }
 
-// The numbers are indexes of points.
-pub data Edge { from: Int, to: Int }
+// `from` and `to` are indexes of points. `line` is the first line that drew the edge, counting
+// through all the polylines.
+pub data Edge { from: Int, to: Int, line: Int }
 
 pub fn Edge.other_end(self, end: Int) -> Int {
   if @from == end { @to } else { @from }
@@ -14,10 +15,13 @@ pub fn Edge.other_end(self, end: Int) -> Int {
 pub data Mesh { points: List<Point>, edges: List<Edge> }
 
 pub fn Mesh.of(polylines: [List<Point>], tolerance: F64) -> Mesh {
-  var welder = Welder { tolerance }, drawn = EdgeSet {}
+  var welder = Welder { tolerance }, drawn = EdgeSet {}, line = 0
   for polyline in polylines {
     indexes = polyline.map(at => welder.index_of(at))
-    drawn.add_route(indexes)
+    for i in 1..indexes.size {
+      drawn.add_route(indexes[i - 1..=i], line)
+      line += 1
+    }
   }
 
   // Overlaps are merged first, since two copies of a curve would seem to cross again and again.
@@ -33,14 +37,20 @@ pub fn Mesh.of(polylines: [List<Point>], tolerance: F64) -> Mesh {
 // Replaces each point by the one at its index in `targets`.
 pub fn Mesh.redirect(edit self, targets: [Int]) {
   var moved = EdgeSet {}
-  for edge in @edges { moved.add_route([targets[edge.from], targets[edge.to]]) }
+  for edge in @edges {
+    moved.add_route([targets[edge.from], targets[edge.to]], edge.line)
+  }
+
   @edges = take moved.edges
 }
 
 // Replaces the edge at each of these indexes by a route of points between its ends.
 pub fn Mesh.reroute(edit self, routes: Map<Int, List<Int>>) {
   var moved = EdgeSet {}
-  for index, edge in @edges { moved.add_route(routes.get(index) else [edge.from, edge.to]) }
+  for index, edge in @edges {
+    moved.add_route(routes.get(index) else [edge.from, edge.to], edge.line)
+  }
+
   @edges = take moved.edges
 }
 
@@ -99,10 +109,12 @@ fn Welder.nearest(self, at: Point) -> Int? {
 
 type EdgeSet { edges: List<Edge> = [], seen: Set<(Int, Int)> = Set() }
 
-fn EdgeSet.add_route(edit self, route: [Int]) {
+fn EdgeSet.add_route(edit self, route: [Int], line: Int) {
   for i in 1..route.size {
     (from, to) = (route[i - 1], route[i])
-    if from != to and @seen.add((min(from, to), max(from, to))) { @edges.push(Edge { from, to }) }
+    if from != to and @seen.add((min(from, to), max(from, to))) {
+      @edges.push(Edge { from, to, line })
+    }
   }
 }
 
@@ -127,7 +139,7 @@ fn split_at_points(edges: [Edge], points: [Point], tolerance: F64) -> List<Edge>
     var route: List<Int> = [edge.from]
     for (_, index) in stops { route.push(index) }
     route.push(edge.to)
-    parts.add_route(route)
+    parts.add_route(route, edge.line)
   }
 
   take parts.edges

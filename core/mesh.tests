@@ -29,7 +29,7 @@ fn Mesh.branches(self) -> List<Int> {
 test "an edge that's drawn twice is kept once, in its first direction" {
   mesh = mesh_of([line(0.0, 0.0, 9.0, 0.0), line(9.004, 0.0, 0.0, -0.009)])
   expect mesh.points == [point(0.0, 0.0), point(9.0, 0.0)]
-  expect mesh.edges == [Edge { from: 0, to: 1 }]
+  expect mesh.edges == [Edge { from: 0, to: 1, line: 0 }]
 }
 
 test "ends that are within the tolerance are one point, wherever they are" {

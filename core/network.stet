@@ -9,8 +9,9 @@ import ./tracks { Track }
 pub data Node { position: Point, arms: Int }
 
 // `ends` are the indexes of the nodes where it starts and stops. A loop that meets nothing has
-// none.
-pub data Chain { track: Track, ends: (Int, Int)? } where track.is_loop == (ends is none)
+// none. `lines` has the line that first drew each of the track's edges.
+pub data Chain { track: Track, ends: (Int, Int)?, lines: List<Int> }
+  where track.is_loop == (ends is none)
 
 pub data Network { nodes: List<Node>, chains: List<Chain> }
 
@@ -33,8 +34,17 @@ pub fn Network.of(mesh: Mesh) -> Network? {
     }
 
     track = try Track.through(route.map(at => mesh.points[at]), ends is none)
-    chains.push(Chain { track, ends })
+    lines =
+      List.filled_by(route.size - 1, i => line_between(mesh, edges_at, route[i], route[i + 1]))
+    chains.push(Chain { track, ends, lines })
   }
 
   Network { nodes, chains }
+}
+
+fn line_between(mesh: Mesh, edges_at: [List<Int>], a: Int, b: Int) -> Int {
+  // One end may be the middle of a large fan.
+  (from, to) = if edges_at[a].size <= edges_at[b].size { (a, b) } else { (b, a) }
+  index = edges_at[from].first_where(index => mesh.edges[index].other_end(from) == to)
+  mesh.edges[index else panic("a route follows edges")].line
 }

@@ -37,3 +37,10 @@ test "a figure of eight has two chains from a junction back to it" {
   expect network.nodes == [Node { position: point(4.0, 3.0), arms: 4 }]
   expect network.chains.map(chain => chain.ends) == [(0, 0), (0, 0)]
 }
+
+test "each edge knows the first line that drew it, however it was split or turned around" {
+  (a, b, c, d) = (point(0.0, 0.0), point(3.0, 0.0), point(5.0, 0.0), point(5.0, 5.0))
+  network = network_of([Contour.polyline([a, a, b]), Contour.polyline([d, c, a])])
+  expect network.chains is [chain] and chain.track.points == [a, b, c, d]
+  expect network.chains[0].lines == [1, 3, 2]
+}
