@@ -1,6 +1,6 @@
 // Finds a track's real corners, and decides which to keep when they're too close together.
 
-import ./geometry { angle_of, rotated, turn_between }
+import ./geometry { angle_of, rotated, thousandths, turn_between }
 import ./spacing { Ticks }
 import ./tracks { Track }
 
@@ -102,11 +102,6 @@ fn reach_at(track: Track, at: Ticks, rule: Rule) -> Ticks {
 fn turn_at(track: Track, at: Ticks, reach: Ticks) -> F64 {
   here = track.point_at(at)
   turn_between(here - track.point_at(at - reach), track.point_at(at + reach) - here)
-}
-
-// Angles are compared in whole steps, so that rounding doesn't set equal corners apart.
-fn thousandths(degrees: F64) -> Int {
-  (degrees * 1000.0).round().to_int() else panic("an angle is at most 360")
 }
 
 // Keeps corners that are at least `spacing` apart, and drops one only for a corner that's as sharp

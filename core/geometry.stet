@@ -22,6 +22,11 @@ pub fn turn_between(from: Point, to: Point) -> F64 {
   from.cross(to).atan2(from.dot(to)).to_degrees()
 }
 
+// Angles are compared in whole steps, so that rounding doesn't set equal corners apart.
+pub fn thousandths(degrees: F64) -> Int {
+  (degrees * 1000.0).round().to_int() else panic("angles are finite")
+}
+
 pub fn rotated(direction: Point, degrees: F64) -> Point {
   radians = degrees.to_radians()
   direction.rotate(point(radians.cos(), radians.sin()))

@@ -56,7 +56,10 @@ fn form_of_cubic(controls: [Point; 4]) -> Form {
   }
 }
 
-pub fn Source.is_straight(self) -> Bool { @form is :straight(_) }
+// The true direction of an edge that came from this source, unless that's a curve.
+pub fn Source.line_along(self, start: Point, end: Point) -> Point? {
+  if @form is :straight(_) { @direction_at(@from, end - start) } else { none }
+}
 
 // A cubic could turn back and forth between an edge's ends, so it's looked at in this many steps.
 const steps = 4
@@ -68,11 +71,6 @@ pub fn Source.directions(self, start: Point, end: Point) -> List<Point> {
   List.filled_by(steps + 1, step => {
     @direction_at(first + (last - first) * F64(step) / F64(steps), end - start)
   })
-}
-
-// The true direction in the middle of an edge that came from this source.
-pub fn Source.direction(self, start: Point, end: Point) -> Point {
-  @direction_at((@from + @to) / 2.0, end - start)
 }
 
 // Places on a segment are found to within this share of it.

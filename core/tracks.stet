@@ -33,14 +33,14 @@ pub fn Track.through(take points: List<Point>, is_loop: Bool) -> Track? {
 
 pub fn Track.length(self) -> Ticks { @distances[@distances.size - 1] }
 
-fn Track.edge_count(self) -> Int { @points.size - 1 }
+pub fn Track.edge_count(self) -> Int { @points.size - 1 }
 
 // On a loop, vertices and edges are numbered onward from one lap to the next.
-fn Track.vertex(self, index: Int) -> Point {
+pub fn Track.vertex(self, index: Int) -> Point {
   @points[if @is_loop { index.floor_mod(@edge_count()) } else { index }]
 }
 
-fn Track.distance_to(self, index: Int) -> Int {
+pub fn Track.distance_to(self, index: Int) -> Int {
   if not @is_loop { return @distances[index] }
   index.floor_div(@edge_count()) * @length() + @distances[index.floor_mod(@edge_count())]
 }
