@@ -16,7 +16,9 @@ import ./core/mesh { Mesh }
 import ./core/network { Network }
 import ./core/patterns
 import ./core/plans { Plan }
+import ./core/roundings
 import ./core/slivers
+import ./core/sources
 import ./core/spacing
 import ./core/units
 
@@ -49,6 +51,9 @@ pub data Options {
   // Points and edges that are this close are the same, and curves are followed to within half of
   // it. The default is 0.01, or a thousandth of a repeat if that's less.
   tolerance: F64? = none,
+  // The greatest length, along the path, of a rounding or a cut that counts as one corner. By
+  // default none does.
+  corner_size: F64? = none,
 }
 
 // Why nothing could be laid out.
@@ -60,6 +65,7 @@ pub type Refusal =
   | bad_corner_reach
   | bad_tolerance
   | too_long
+  | bad_corner_size
 
 Refusal is Shown {
   fn text(self) -> Text {
@@ -69,6 +75,7 @@ Refusal is Shown {
         "contour {index} has to keep its coordinates within ±1e9, and its arcs within ±360 degrees"
       :bad_corner_angle => "corner_angle has to be from 0.001 to 180"
       :bad_corner_reach => "corner_reach has to be from 1e-6 to 1e9"
+      :bad_corner_size => "corner_size has to be from 1e-6 to 1e9"
       :bad_tolerance => "tolerance has to be from 1e-6 to 1e9"
       :too_long => "a path runs for more than 1e12 without a junction"
     }
@@ -116,6 +123,7 @@ fn survey(paths: [Contour], pattern: Pattern, options: Options) -> Survey fails 
   tolerance = length_or(options.tolerance, min(0.01, repeat / 1000.0)) else fail :bad_tolerance
   reach = length_or(options.corner_reach, repeat / 4.0) else fail :bad_corner_reach
   if not (0.001 <= options.corner_angle <= 180.0) { fail :bad_corner_angle }
+  if options.corner_size is some(size) and not is_valid_length(size) { fail :bad_corner_size }
   if paths.find_where(path => not contours.is_in_range(path)) is some(index) {
     fail :bad_contour(index)
   }
@@ -123,18 +131,41 @@ fn survey(paths: [Contour], pattern: Pattern, options: Options) -> Survey fails 
   // Joining would undo lines much shorter than this, and a turn is measured across many of them.
   short = max(2.0 * tolerance, reach / 8.0)
   smoothing = contours.Smoothing { max_turn: options.corner_angle / 2.0, short }
-  polylines =
-    paths.map(path => contours.flatten(path, tolerance / 2.0, tolerance, smoothing).points)
-  var drawing = Mesh.of(polylines, tolerance)
+  outlines = paths.map(path => contours.flatten(path, tolerance / 2.0, tolerance, smoothing))
+  var drawing = Mesh.of(outlines.map(outline => outline.points), tolerance)
   slivers.close(edit drawing, tolerance)
   contacts.tighten(edit drawing, tolerance, reach)
-  network = Network.of(drawing) else fail :too_long
+  var network = Network.of(drawing) else fail :too_long
   rule = corners.Rule { min_turn: options.corner_angle, reach: units.to_ticks(reach) }
+  if options.corner_size is some(size) {
+    add_roundings(edit network, paths, outlines, roundings.Rule {
+      min_turn: rule.min_turn,
+      reach: rule.reach,
+      size: units.to_ticks(size),
+      tolerance,
+    })
+  }
+
   Survey { network, rhythm, rule }
+}
+
+fn add_roundings(
+  edit network: Network,
+  paths: [Contour],
+  outlines: [contours.Outline],
+  rule: roundings.Rule,
+) {
+  var by_line = List<sources.Source>()
+  for index, path in paths { by_line.append(sources.of(path, outlines[index])) }
+  for edit chain in network.chains {
+    chain.roundings = roundings.find(chain.track, chain.lines.map(line => by_line[line]), rule)
+  }
 }
 
 // Returns none if the caller gave a length that's out of range.
 fn length_or(given: F64?, default: F64) -> F64? {
   length = given else max(default, units.smallest_length)
-  if units.smallest_length <= length <= units.largest_number { length } else { none }
+  if is_valid_length(length) { length } else { none }
 }
+
+fn is_valid_length(length: F64) -> Bool { units.smallest_length <= length <= units.largest_number }

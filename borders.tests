@@ -176,6 +176,13 @@ test "bad input is refused" {
   expect fit([good], dashes, Options { tolerance: bad }) fails :bad_tolerance
 }
 
+test "a corner size that's out of range has its own refusal" {
+  corner_size = each(0.0, -1.0, 9e-7, 2e9, F64.nan())
+  expect fit([], dashes, Options { corner_size }) fails :bad_corner_size
+  expect "{Refusal.bad_corner_size}" == "corner_size has to be from 1e-6 to 1e9"
+  expect fit([], dashes, Options { corner_size: each(1e-6, 1e9) }).pieces.is_empty()
+}
+
 test "a path that's too long to measure is refused" {
   zigzag = Contour.polyline(List.filled_by(1100, i => point(F64(i) * 1e5, F64(i % 2) * 1e9)))
   expect fit([zigzag], Pattern.dashed(1e8, 1e8)) fails :too_long

@@ -8,6 +8,10 @@ import ./tracks { Track }
 // `sharpness` only ranks corners.
 pub data Corner { at: Ticks, angle: F64, turn: F64, sharpness: Int }
 
+// A rounding or a cut that counts as the corner at its middle. On a loop, `from` and `to` may be on
+// the laps before and after.
+pub data Rounding { corner: Corner, from: Int, to: Int }
+
 // A corner turns by at least `min_turn` degrees within `reach` on either side. Looking that far
 // smooths out jitter, and lets a tightly rounded corner count as one.
 pub data Rule { min_turn: F64, reach: Ticks }
@@ -19,8 +23,29 @@ const least_share = 0.6
 // For its length, the track turns at a corner itself by at least this share of how it turns nearby.
 const least_own_share = 0.1
 
-// Returns the corners in order along the track.
-pub fn find(track: Track, rule: Rule) -> List<Corner> {
+// Returns the corners in order along the track. Each rounding replaces any others that are on it.
+pub fn find(track: Track, rule: Rule, roundings: [Rounding] = []) -> List<Corner> {
+  claim lie_along(result, track)
+
+  sharp = find_sharp(track, rule)
+  var is_replaced = List.filled(sharp.size, false)
+  for rounding in roundings {
+    for shift in [-track.length(), 0, track.length()] {
+      first = sharp.partition_point(corner => corner.at + shift < rounding.from)
+      end = sharp.partition_point(corner => corner.at + shift <= rounding.to)
+      for index in first..end { is_replaced[index] = true }
+    }
+  }
+
+  var all = roundings.map(rounding => rounding.corner)
+  for index, corner in sharp {
+    if not is_replaced[index] { all.push(corner) }
+  }
+
+  all.sorted_by(corner => corner.at)
+}
+
+fn find_sharp(track: Track, rule: Rule) -> List<Corner> {
   claim lie_along(result, track)
 
   first = if track.is_loop { 0 } else { 1 }

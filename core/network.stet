@@ -1,5 +1,6 @@
 // A drawing as its ends and junctions, and the measured chains between them.
 
+import ./corners { Rounding }
 import ./geometry { Point }
 import ./mesh { Mesh }
 import ./routes { Routes }
@@ -10,7 +11,7 @@ pub data Node { position: Point, arms: Int }
 
 // `ends` are the indexes of the nodes where it starts and stops. A loop that meets nothing has
 // none. `lines` has the line that first drew each of the track's edges.
-pub data Chain { track: Track, ends: (Int, Int)?, lines: List<Int> }
+pub data Chain { track: Track, ends: (Int, Int)?, lines: List<Int>, roundings: List<Rounding> = [] }
   where track.is_loop == (ends is none)
 
 pub data Network { nodes: List<Node>, chains: List<Chain> }

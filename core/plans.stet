@@ -37,14 +37,18 @@ pub fn Plan.of(network: Network, pattern: Pattern, rhythm: Rhythm, rule: Rule) -
 
     invariant every i in 0..index { plan.length_of(i) == network.chains[i].track.length() }
     invariant every i in 0..index {
-      corners.find(network.chains[i].track, rule) returns _
-        and plan.accounts_for(corners.find(network.chains[i].track, rule), i)
+      corners_on(network.chains[i], rule) returns _
+        and plan.accounts_for(corners_on(network.chains[i], rule), i)
     }
 
-    plan.add_chain(index, chain, corners.find(chain.track, rule), pattern, rhythm)
+    plan.add_chain(index, chain, corners_on(chain, rule), pattern, rhythm)
   }
 
   plan
+}
+
+fn corners_on(chain: Chain, rule: Rule) -> List<Corner> {
+  corners.find(chain.track, rule, chain.roundings)
 }
 
 fn Plan.add_chain(
@@ -314,8 +318,8 @@ pub spec fn Plan.is_sound(
     })
     and every index, chain in network.chains {
       @length_of(index) == chain.track.length()
-        and corners.find(chain.track, rule) returns _
-        and @accounts_for(corners.find(chain.track, rule), index)
+        and corners_on(chain, rule) returns _
+        and @accounts_for(corners_on(chain, rule), index)
     }
 }
 
