@@ -1,6 +1,7 @@
 // Checks which roundings and cuts count as corners, and what they get, on chosen shapes.
 
-import borders { Contour, Layout, Options, Pattern, Point, fit, point }
+import borders { Contour, Layout, Motif, Options, Pattern, Point, Segment, fit, point }
+import ./curves { Curve, curves_of }
 import ./samples { direction, distance }
 
 const dashes = Pattern.dashed(6.0, 4.0)
@@ -115,4 +116,217 @@ test "a cut with a junction on it doesn't count" {
   stem = Contour.polyline([each(point(90.0, 0.0), point(91.0, 1.0)), point(120.0, -20.0)])
   layout = fit([cut_box(10.0), stem], dashes, usual)
   expect has_corners(layout, [(95.0, 55.0), (5.0, 55.0), (5.0, 5.0), (100.0, 10.0)])
+}
+
+fn rounded_box(width: F64, height: F64, radius: F64) -> Contour {
+  (right, bottom) = (width - radius, height - radius)
+  segments: List<Segment> = [
+    :line(point(right, 0.0)),
+    :arc(point(right, radius), 90.0),
+    :line(point(width, bottom)),
+    :arc(point(right, bottom), 90.0),
+    :line(point(radius, height)),
+    :arc(point(radius, bottom), 90.0),
+    :line(point(0.0, radius)),
+    :arc(point(radius, radius), 90.0),
+  ]
+
+  Contour { start: point(radius, 0.0), segments, is_closed: true }
+}
+
+const card = rounded_box(100.0, 60.0, 8.0)
+const card_corners: List<(F64, F64)> = [(97.66, 2.34), (97.66, 57.66), (2.34, 57.66), (2.34, 2.34)]
+
+fn path_of(curves: [Curve]) -> Contour {
+  Contour { start: curves[0].start, segments: curves.map(curve => curve.segment) }
+}
+
+fn chords_of(curve: Curve, count: Int) -> List<Curve> {
+  List.filled_by(count, i => Curve {
+    start: curve.at(F64(i) / F64(count)),
+    segment: :line(curve.at(F64(i + 1) / F64(count))),
+  })
+}
+
+// The card, with each of its sides and roundings drawn in another way.
+fn redrawn(side: fn(Curve) -> List<Curve>, rounding: fn(Curve) -> List<Curve>) -> Contour {
+  path_of(curves_of([card]).flat_map(curve => {
+    if curve.segment is :line(_) { side(curve) } else { rounding(curve) }
+  }))
+}
+
+fn as_cubic(curve: Curve, handle: F64) -> Curve {
+  end = curve.at(1.0)
+  (first, second) = (curve.start + curve.heading(0.0) * handle, end - curve.heading(1.0) * handle)
+  Curve { start: curve.start, segment: :cubic(first, second, end) }
+}
+
+// A side along the x axis, some arcs, and another side. Each arc has a joint before it, a radius
+// and a sweep.
+fn elbow(arcs: [(F64, F64, F64)], last_joint: F64 = 0.0) -> Contour {
+  var at = point(50.0, 0.0), heading = 0.0, segments: List<Segment> = [:line(at)]
+  for (joint, radius, sweep) in arcs {
+    center = at + direction(heading + joint + if sweep > 0.0 { 90.0 } else { -90.0 }) * radius
+    segments.push(:arc(center, sweep))
+    at = center + (at - center).rotate(direction(sweep))
+    heading += joint + sweep
+  }
+
+  segments.push(:line(at + direction(heading + last_joint) * 50.0))
+  Contour { start: Point.zero(), segments }
+}
+
+test "a rounded box has one corner in the middle of each rounding" {
+  layout = fit([card], dashes, usual)
+  expect has_corners(layout, card_corners) and turns_and_angles(layout) == box_turns
+  expect has_stretches(layout, [(56.57, 6), (96.57, 10), (56.57, 6), (96.57, 10)])
+  expect layout.dropped.is_empty() and layout.problems().is_empty()
+}
+
+test "a rounding takes the corner piece" {
+  layout = fit([card], Pattern { ..dashes, corner: Motif.ornament("rosette", 8.0) }, usual)
+  rosettes = layout.pieces.filter(piece => piece.name == "rosette")
+  expect rosettes.map(piece => piece.length) == [8.0, 8.0, 8.0, 8.0]
+  expect has_corners(layout, card_corners)
+  expect layout.stretches.map(stretch => stretch.repeats) == [5, 9, 5, 9]
+}
+
+test "a rounding that's longer than corner_size doesn't count" {
+  small = Options { corner_size: 12.0 }
+  layout = fit([card], dashes, small)
+  expect has_corners(layout, []) and has_stretches(layout, [(306.26, 31)])
+  expect is_as_before(card, small)
+}
+
+test "a rounded box has the same corners however it's drawn" {
+  curves = curves_of([card])
+  forward = [curves[1].part(0.3, 1.0)] + curves[2..] + [curves[0], curves[1].part(0.0, 0.3)]
+  paths: List<Contour> = each(
+    [path_of(forward.reversed().map(curve => curve.part(1.0, 0.0)))],
+    [
+      path_of(forward[..4] + [curves[5].part(0.0, 0.6)]),
+      path_of([curves[5].part(0.6, 1.0)] + forward[5..]),
+    ],
+    [card, card],
+    [redrawn(side => chords_of(side, 2), arc => [arc])],
+    [redrawn(side => [as_cubic(side, 5.0)], arc => [as_cubic(arc, 4.418)])],
+    [redrawn(side => [side], arc => [as_cubic(arc, 4.418)])],
+    [redrawn(side => [side], arc => chords_of(arc, 8))],
+    [redrawn(side => chords_of(side, 100), arc => chords_of(arc, 100))],
+  )
+
+  expect has_corners(fit(paths, dashes, usual), card_corners)
+  expect has_corners(fit(paths, dashes, Options { ..usual, tolerance: 0.5 }), card_corners, 0.5)
+}
+
+test "a rounding may turn by 180 degrees or more" {
+  long = Options { corner_size: 50.0 }
+  layout = fit([rounded_box(100.0, 30.0, 15.0)], dashes, long)
+  expect has_corners(layout, [(100.0, 15.0), (0.0, 15.0)])
+  expect turns_and_angles(layout) == [(180.0, 90.0), (180.0, -90.0)]
+  expect has_stretches(layout, [(117.12, 12), (117.12, 12)])
+
+  // Its sides stop before they cross.
+  bulb = elbow([(0.0, 12.0, -200.0)])
+  expect turns_and_angles(fit([bulb], dashes, long)) == [(-200.0, -100.0)]
+}
+
+test "no part of a wide rounding is a side, however coarse the tolerance is" {
+  tolerance = each(0.01, 0.5)
+  options = Options { corner_size: 400.0, tolerance }
+  expected = [(58.58, 58.58), (941.42, 58.58), (941.42, 541.42), (58.58, 541.42)]
+  expect has_corners(fit([rounded_box(1000.0, 600.0, 200.0)], dashes, options), expected, tolerance)
+}
+
+test "a circle, a scooped corner and an S-bend aren't roundings" {
+  segments: List<Segment> = [
+    :line(point(92.0, 0.0)),
+    :arc(point(100.0, 0.0), -90.0),
+    :line(point(100.0, 52.0)),
+    :arc(point(100.0, 60.0), -90.0),
+    :line(point(8.0, 60.0)),
+    :arc(point(0.0, 60.0), -90.0),
+    :line(point(0.0, 8.0)),
+    :arc(point(0.0, 0.0), -90.0),
+  ]
+
+  expect is_as_before(Contour.circle(Point.zero(), 3.0))
+  expect is_as_before(Contour { start: point(8.0, 0.0), segments, is_closed: true })
+  expect is_as_before(elbow([(0.0, 5.0, 90.0), (0.0, 5.0, -90.0)]))
+}
+
+test "a rounding between curved sides doesn't count" {
+  options = Options { ..usual, tolerance: each(0.01, 0.5) }
+  expect is_as_before(elbow([(0.0, 1e5, 0.02), (0.0, 8.0, 90.0), (0.0, 1e5, 0.02)]), options)
+}
+
+test "a rounding turns one way, by corner_angle or more, with no joint as sharp as that" {
+  (path, counts) = each(
+    (elbow([(0.0, 20.0, 25.0)]), true),
+    (elbow([(0.0, 20.0, 24.9)]), false),
+    (elbow([(24.9, 8.0, 40.0), (24.9, 4.0, 20.0)], 24.9), true),
+    (elbow([(25.0, 8.0, 60.0)]), false),
+    (elbow([(0.0, 8.0, 60.0)], 25.0), false),
+    (elbow([(0.0, 8.0, 30.0), (25.0, 8.0, 30.0)]), false),
+    (elbow([(-0.4, 8.0, 90.0)], -0.4), true),
+    (elbow([(-0.6, 8.0, 90.0)]), false),
+    (elbow([(0.0, 8.0, 90.0)], -0.6), false),
+    (elbow([(0.0, 5.0, -60.0), (0.0, 5.0, 2.0), (0.0, 5.0, -30.0)]), false),
+  )
+
+  expect is_as_before(path, Options { ..usual, tolerance: each(0.01, 0.5) }) != counts
+}
+
+test "a Bézier whose handles overshoot turns both ways" {
+  (handle, counts) = each((1.0, true), (8.0, true), (9.5, false))
+  expect is_as_before(redrawn(side => [side], arc => [as_cubic(arc, handle)])) != counts
+}
+
+test "a rounding with a junction at its end doesn't count" {
+  layout = fit([card, Contour.polyline(points([(100.0, 8.0), (140.0, 8.0)]))], dashes, usual)
+  expect has_corners(layout, card_corners[1..]) and layout.dropped.is_empty()
+  expect layout.pieces.filter(piece => piece.role is :junction(_)) is [junction]
+    and distance(junction.position, point(100.0, 8.0)) < 1e-9
+  expect has_stretches(layout, [(50.28, 5), (96.57, 10), (56.57, 6), (102.85, 10), (40.0, 4)])
+}
+
+fn hook(onward: [Segment]) -> Contour {
+  segments: List<Segment> = [
+    :line(point(50.0, 0.0)),
+    :arc(point(50.0, 4.0), 90.0),
+    :line(point(54.0, 7.0)),
+  ]
+  Contour { start: Point.zero(), segments: segments + onward }
+}
+
+fn drops_only(layout: Layout, at: Point, turn: F64) -> Bool {
+  layout.dropped is [dropped]
+    and distance(dropped.position, at) < 0.01
+    and dropped.role is :corner(own)
+    and own.is_near(turn, 0.01)
+}
+
+test "a rounding that's too close to an end is dropped once, at its middle" {
+  layout = fit([hook([])], dashes, usual)
+  expect drops_only(layout, point(52.83, 1.17), 90.0) and has_stretches(layout, [(59.28, 5)])
+}
+
+test "a rounding outranks a gentler corner, and gives way to a sharper one" {
+  gentler = fit([hook([:line(point(94.0, 47.0))])], dashes, usual)
+  expect has_corners(gentler, [(52.83, 1.17)]) and drops_only(gentler, point(54.0, 7.0), -45.0)
+
+  sharper = fit([hook([:line(point(94.0, -13.0))])], dashes, usual)
+  expect has_corners(sharper, [(54.0, 7.0)]) and drops_only(sharper, point(52.83, 1.17), 90.0)
+}
+
+test "a cut ties with a sharp corner of the same turn, and the one beside the longer side wins" {
+  (before, after, turn) = each((50.0, 40.0, 90.0), (40.0, 50.0, -90.0))
+  layout = fit([walk([(0.0, before), (45.0, 1.0), (45.0, 6.0), (-90.0, after)])], dashes, usual)
+  expect turns_and_angles(layout).map(corner => corner.0) == [turn] and layout.dropped.size == 1
+}
+
+test "a side is never part of a rounding, even if it turns too much to be a cut" {
+  (middle, counts) = each((2.0, true), (10.0, false))
+  path = walk([(0.0, 50.0), (80.0, middle), (80.0, 50.0)])
+  expect is_as_before(path, Options { ..usual, corner_angle: 85.0 }) != counts
 }
