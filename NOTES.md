@@ -36,10 +36,12 @@
 
 ### Roundings and cuts
 These apply if `corner_size` is given, which has to be from 1e-6 to 1e9. The drawing is judged once its paths are joined.
-- A *side* is a straight run that's at least `corner_reach` long. Points along it don't split it, but a junction does. A straight Bézier counts, if its control points are in line to within a millionth. No part of any other curve is a side.
+- A *side* is a straight run that's at least `corner_reach` long. Points along it don't split it, but a junction does. A straight Bézier counts, if its control points are in line to within a millionth, or less if it's short. No part of any other curve is a side.
 - Lines that wobble within the tolerance are one straight run, unless a joint turns by 5 degrees, or by `corner_angle` if that's less. Short lines that keep bending one way, until they stray by more than the tolerance, aren't part of that run.
 - A *rounding* is all that lies between one side and the next, if it only ever turns one way, by at least `corner_angle` in all, and no joint in it or at its ends turns by `corner_angle` or more. Turning back by up to half a degree is forgiven. On a loop with one side, the next side is that same one.
 - A *cut* is one straight run that directly joins two sides, each longer than it by more than the tolerance. Its ends turn the same way, by `corner_angle` to 150 degrees in all.
+- A segment that's shorter than the tolerance is lost in joining, and doesn't add to a run's length if it's at the end of one.
+- A rounding that turns by `corner_angle` within three tolerances may not count, since joining can make one sharp joint of the short segments in it.
 - Neither counts if it's longer than `corner_size`, or has a junction on it, even at an end. A length within four tolerances of `corner_size` may go either way.
 - Each is one corner, halfway along its length to within four tolerances. Its turn is the whole turn from side to side, which may be 180 degrees or more. Its angle is the incoming side's direction plus half of that.
 - It replaces any other corner on it or at its ends, and those aren't listed as dropped.

@@ -1,35 +1,40 @@
 // Divides a track into straight runs and the curves between them.
 
-import ./geometry { Point, distance_to_line, thousandths, turn_between }
+import ./geometry { Point, distance, distance_to_line, thousandths, turn_between }
 import ./sources { Source }
 import ./spacing { Ticks }
 import ./tracks { Track }
+import ./units
 
-// The track from one vertex to another. It has a direction if it's a straight run.
-pub data Part { first: Int, last: Int, direction: Point? }
+// The track from one vertex to another. It has a direction if it's a straight run. `length` is
+// between its ends as they were drawn, since joining could make a short line as long as a side.
+pub data Part { first: Int, last: Int, direction: Point?, length: Int }
 
-pub fn Part.length(self, track: Track) -> Int {
-  track.distance_to(@last) - track.distance_to(@first)
-}
-
-// Measured lengths can differ by this many ticks, just from where a track starts.
+// Measured lengths can be out by this many ticks.
 pub const length_error = 2
 
-pub fn Part.is_side(self, track: Track, reach: Ticks) -> Bool {
-  @direction is not none and @length(track) + length_error >= reach
+pub fn Part.is_side(self, reach: Ticks) -> Bool {
+  @direction is not none and @length + length_error >= reach
 }
 
 // Returns the parts of a track's first `edge_count` edges, which may be several laps of a loop.
 // Lines that are exactly in line are one run. `sources` has one for each edge of a lap.
-pub fn of(track: Track, sources: [Source], edge_count: Int) -> List<Part> {
+pub fn of(track: Track, sources: [Source], edge_count: Int, tolerance: F64) -> List<Part> {
   var parts = List<Part>()
   for edge in 0..edge_count {
     direction = sources[edge % sources.size].line_along(track.vertex(edge), track.vertex(edge + 1))
     if parts.last() is some(last) and goes_on(last.direction, direction) {
       parts[parts.size - 1].last = edge + 1
     } else {
-      parts.push(Part { first: edge, last: edge + 1, direction })
+      parts.push(Part { first: edge, last: edge + 1, direction, length: 0 })
     }
+  }
+
+  for edit part in parts {
+    (first, last) = (sources[part.first % sources.size], sources[(part.last - 1) % sources.size])
+    start = first.before_joining(track.vertex(part.first), tolerance)
+    end = last.before_joining(track.vertex(part.last), tolerance)
+    part.length = units.to_ticks(distance(start, end))
   }
 
   parts
@@ -52,44 +57,41 @@ pub fn straighten(
   reach: Ticks,
   tolerance: F64,
 ) -> List<Part> {
-  whole = merge(parts, gentle_turns(parts, min_turn), track, tolerance)
+  turns = List.filled_by(parts.size - 1, i => gentle_turn(parts[i], parts[i + 1], min_turn))
+  var is_wobble = turns.map(turn => 0 < turn.abs() < thousandths(widest_wobble))
 
-  // A side may lead into short lines that bend a little at each joint. The first few of those are
-  // within the tolerance too, so each bend is judged as a whole, and is left out if it's real.
-  var turns = gentle_turns(whole, min_turn)
-  bends = groups(turns.size, i => turns[i] == turns[i - 1] and not whole[i].is_side(track, reach))
+  // A side may lead into short lines that keep bending one way. The first few of those are within
+  // the tolerance too, so each bend is judged as a whole. Wobbles can stray to both sides of a
+  // line.
+  bends = groups(turns.size, i => {
+    turns[i].sign() == turns[i - 1].sign() and not parts[i].is_side(reach)
+  })
+
   for (from, to) in bends {
-    if turns[from] != 0 and not is_straight(whole[from..=to], track, tolerance) {
-      for i in from..to { turns[i] = 0 }
-    }
+    if is_straight(parts[from..=to], track, 2.0 * tolerance) { continue }
+    for i in from..to { is_wobble[i] = false }
   }
 
-  merge(whole, turns, track, tolerance)
-}
-
-// For each joint, the way that it turns if it's a gentle one between straight runs, or else 0.
-fn gentle_turns(parts: [Part], min_turn: F64) -> List<Int> {
-  List.filled_by(parts.size - 1, i => {
-    (some(from), some(to)) = (parts[i].direction, parts[i + 1].direction) else return 0
-    turn = thousandths(turn_between(from, to))
-    if turn.abs() < thousandths(min(min_turn, widest_wobble)) { turn.sign() } else { 0 }
-  })
-}
-
-// Merges each group of runs that gentle turns link, if the whole group is straight.
-fn merge(parts: [Part], turns: [Int], track: Track, tolerance: F64) -> List<Part> {
   var merged = List<Part>()
-  for (from, to) in groups(parts.size, i => turns[i - 1] != 0) {
-    group = parts[from..to]
-    if group.size > 1 and is_straight(group, track, tolerance) {
-      (first, last) = (group[0].first, group[group.size - 1].last)
-      merged.push(Part { first, last, direction: track.vertex(last) - track.vertex(first) })
+  for (from, to) in groups(parts.size, i => is_wobble[i - 1]) {
+    if to - from > 1 and is_straight(parts[from..to], track, tolerance) {
+      (first, last) = (parts[from].first, parts[to - 1].last)
+      direction = track.vertex(last) - track.vertex(first)
+      merged.push(Part { first, last, direction, length: parts[from..to].sum(run => run.length) })
     } else {
-      merged.extend(group)
+      merged.extend(parts[from..to])
     }
   }
 
   merged
+}
+
+// The turn between two straight runs in thousandths of a degree, if it's under `min_turn`, or
+// else 0.
+fn gentle_turn(before: Part, after: Part, min_turn: F64) -> Int {
+  (some(from), some(to)) = (before.direction, after.direction) else return 0
+  turn = thousandths(turn_between(from, to))
+  if turn.abs() < thousandths(min_turn) { turn } else { 0 }
 }
 
 fn is_straight(runs: [Part], track: Track, tolerance: F64) -> Bool {

@@ -7,10 +7,9 @@ import ./units { from_ticks, to_ticks }
 fn runs_of(path: Contour, tolerance: F64 = 0.01) -> List<F64?> {
   outline = flatten(path, tolerance / 2.0)
   track = Track.through(outline.points, false) else panic("it's short")
-  exact = of(track, sources.of(path, outline), track.edge_count())
-  straighten(exact, track, 25.0, to_ticks(2.5), tolerance).map(part => {
-    part.direction.map(_ => from_ticks(part.length(track)).round_to(2))
-  })
+  exact = of(track, sources.of(path, outline), track.edge_count(), tolerance)
+  straighten(exact, track, 25.0, to_ticks(2.5), tolerance)
+    .map(part => { part.direction.map(_ => from_ticks(part.length).round_to(2)) })
 }
 
 // Each step turns by some degrees, and then goes some way.
@@ -60,4 +59,10 @@ test "short lines that keep bending stay apart, though the first few are within 
 test "a clear joint splits a run, however coarse the tolerance is" {
   expect runs_of(walk([(0.0, 20.0), (5.0, 0.6)]), tolerance: 0.5) == [20.0, 0.6]
   expect runs_of(walk([(0.0, 20.0), (4.9, 0.6)]), tolerance: 0.5) == [20.6]
+}
+
+test "a bend's first line isn't taken for a wobble, though its joint turns half as much" {
+  chords = [(3.0, 0.1)] + List.filled(14, (6.0, 0.1))
+  expect runs_of(walk([(0.0, 20.0)] + chords + [(3.0, 20.0)]))
+    == [some(20.0)] + List.filled(15, some(0.1)) + [some(20.0)]
 }

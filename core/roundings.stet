@@ -22,16 +22,16 @@ const widest_kink = 0.5
 pub fn find(track: Track, sources: [Source], rule: Rule) -> List<Rounding> {
   // A loop may start anywhere, so it's followed for three laps, and only the middle one counts.
   (laps, start) = if track.is_loop { (3, track.length()) } else { (1, 0) }
-  exact = parts.of(track, sources, laps * track.edge_count())
+  exact = parts.of(track, sources, laps * track.edge_count(), rule.tolerance)
   all = parts.straighten(exact, track, rule.min_turn, rule.reach, rule.tolerance)
 
   var found = List<Rounding>()
   for index, before in all {
-    if not before.is_side(track, rule.reach) { continue }
+    if not before.is_side(rule.reach) { continue }
 
     // A cut may be long enough to be a side itself.
-    has_cut = is_cut(all[index..].first_items(3), track, rule)
-    to_next_side = all[index + 1..].find_where(part => part.is_side(track, rule.reach)) else break
+    has_cut = is_cut(all[index..].first_items(3), rule)
+    to_next_side = all[index + 1..].find_where(part => part.is_side(rule.reach)) else break
     count = if has_cut { 1 } else { to_next_side }
     if count == 0 { continue }
 
@@ -59,13 +59,11 @@ fn corner_at(at: Ticks, incoming: Point, turn: F64) -> Corner {
 fn direction_of(run: Part) -> Point { run.direction else panic("a run is straight") }
 
 // Whether these are a side, a cut and another side.
-fn is_cut(around: [Part], track: Track, rule: Rule) -> Bool {
+fn is_cut(around: [Part], rule: Rule) -> Bool {
   [before, cut, after] = around else return false
   direction = cut.direction else return false
-  longer = cut.length(track) + units.to_ticks(rule.tolerance) + length_error
-  if [before, after].any(
-    side => not side.is_side(track, rule.reach) or side.length(track) <= longer
-  ) {
+  longer = cut.length + units.to_ticks(rule.tolerance) + length_error
+  if [before, after].any(side => not side.is_side(rule.reach) or side.length <= longer) {
     return false
   }
 

@@ -6,8 +6,8 @@ import ./geometry { Point, distance, rotated }
 import ./units
 
 type Form =
-  // The way that it runs, forward or backward.
-  | straight(Point)
+  // Its start and its end.
+  | straight(Point, Point)
   // A center, the radius to the start, and a sweep in degrees.
   | arc(Point, Point, F64)
   | cubic([Point; 4])
@@ -38,19 +38,22 @@ pub fn of(contour: Contour, outline: Outline) -> List<Source> {
 
 fn form_of(start: Point, segment: Segment) -> Form {
   match segment {
-    :line(to) => :straight(to - start)
+    :line(to) => :straight(start, to)
     :quadratic(control, to) => form_of_cubic(as_cubic(start, control, to))
     :cubic(first, second, to) => form_of_cubic([start, first, second, to])
     :arc(center, sweep) => :arc(center, start - center, sweep)
   }
 }
 
-// The tolerance has no say in this, since even the gentlest of curves isn't straight.
+// The tolerance has no say in this, since even the gentlest of curves isn't straight. A short
+// cubic is allowed less, or any small enough part of a curve would pass.
 fn form_of_cubic(controls: [Point; 4]) -> Form {
-  offsets = controls.map(control => control - controls[0])
-  way = offsets.max_by(offset => offset.length()) else panic("there are four")
-  if offsets.all(offset => way.cross(offset).abs() <= units.smallest_length * way.length()) {
-    :straight(way)
+  [start, first, second, end] = controls
+  length = distance(start, end)
+  float_error = 4.0 * F64.epsilon() * start.max_abs_component()
+  bow = min(units.smallest_length, 1e-7 * length) + float_error
+  if [first, second].all(at => (end - start).cross(at - start).abs() < bow * length) {
+    :straight(start, end)
   } else {
     :cubic(controls)
   }
@@ -58,7 +61,14 @@ fn form_of_cubic(controls: [Point; 4]) -> Form {
 
 // The true direction of an edge that came from this source, unless that's a curve.
 pub fn Source.line_along(self, start: Point, end: Point) -> Point? {
-  if @form is :straight(_) { @direction_at(@from, end - start) } else { none }
+  if @form is :straight(_, _) { @direction_at(@from, end - start) } else { none }
+}
+
+// Where a straight source was drawn to, if joining has moved one of its ends to this point.
+pub fn Source.before_joining(self, at: Point, tolerance: F64) -> Point {
+  :straight(start, end) = @form else return at
+  nearer = if distance(start, at) <= distance(end, at) { start } else { end }
+  if distance(nearer, at) <= tolerance { nearer } else { at }
 }
 
 // A cubic could turn back and forth between an edge's ends, so it's looked at in this many steps.
@@ -79,7 +89,7 @@ const precision = 1e-7
 // Of the two ways along the segment, this is the one that goes with `chord`.
 fn Source.direction_at(self, t: F64, chord: Point) -> Point {
   way = match @form {
-    :straight(way) => way
+    :straight(start, end) => end - start
     :arc(_, radius, sweep) => rotated(radius, sweep * t).perpendicular()
 
     // A cubic stands still at an end whose handle has no length.
@@ -105,7 +115,7 @@ fn Source.nearest(self, at: Point) -> F64 {
 // How far a place on the segment is from a point. On a straight one, any place will do.
 fn Source.miss(self, t: F64, at: Point) -> F64 {
   match @form {
-    :straight(_) => 0.0
+    :straight(_, _) => 0.0
     :arc(center, radius, sweep) => distance(center + rotated(radius, sweep * t), at)
     :cubic(controls) => distance(cubic_at(controls, t), at)
   }

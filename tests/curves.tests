@@ -25,6 +25,17 @@ pub fn curves_of(paths: [Contour]) -> List<Curve> {
 
 pub fn Curve.path(self) -> Contour { Contour { start: @start, segments: [@segment] } }
 
+pub fn path_of(curves: [Curve]) -> Contour {
+  Contour { start: curves[0].start, segments: curves.map(curve => curve.segment) }
+}
+
+pub fn chords_of(curve: Curve, count: Int) -> List<Curve> {
+  List.filled_by(count, i => Curve {
+    start: curve.at(F64(i) / F64(count)),
+    segment: :line(curve.at(F64(i + 1) / F64(count))),
+  })
+}
+
 // The curve runs from t = 0 to t = 1.
 pub fn Curve.at(self, t: F64) -> Point { @blossom(t, t, t) }
 

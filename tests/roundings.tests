@@ -1,7 +1,7 @@
 // Checks which roundings and cuts count as corners, and what they get, on chosen shapes.
 
 import borders { Contour, Layout, Motif, Options, Pattern, Point, Segment, fit, point }
-import ./curves { Curve, curves_of }
+import ./curves { Curve, chords_of, curves_of, path_of }
 import ./samples { direction, distance }
 
 const dashes = Pattern.dashed(6.0, 4.0)
@@ -136,17 +136,6 @@ fn rounded_box(width: F64, height: F64, radius: F64) -> Contour {
 
 const card = rounded_box(100.0, 60.0, 8.0)
 const card_corners: List<(F64, F64)> = [(97.66, 2.34), (97.66, 57.66), (2.34, 57.66), (2.34, 2.34)]
-
-fn path_of(curves: [Curve]) -> Contour {
-  Contour { start: curves[0].start, segments: curves.map(curve => curve.segment) }
-}
-
-fn chords_of(curve: Curve, count: Int) -> List<Curve> {
-  List.filled_by(count, i => Curve {
-    start: curve.at(F64(i) / F64(count)),
-    segment: :line(curve.at(F64(i + 1) / F64(count))),
-  })
-}
 
 // The card, with each of its sides and roundings drawn in another way.
 fn redrawn(side: fn(Curve) -> List<Curve>, rounding: fn(Curve) -> List<Curve>) -> Contour {
