@@ -1,7 +1,7 @@
 // Lays out drawings that are too big for the tests. Comparing every pair of their edges would take
 // hours.
 
-import borders { Contour, Pattern, point }
+import borders { Contour, Options, Pattern, Segment, point }
 
 const side = 200
 
@@ -32,7 +32,40 @@ fn circle_at_the_edge_of_the_range() {
   check("dots", layout.pieces.size, 62_832)
 }
 
+fn sheet_of_labels() {
+  labels = List.filled_by(side * side / 4, i => {
+    at = point(F64(i % side) * 50.0, F64(i / side) * 50.0)
+    var segments = List<Segment>()
+    for way in [point(1.0, 0.0), point(0.0, 1.0), point(-1.0, 0.0), point(0.0, -1.0)] {
+      center = at + (way - way.perpendicular()) * 12.0
+      segments.extend([:line(center - way.perpendicular() * 8.0), :arc(center, 90.0)])
+    }
+
+    Contour { start: at + point(-12.0, -20.0), segments }
+  })
+
+  layout = borders.fit(labels, Pattern.dashed(6.0, 4.0), Options { corner_size: 20.0 })
+  check("corners", layout.pieces.count(piece => piece.role is :corner(_)), 4 * labels.size)
+}
+
+// One loop, each of whose teeth has a cut at its tip and its root.
+fn long_outline_of_cuts() {
+  teeth = side * side
+  top = List.filled_by(4 * teeth, i => {
+    point(F64(i / 4) * 70.0 + [0.0, 5.0, 35.0, 40.0][i % 4], if i % 4 < 2 { 0.0 } else { 20.0 })
+  })
+
+  outline = Contour.polygon(top + [top[top.size - 1] + point(0.0, 90.0), point(0.0, 110.0)])
+  layout = borders.fit([outline], Pattern.dashed(6.0, 4.0), Options { corner_size: 20.0 })
+
+  // The last tip isn't a cut, since its ends turn opposite ways.
+  check("stretches", layout.stretches.size, 2 * teeth + 2)
+  check("dropped corners", layout.dropped.size, 1)
+}
+
 fn main() {
   grid_of_cells()
   circle_at_the_edge_of_the_range()
+  sheet_of_labels()
+  long_outline_of_cuts()
 }

@@ -1,7 +1,7 @@
 // Rule 6, measured against the exact curves, with the default options. A pattern without gaps shows
 // all that's drawn.
 
-import borders { Contour, Layout, Pattern, Point, fit, point }
+import borders { Contour, Layout, Options, Pattern, Point, fit, point }
 import random
 import ./curves { Curve, curves_of, passes }
 import ./samples { Drawing, Sweep, direction, distance, distance_to_line, length_of }
@@ -50,6 +50,17 @@ test "every part of every curve is drawn" (drawing: Drawing, retraces: Retraces)
       at = curve.at(t)
       expect ink.any(edge => distance_to_line(at, edge) <= leeway)
     }
+  }
+}
+
+test "corner_size changes nothing about what's drawn" (drawing: Drawing, retraces: Retraces) {
+  paths = retraced(drawing.paths(), retraces)
+  plain = edges_of(fit(paths, solid))
+  ink = edges_of(fit(paths, solid, Options { corner_size: 50.0 }))
+  expect ink.sum(edge => length_of(edge)).is_near(plain.sum(edge => length_of(edge)), 1e-6)
+  for index in 0..plain.size by 1 + plain.size / 40 {
+    [a, b] = plain[index]
+    expect ink.any(edge => distance_to_line(a.mix(b, 0.5), edge) < 1e-6)
   }
 }
 

@@ -319,3 +319,43 @@ test "a side is never part of a rounding, even if it turns too much to be a cut"
   path = walk([(0.0, 50.0), (80.0, middle), (80.0, 50.0)])
   expect is_as_before(path, Options { ..usual, corner_angle: 85.0 }) != counts
 }
+
+test "a loop with one side has one rounding, from that side back to it" {
+  segments: List<Segment> = [
+    :arc(point(3.0, 2.0), 90.0),
+    :arc(point(1.5, 2.0), 180.0),
+    :arc(point(0.0, 2.0), 90.0),
+  ]
+
+  dome = Contour { start: point(3.0, 0.0), segments, is_closed: true }
+  layout = fit([dome], dashes, usual)
+  expect has_corners(layout, [(1.5, 5.5)])
+    and turns_and_angles(layout) is [(turn, angle)]
+    and (turn, angle.abs()) == (360.0, 180.0)
+}
+
+test "a slanting card keeps its corners when a file has rounded its coordinates" {
+  (way, places) = (direction(each(7.0, 33.0, 61.0)), each(2, 3))
+  drawn = each(
+    redrawn(side => chords_of(side, 2), arc => [as_cubic(arc, 4.418)]),
+    redrawn(side => chords_of(side, 60), arc => [as_cubic(arc, 4.418)]),
+    redrawn(side => chords_of(side, 2), arc => chords_of(arc, 8)),
+  )
+
+  saved = Contour {
+    start: as_saved(drawn.start, way, places),
+    segments: drawn.segments.map(segment => match segment {
+      :line(to) => Segment.line(as_saved(to, way, places))
+      :cubic(a, b, c) =>
+        :cubic(as_saved(a, way, places), as_saved(b, way, places), as_saved(c, way, places))
+      else => panic("it has only lines and cubics")
+    }),
+  }
+
+  expected = points(card_corners).map(at => at.rotate(way)).map(at => (at.x, at.y))
+  expect has_corners(fit([saved], dashes, usual), expected, 0.04)
+}
+
+fn as_saved(at: Point, way: Point, places: Int) -> Point {
+  at.rotate(way).map(coordinate => coordinate.round_to(places))
+}

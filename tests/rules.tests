@@ -4,9 +4,11 @@ import borders { Contour, Motif, Options, Pattern, fit, point }
 import ./curves { curves_of }
 import ./samples { Drawing, Spot, Style, Zoom, distance_to_line, length_of, motif_of }
 
+fn with_and_without_size() -> Options { each(Options {}, Options { corner_size: 50.0 }) }
+
 test "every stretch is whole repeats that add up to its length" (drawing: Drawing, style: Style) {
   pattern = style.pattern()
-  layout = fit(drawing.paths(), pattern)
+  layout = fit(drawing.paths(), pattern, with_and_without_size())
   for stretch in layout.stretches {
     expect stretch.spans.all(span => span.length >= 0.0)
     expect stretch.spans.sum(span => span.length).is_near(stretch.length, 1e-9)
@@ -25,7 +27,7 @@ test "every stretch is whole repeats that add up to its length" (drawing: Drawin
 
 test "a piece covers its length, and a rigid one keeps its own" (drawing: Drawing, style: Style) {
   pattern = style.pattern()
-  layout = fit(drawing.paths(), pattern)
+  layout = fit(drawing.paths(), pattern, with_and_without_size())
   var spanned = List.filled(layout.pieces.size, 0.0), overhangs = Set<Int>()
   for stretch in layout.stretches {
     for span in stretch.spans {
@@ -49,7 +51,7 @@ test "a piece covers its length, and a rigid one keeps its own" (drawing: Drawin
 
 test "stretches start and stop on the right piece" (drawing: Drawing, style: Style) {
   pattern = style.pattern()
-  layout = fit(drawing.paths(), pattern)
+  layout = fit(drawing.paths(), pattern, with_and_without_size())
   for stretch in layout.stretches {
     last = stretch.spans[stretch.spans.size - 1]
     for (at, span) in [(stretch.start, stretch.spans[0]), (stretch.end, last)] {
@@ -77,7 +79,7 @@ test "stretches start and stop on the right piece" (drawing: Drawing, style: Sty
 
 test "a stretch that isn't reported is within the limits" (drawing: Drawing, style: Style) {
   pattern = style.pattern()
-  layout = fit(drawing.paths(), pattern)
+  layout = fit(drawing.paths(), pattern, with_and_without_size())
   for stretch in layout.stretches {
     if stretch.problem == :too_short { continue }
     expect (stretch.problem == :squeezed) == (stretch.scale < pattern.min_scale)
@@ -95,7 +97,8 @@ test "a stretch that isn't reported is within the limits" (drawing: Drawing, sty
 
 test "drawing everything again changes nothing" (drawing: Drawing, style: Style) {
   paths = drawing.paths()
-  expect fit(paths + paths.reversed(), style.pattern()) == fit(paths, style.pattern())
+  (pattern, options) = (style.pattern(), with_and_without_size())
+  expect fit(paths + paths.reversed(), pattern, options) == fit(paths, pattern, options)
 }
 
 // Without gaps, the pieces show all that's drawn. The tolerance is fine enough that no two lines on
@@ -149,7 +152,7 @@ test "the smallest and largest drawings are laid out" (drawing: Drawing, style: 
     Contour.polyline(points.map(at => at * size + point(shift, shift)))
   })
 
-  for piece in fit(paths, pattern).pieces {
+  for piece in fit(paths, pattern, Options { corner_size: each(none, 1e9) }).pieces {
     expect [piece.position.x, piece.position.y, piece.angle, piece.length].all(x => x.is_finite())
   }
 }
