@@ -87,7 +87,8 @@ Refusal is Shown {
 // is still filled, and is listed by the layout's `problems`.
 pub fn fit(paths: [Contour], pattern: Pattern, options: Options = Options {}) -> Layout
     fails Refusal {
-  // Rules 1 to 5 in NOTES.md hold, for the chains and corners that the geometry finds.
+  // Rules 1 to 5 and 7 in NOTES.md hold, for the chains, corners and roundings that the geometry
+  // finds.
   claim if survey(paths, pattern, options) returns found {
     succeeds and patterns.is_rhythm_of(found.rhythm, pattern) and any plan: Plan {
       plan.is_sound(found.network, pattern, found.rhythm, found.rule)
