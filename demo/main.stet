@@ -1,9 +1,9 @@
 // Prints a sheet of sample borders as SVG, and logs each stretch that breaks its limits.
 
-import borders { Contour, Layout, Motif, Pattern, Piece, Point, point }
+import borders { Contour, Layout, Motif, Options, Pattern, Piece, Point, point }
 import markup
 
-data Sample { title: Text, paths: List<Contour>, pattern: Pattern }
+data Sample { title: Text, paths: List<Contour>, pattern: Pattern, options: Options = Options {} }
 
 fn samples() -> List<Sample> {
   dashes = Pattern.dashed(12.0, 8.0)
@@ -40,6 +40,18 @@ fn samples() -> List<Sample> {
     Sample { title: "Rigid ornaments", paths: window(), pattern: vine },
     Sample { title: "Ends and junctions", paths: trails(), pattern: route },
     Sample { title: "Short sides are merged", paths: [ticket()], pattern: dashes },
+    Sample {
+      title: "Rounded corners",
+      paths: [card()],
+      pattern: Pattern { ..dashes, corner: Motif.ornament("ring", 12.0) },
+      options: Options { corner_size: 40.0 },
+    },
+    Sample {
+      title: "Cut corners",
+      paths: [label()],
+      pattern: dashes,
+      options: Options { corner_size: 40.0 },
+    },
   ]
 }
 
@@ -115,6 +127,28 @@ fn ticket() -> Contour {
   Contour.polygon(outline.map(((x, y)) => point(F64(x), F64(y))))
 }
 
+fn card() -> Contour {
+  Contour {
+    start: point(20.0, 0.0),
+    segments: [
+      :line(point(180.0, 0.0)),
+      :arc(point(180.0, 20.0), 90.0),
+      :line(point(200.0, 133.0)),
+      :arc(point(180.0, 133.0), 90.0),
+      :line(point(20.0, 153.0)),
+      :arc(point(20.0, 133.0), 90.0),
+      :line(point(0.0, 20.0)),
+      :arc(point(20.0, 20.0), 90.0),
+    ],
+    is_closed: true,
+  }
+}
+
+fn label() -> Contour {
+  outline = [(16, 0), (184, 0), (200, 16), (200, 137), (184, 153), (16, 153), (0, 137), (0, 16)]
+  Contour.polygon(outline.map(((x, y)) => point(F64(x), F64(y))))
+}
+
 // A dash is stroked along its lines. An ornament is drawn around the origin, pointing along x, and
 // is then moved and turned into place.
 fn draw(piece: Piece) -> Html {
@@ -152,7 +186,7 @@ fn panel(index: Int, title: Str, layout: Layout) -> Html {
 fn main() {
   var panels = List<Html>()
   for index, sample in samples() {
-    layout = borders.fit(sample.paths, sample.pattern)
+    layout = borders.fit(sample.paths, sample.pattern, sample.options)
     for stretch in layout.problems() {
       Log.line(
         "{sample.title}: the stretch from {coordinates([stretch.start])} is at scale {stretch.scale}"
@@ -163,8 +197,8 @@ fn main() {
   }
 
   sheet: Html = """
-    <svg xmlns='http://www.w3.org/2000/svg' viewBox='0 0 760 460'>
-    <rect width='760' height='460' fill='#fffdf7'/>
+    <svg xmlns='http://www.w3.org/2000/svg' viewBox='0 0 760 680'>
+    <rect width='760' height='680' fill='#fffdf7'/>
     {panels}
     </svg>
     """
