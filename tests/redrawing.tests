@@ -2,7 +2,7 @@
 
 import borders { Contour, Layout, Options, Pattern, Point, fit, point }
 import random { Rng }
-import ./curves { Curve, chords_of, path_of }
+import ./curves { Curve, chords_of, curves_of, path_of }
 import ./samples { degrees_of, direction, distance, is_same_angle, length_of }
 
 const dashes = Pattern.dashed(6.0, 4.0)
@@ -140,15 +140,14 @@ fn check(seed: u64, tolerance: F64) {
 
   layout = fit(paths, dashes, Options { corner_size, tolerance })
   plain = fit(paths, dashes, Options { tolerance })
-  for bend in all {
-    // At a coarse tolerance, joining now and then leaves a sliver between two copies of many short
-    // lines. It does so with or without corner_size, and a bend with a junction on it doesn't
-    // count.
-    has_sliver = tolerance > 0.1 and bend.curves.size > 1 and plain.pieces.any(piece => {
-      piece.role is :junction(_) and distance(piece.position, bend.middle) <= bend.length
-    })
 
-    if has_sliver { continue }
+  // A path that's smaller than the tolerance draws nothing, so two in a row can leave a gap.
+  specks = paths.count(path => curves_of([path])
+    .all(curve => { distance(path.start, curve.at(1.0)) <= tolerance }))
+
+  if specks >= 2 and plain.pieces.any(piece => piece.role == :end) { return }
+
+  for bend in all {
     if bend.length > corner_size + 4.0 * tolerance or bend.turn.abs() < 24.9 {
       expect corners_near(bend, layout) == corners_near(bend, plain)
     } else if bend.length < corner_size - 4.0 * tolerance and 25.1 < bend.turn.abs() < 149.9 {
