@@ -24,7 +24,7 @@ fn main() {
 }
 ```
 
-demo/main.stet draws six samples as SVG, and shows how to render pieces: `stet run demo/main.stet > sheet.svg`.
+demo/main.stet draws eight samples as SVG, and shows how to render pieces: `stet run demo/main.stet > sheet.svg`.
 
 ## What you give
 **Paths.** `Contour.rectangle`, `circle`, `polygon` and `polyline` make the usual ones. Any other is a `Contour { start, segments, is_closed }`, whose segments are `:line(to)`, `:quadratic(control, to)`, `:cubic(first, second, to)` and `:arc(center, degrees)`. All the paths in one call are one drawing, and join wherever they touch or cross.
@@ -55,8 +55,49 @@ To lay beads that touch, take 0.00001 off the bead and make that the gap: `Patte
 | `corner_angle` | The least turn that makes a corner | 25 degrees |
 | `corner_reach` | How far to look on each side to measure a turn. Much smaller wiggles are ignored, and a curve that's about this tight is a corner | A quarter of a repeat |
 | `tolerance` | Points and edges that are this close are the same | 0.01, or a thousandth of a repeat if that's less |
+| `corner_size` | The greatest length, along the path, of a rounding or a cut that counts as one corner | None |
 
 Use any unit. Lengths are worked out to a millionth of it, and coordinates and lengths can be up to 1e9. `fit` fails with a `Refusal` if a number is out of range. It doesn't limit how many pieces it makes, so bound the sizes in input that you don't trust.
+
+## Rounded and cut corners
+With `corner_size`, each rounding or cut that's no longer than that is one corner, halfway along it. This card gets a rosette in the middle of each rounding:
+
+```stet
+import local/borders { Contour, Motif, Options, Pattern, point }
+
+fn main() {
+  // It's 100 by 60, with a radius of 8, so each rounding is 12.57 long.
+  card = Contour {
+    start: point(8.0, 0.0),
+    segments: [
+      :line(point(92.0, 0.0)),
+      :arc(point(92.0, 8.0), 90.0),
+      :line(point(100.0, 52.0)),
+      :arc(point(92.0, 52.0), 90.0),
+      :line(point(8.0, 60.0)),
+      :arc(point(8.0, 52.0), 90.0),
+      :line(point(0.0, 8.0)),
+      :arc(point(8.0, 8.0), 90.0),
+    ],
+    is_closed: true,
+  }
+
+  pattern = Pattern { ..Pattern.dashed(6.0, 4.0), corner: Motif.ornament("rosette", 8.0) }
+  layout = borders.fit([card], pattern, Options { corner_size: 20.0 })
+  for piece in layout.pieces.filter(piece => piece.name == "rosette") {
+    // The first is at 97.66,2.34.
+    Console.print("{piece.position.x.to_fixed(2)},{piece.position.y.to_fixed(2)}")
+  }
+}
+```
+
+Both lie between two *sides*, which are straight runs at least `corner_reach` long. A *rounding* is made of arcs, Béziers or short lines, and turns one way by `corner_angle` or more, with no joint as sharp as that. A *cut* is one straight run that's shorter than both sides, and whose ends turn the same way, by `corner_angle` to 150 degrees in all.
+
+These don't count, and get whatever corners they'd have without the option:
+- a scooped corner, which meets its sides sharply, or an S-bend, which turns both ways
+- a circle, or a rounding between curved sides, however gently they bend
+- the short end of a plain box, or a side of a regular octagon
+- one that's longer than `corner_size`, or has a junction on it, even at one of its ends
 
 ## What you get
 - **`pieces`:** each has its motif's `name`, the `position` of its middle, an `angle` in degrees from the x axis toward the y axis, a `length` and a `role` (`:repeat`, `:corner(turn)`, `:end` or `:junction(arm_angles)`). Place an ornament by its position and angle. Stroke a dash along its `lines`, which bend with the path.
@@ -67,11 +108,12 @@ Use any unit. Lengths are worked out to a millionth of it, and coordinates and l
 NOTES.md has the finer rules.
 
 ## What's proved
-These are proved of the layout that `fit` returns, for any paths, pattern and options. The proofs begin once the paths have been joined and measured and their corners found, and take all that as given. They use the pattern's lengths and limits as rounded to millionths, and count in whole half-millionths, which the layout gives as floats.
+These are proved of the layout that `fit` returns, for any paths, pattern and options. The proofs begin once the paths have been joined and measured and their corners, roundings and cuts found, and take all that as given. They use the pattern's lengths and limits as rounded to millionths, and count in whole half-millionths, which the layout gives as floats.
 - A stretch's spans add up to exactly its length, and the stretches add up to the length of the joined paths.
 - A stretch holds a whole number of repeats, with the pattern's motifs and gaps in order. That's zero only if one won't fit within the limits, and then it's reported.
 - Every piece is the pattern's special piece for its role, or if there's none, one of the repeat's motifs. A rigid one has its own `length`. Its spans aren't resized either, except in a stretch that's shorter than the ornaments at its two ends.
 - Every corner that's found is kept or listed in `dropped`. A kept corner has a piece, and each stretch that starts or stops on it holds a repeat.
+- Each rounding or cut that's found is one of those corners, and no other kind of corner is left on it or at its ends. The corners elsewhere are the same as if there were none. Which ones count, and where their middles are, is only tested.
 - A corner is only dropped if a repeat wouldn't fit between it and an end, a junction or a kept corner, or around its whole loop.
 - If a stretch isn't reported, none of its spans is outside the limits by as much as a half-millionth. If it is, its `problem` is the right one, and no number of repeats would have fit. `problems()` lists just the reported stretches.
 
@@ -81,10 +123,11 @@ The proofs cover the calls that return. That `fit` doesn't panic, and that it ac
 All the geometry is only tested, on examples and on generated drawings of lines, arcs and Béziers. The tests in tests/ measure layouts against the exact curves.
 - **Every path is drawn, and a shared edge only once.** That's tested at the default tolerance, with curves that are drawn again in parts and backward. What's drawn has to stay within four tolerances of the curves, and within half of one on a lone arc.
 - **Ends, junctions and corners are in the right places.** On straight paths, the tests know every one. On curves, they know each clean crossing or end, and check that there's no junction where nothing branches. With a range of options, they check that smooth curves and small wiggles have no corners, and that points along a straight side change none. Real corners on curves, and curves that only touch, are checked on chosen shapes.
+- **Which roundings and cuts count, and their middles, turns and angles.** That's tested on chosen shapes at each limit, and on generated outlines that are split, reversed, started anywhere and drawn twice, at tolerances from 0.001 to 0.5. The generated test leaves out a rounding that turns by `corner_angle` within three tolerances, which may not count.
 - **Every position, angle and line,** a stretch's `scale`, and the `length` of a dash at a corner, an end, a junction or a loop's start.
 - **There are no other pieces** than those that the stretches' spans refer to.
 - **The finer rules in NOTES.md,** such as which count of repeats is chosen, and when an end or a junction is left without a piece.
 
-One fault is known. A cusp that other paths retrace can come out as a junction with a short stub, in place of a corner. The stub is reported as too short. That happens to about 1 in 400 random cusps that are each retraced three times.
+Two faults are known. A cusp that other paths retrace can come out as a junction with a short stub, in place of a corner. The stub is reported as too short. That happens to about 1 in 400 random cusps that are each retraced three times. And two paths in a row that are each smaller than the tolerance can leave a gap between their neighbors, so that a rounding there doesn't count. The generated test leaves those drawings out too.
 
 A drawing of a million short edges takes a few seconds. The time grows with the square of the number of long edges that slant side by side or meet at one point, as in diagonal hatching or a fan: 10,000 take about half a second, and 40,000 about eight.
