@@ -2,6 +2,7 @@
 
 ## Open questions
 - **How exactly does a drawing have to be made, for a side to be straight and a rounding to turn one way?** Files round their coordinates, so here lines may wobble within the tolerance, and a rounding may turn back by half a degree. A Bézier gets no such allowance, since no curve is a side however gently it bends. So a slanting one whose control points were rounded off its line isn't a side. The alternative is to allow it some share of the tolerance.
+- **Should joining be changed where it breaks rule 8?** Two paths in a row that are each smaller than the tolerance can leave a gap, and a rounding that's too tight for the tolerance can get a sharp joint. Either can stop a rounding from counting. They stay, since the drawing is judged once it's joined, and layouts without `corner_size` mustn't change.
 
 ## Rules that must always hold
 1. Every stretch holds a whole number of repeats, so a border never ends in a stub and a closed outline has no seam.
