@@ -1,8 +1,8 @@
 # Notes
 
 ## Open questions
-- **How exactly does a drawing have to be made, for a side to be straight and a rounding to turn one way?** Files round their coordinates, so here lines may wobble within the tolerance, and a rounding may turn back by half a degree. A Bézier gets no such allowance, since no curve is a side however gently it bends. So a slanting one whose control points were rounded off its line isn't a side. The alternative is to allow it some share of the tolerance.
-- **Should joining be changed where it breaks rule 8?** Two paths in a row that are each smaller than the tolerance can leave a gap, and a rounding that's too tight for the tolerance can get a sharp joint. Either can stop a rounding from counting. They stay, since the drawing is judged once it's joined, and layouts without `corner_size` mustn't change.
+- **Should `repeat_multiple` outrank the stretch limits?** The ticket asks for a multiple on every stretch, but rule 5 says that none breaks the limits if some number of repeats would fit, and the ticket doesn't name that rule. So rule 5 wins. With dashes of 6, gaps of 4 and a multiple of 2, a side of 10 keeps its one repeat, and isn't squeezed to two at 0.5. It isn't reported, since it's within the limits. The alternative is to narrow rule 5 to the multiples, and report that side as squeezed.
+- **What should a stretch hold if it has room for one repeat, but not for the ornaments of even the smallest multiple?** Rules 2 and 3 forbid overlapping or squeezing them, and the ticket keeps the corners. So it keeps the count that it has without the option. The alternative is to give it no repeats, and report it as too short.
 
 ## Rules that must always hold
 1. Every stretch holds a whole number of repeats, so a border never ends in a stub and a closed outline has no seam.
@@ -14,6 +14,8 @@
 7. Every rounding or cut that counts is exactly one corner, at its middle, with a piece there or listed as dropped.
 8. Where a path starts, which way it runs, how it's split into segments or paths, and drawing it twice never change which roundings and cuts count, or move their middles.
 9. Without `corner_size`, no rounding or cut counts. With it, rules 1 to 6 still hold.
+10. A stretch's number of repeats is a multiple of `repeat_multiple`, unless that would break rule 2, 3 or 5. Then it's the number that the stretch has without the option.
+11. `repeat_multiple` changes only counts and spacing, and never the corners, ends or junctions. It doesn't change a stretch whose count is already a multiple, or one that's too short for a repeat.
 
 ## Other rules
 - A stretch that's too short for a repeat, and has no corner to drop, stays and is reported.
@@ -27,7 +29,9 @@
 - Unless it counts as a rounding, a bend that keeps turning is a curve and not a corner. A right angle that's rounded by up to about 1.5 times `corner_reach` is one corner, at its middle.
 - A curve can get corners if it's too tight for the tolerance to follow, which is if it turns by `corner_angle` within three tolerances.
 - A closed outline with no corners has a piece centered on its first point. If that's an ornament longer than the whole outline, its angle is arbitrary.
-- If two counts of repeats are both within the limits, or neither is, the one whose scale is nearer to 1 as a ratio is used.
+- If two counts of repeats are both within the limits, or neither is, the one whose scale is nearer to 1 as a ratio is used. With `repeat_multiple`, that's the choice among its multiples.
+- `repeat_multiple` has to be from 1 to 1000.
+- If no number of repeats is within the limits, a stretch gets a multiple however far that squeezes its dashes and gaps, and is reported.
 - A pattern with nothing that can stretch, such as beads that touch, is spread out evenly and reported, unless it fits exactly.
 - A stretch that's too short holds just the pieces at its ends. Dashes shrink until they meet. If ornaments would overlap, the end or junction with fewer arms gets no piece. An ornament that's longer than the stretch overhangs it: the piece keeps its length, and its span and lines have only the part that's on the stretch.
 - A piece follows the direction of the first path that drew any of the run between two ends or junctions. On a curve it lies along its chord, and at a corner it's halfway between the directions in and out. A special end piece faces outward. A junction's piece points along the arm that follows its widest opening.
@@ -39,10 +43,11 @@
 These apply if `corner_size` is given, which has to be from 1e-6 to 1e9. The drawing is judged once its paths are joined.
 - A *side* is a straight run that's at least `corner_reach` long. Points along it don't split it, but a junction does. A straight Bézier counts, if its control points are in line to within a millionth, or less if it's short. No part of any other curve is a side.
 - Lines that wobble within the tolerance are one straight run, unless a joint turns by 5 degrees, or by `corner_angle` if that's less. Short lines that keep bending one way, until they stray by more than the tolerance, aren't part of that run.
+- A Bézier gets no allowance for wobbling, so a slanting one whose control points were rounded off its line isn't a side.
 - A *rounding* is all that lies between one side and the next, if it only ever turns one way, by at least `corner_angle` in all, and no joint in it or at its ends turns by `corner_angle` or more. Turning back by up to half a degree is forgiven. On a loop with one side, the next side is that same one.
 - A *cut* is one straight run that directly joins two sides, each longer than it by more than the tolerance. Its ends turn the same way, by `corner_angle` to 150 degrees in all.
 - A segment that's shorter than the tolerance is lost in joining, and doesn't add to a run's length if it's at the end of one.
-- A rounding that turns by `corner_angle` within three tolerances may not count, since joining can make one sharp joint of the short segments in it.
+- A rounding that turns by `corner_angle` within three tolerances may not count, since joining can make one sharp joint of the short segments in it. That's an accepted exception to rule 8. The only other is the gap that two tiny paths can leave, which README.md lists as a known fault.
 - Neither counts if it's longer than `corner_size`, or has a junction on it, even at an end. A length within four tolerances of `corner_size` may go either way.
 - Each is one corner, halfway along its length to within four tolerances. Its turn is the whole turn from side to side, which may be 180 degrees or more. Its angle is the incoming side's direction plus half of that.
 - It replaces any other corner on it or at its ends, and those aren't listed as dropped.
