@@ -84,6 +84,9 @@ pub data Limits { min_scale: Int, max_scale: Int } where 0 <= min_scale <= full_
 // A repeat's slots are a piece, a gap, a piece, a gap and so on.
 pub data Rhythm { repeat: List<Slot>, limits: Limits } where repeat.size >= 2
 
+// What each stretch's number of repeats should be a multiple of.
+pub type Multiple = Int where 1 <= it <= 1000
+
 // A stretch runs from the middle of one repeat's first piece to the middle of another's. So it
 // begins with a `lead` and finishes with a `tail`, which together stand in for one such piece.
 pub data Caps { lead: Slot, tail: Slot }
@@ -138,8 +141,7 @@ pub fn Rhythm.shortest(self, caps: Caps) -> Int {
 }
 
 // The scale falls as repeats are added, so the best count is one of the two on either side of
-// scale 1. One that's within the limits wins, and otherwise the one that's out by the smaller
-// ratio.
+// scale 1.
 fn Rhythm.best_count(self, caps: Caps, length: Ticks) -> Int {
   proved require @can_squeeze(caps, 1, length)
 
@@ -162,8 +164,29 @@ fn Rhythm.best_count(self, caps: Caps, length: Ticks) -> Int {
     nearest_counts_suffice(self, caps, length, fewer, count)
   }
 
+  @better_count(caps, length, fewer, fewer + 1)
+}
+
+// The best multiple is one of the two on either side of the best count. But no ornament is squeezed
+// for the sake of a multiple, and no limit is broken that could have been kept.
+fn Rhythm.best_multiple(self, caps: Caps, length: Ticks, multiple: Multiple) -> Int {
+  usual = @best_count(caps, length)
+  if usual % multiple == 0 { return usual }
+
+  fewer = usual - usual % multiple
+  best = if fewer == 0 { multiple } else { @better_count(caps, length, fewer, fewer + multiple) }
+  budget = @budget(caps, length, best)
+  if budget.problem(@limits) is none { return best }
+
+  usual_fits = @budget(caps, length, usual).problem(@limits) is none
+  if usual_fits or budget.room < 0 { usual } else { best }
+}
+
+// Chooses between two counts on either side of scale 1. One that's within the limits wins, and
+// otherwise the one that's out by the smaller ratio.
+fn Rhythm.better_count(self, caps: Caps, length: Ticks, fewer: Int, more: Int) -> Int {
   loose = @budget(caps, length, fewer)
-  tight = @budget(caps, length, fewer + 1)
+  tight = @budget(caps, length, more)
   if tight.room < 0 { return fewer }
 
   loose_fits = loose.problem(@limits) is none
@@ -174,7 +197,7 @@ fn Rhythm.best_count(self, caps: Caps, length: Ticks) -> Int {
     i128(loose.room) * tight.room > i128(loose.asked) * tight.asked
   }
 
-  if prefers_tight { fewer + 1 } else { fewer }
+  if prefers_tight { more } else { fewer }
 }
 
 fn Rhythm.slots(self, caps: Caps, repeats: Int) -> List<Slot> {
@@ -202,12 +225,12 @@ fn Rhythm.slots(self, caps: Caps, repeats: Int) -> List<Slot> {
 }
 
 // Fits a whole number of repeats to a stretch.
-pub fn Rhythm.space(self, caps: Caps, length: Ticks) -> Spacing {
+pub fn Rhythm.space(self, caps: Caps, length: Ticks, multiple: Multiple = 1) -> Spacing {
   claim @accepts(caps, length, result)
 
   if length < @shortest(caps) { return space_caps_alone(caps, length) }
 
-  repeats = @best_count(caps, length)
+  repeats = @best_multiple(caps, length, multiple)
   budget = @budget(caps, length, repeats)
   slots = @slots(caps, repeats)
   lengths = share_out(slots, length)

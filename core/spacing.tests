@@ -50,8 +50,36 @@ test "a stretch that's too short holds only its caps" {
   expect dashes.space(Caps { lead: elastic(30), tail: rigid(50) }, 40).lengths == [0, 0, 40]
 }
 
+test "the multiple that's nearest to scale 1 as a ratio is used, and the smaller one in a tie" {
+  pliant = Rhythm { ..dashes, limits: Limits { min_scale: 0, max_scale: 2_000_000 } }
+  caps = both(elastic(30))
+  expect pliant.space(caps, 565, 4).repeats == 4 and pliant.space(caps, 566, 4).repeats == 8
+
+  // Four repeats have gaps at a scale of 1.5, and six at 2/3.
+  spaced = Rhythm { repeat: [rigid(30), gap(30)], limits: pliant.limits }
+  expect spaced.space(both(rigid(15)), 300, 2).repeats == 4
+  expect spaced.space(both(rigid(15)), 301, 2).repeats == 6
+}
+
+test "a count that's within the limits beats every multiple that isn't" {
+  caps = both(elastic(30))
+  length = each(100, 280)
+  expect dashes.space(caps, length, 2) == dashes.space(caps, length)
+  expect dashes.space(caps, length, 2).problem is none
+  expect dashes.space(caps, 299, 2).repeats == 3 and dashes.space(caps, 300, 2).repeats == 4
+}
+
+test "if no count is within the limits, a multiple is used so long as its ornaments have room" {
+  caps = both(rigid(10))
+  expect dots.space(caps, 80, 4).lengths == [10, 0, 20, 0, 20, 0, 20, 0, 10]
+  expect dots.space(caps, 80, 4).problem == :squeezed
+  expect dots.space(caps, 79, 4).lengths == [10, 59, 10]
+  expect dots.space(caps, 79, 4).problem == :stretched
+}
+
 type Small = Int where 0 <= it <= 20
 type Percent = Int where 0 <= it <= 100
+type Few = Int where 1 <= it <= 6
 type Length = Int where 0 <= it <= 200
 data Mark { is_rigid: Bool, length: Small }
 type Steps = List<(Mark, Small)> where 1 <= it.size <= 3
@@ -83,6 +111,7 @@ test "it agrees with trying every count" (
   shrink: Percent,
   grow: Percent,
   length: Length,
+  few: Few,
 ) {
   var repeat = List<Slot>()
   for (mark, after) in steps { repeat.extend([mark.slot(), gap(after)]) }
@@ -90,7 +119,7 @@ test "it agrees with trying every count" (
 
   limits = Limits { min_scale: (100 - shrink) * 10_000, max_scale: (100 + grow) * 10_000 }
   caps = Caps { lead: lead.slot(), tail: tail.slot() }
-  spacing = Rhythm { repeat, limits }.space(caps, length)
+  spacing = Rhythm { repeat, limits }.space(caps, length, each(1, few))
   expect spacing.lengths.sum() == length
 
   if extent(written_out(repeat, caps, 1), shrink, grow).0 > length * 100 {
@@ -114,6 +143,49 @@ test "it agrees with trying every count" (
       expect spacing.lengths[i] == slot.length
     } else if spacing.scale.is_finite() {
       expect F64(spacing.lengths[i]).is_near(F64(slot.length) * spacing.scale, 1.0)
+    }
+  }
+}
+
+// How far some slots are from scale 1 on a stretch, as a ratio of 1 or more. It's none if the rigid
+// ones don't have room.
+fn strain(slots: [Slot], length: Length) -> F64? {
+  room = length - slots.filter(slot => slot.kind == :rigid).sum(slot => slot.length)
+  asked = slots.filter(slot => slot.kind != :rigid).sum(slot => slot.length)
+  if room < 0 { return none }
+  if room == asked { 1.0 } else { F64(max(room, asked)) / F64(min(room, asked)) }
+}
+
+test "its choice of a multiple agrees with trying every one" (
+  steps: Steps,
+  lead: Mark,
+  tail: Mark,
+  shrink: Percent,
+  grow: Percent,
+  length: Length,
+) {
+  var repeat = List<Slot>()
+  for (mark, after) in steps { repeat.extend([mark.slot(), gap(after)]) }
+  if repeat.all(slot => slot.length == 0) { return }  // A Pattern like this is refused.
+
+  limits = Limits { min_scale: (100 - shrink) * 10_000, max_scale: (100 + grow) * 10_000 }
+  (rhythm, caps) = (Rhythm { repeat, limits }, Caps { lead: lead.slot(), tail: tail.slot() })
+  plain = rhythm.space(caps, length)
+  for multiple in [1, 2, 3, 4, 12, 100] {
+    var possible = List<(Int, F64)>(), fitting = List<(Int, F64)>()
+    for repeats in multiple..=length + 21 + multiple by multiple {
+      slots = written_out(repeat, caps, repeats)
+      ratio = strain(slots, length) else break
+      possible.push((repeats, ratio))
+      (least, most) = extent(slots, shrink, grow)
+      if least <= length * 100 <= most { fitting.push((repeats, ratio)) }
+    }
+
+    spacing = rhythm.space(caps, length, multiple)
+    allowed = if fitting.is_empty() and plain.problem is not none { possible } else { fitting }
+    if plain.repeats % multiple == 0 or allowed.is_empty() { expect spacing == plain }
+    if plain.repeats > 0 and allowed.min_by(one => one.1) is some(nearest) {
+      expect allowed.has((spacing.repeats, nearest.1))
     }
   }
 }
