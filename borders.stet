@@ -54,6 +54,10 @@ pub data Options {
   // The greatest length, along the path, of a rounding or a cut that counts as one corner. By
   // default none does.
   corner_size: F64? = none,
+  // Each stretch's number of repeats is a multiple of this, so 2 puts a piece at the middle of each
+  // side. A stretch keeps its usual count if that's within the limits and no multiple is, or if no
+  // multiple leaves room for its ornaments.
+  repeat_multiple: Int = 1,
 }
 
 // Why nothing could be laid out.
@@ -66,6 +70,7 @@ pub type Refusal =
   | bad_tolerance
   | too_long
   | bad_corner_size
+  | bad_repeat_multiple
 
 Refusal is Shown {
   fn text(self) -> Text {
@@ -76,6 +81,7 @@ Refusal is Shown {
       :bad_corner_angle => "corner_angle has to be from 0.001 to 180"
       :bad_corner_reach => "corner_reach has to be from 1e-6 to 1e9"
       :bad_corner_size => "corner_size has to be from 1e-6 to 1e9"
+      :bad_repeat_multiple => "repeat_multiple has to be from 1 to 1000"
       :bad_tolerance => "tolerance has to be from 1e-6 to 1e9"
       :too_long => "a path runs for more than 1e12 without a junction"
     }
@@ -109,12 +115,17 @@ pub fn fit(paths: [Contour], pattern: Pattern, options: Options = Options {}) ->
     }
   }
 
-  Survey { network, rhythm, rule } = survey(paths, pattern, options)
-  layouts.lay_out(network, Plan.of(network, pattern, rhythm, rule), pattern, rhythm)
+  Survey { network, rhythm, rule, multiple } = survey(paths, pattern, options)
+  layouts.lay_out(network, Plan.of(network, pattern, rhythm, rule), pattern, rhythm, multiple)
 }
 
 // The caller's input, once it's been checked and its paths have been joined and measured.
-data Survey { network: Network, rhythm: spacing.Rhythm, rule: corners.Rule }
+data Survey {
+  network: Network,
+  rhythm: spacing.Rhythm,
+  rule: corners.Rule,
+  multiple: spacing.Multiple,
+}
 
 fn survey(paths: [Contour], pattern: Pattern, options: Options) -> Survey fails Refusal {
   claim if succeeds { patterns.is_rhythm_of(result.rhythm, pattern) }
@@ -125,6 +136,7 @@ fn survey(paths: [Contour], pattern: Pattern, options: Options) -> Survey fails 
   reach = length_or(options.corner_reach, repeat / 4.0) else fail :bad_corner_reach
   if not (0.001 <= options.corner_angle <= 180.0) { fail :bad_corner_angle }
   if options.corner_size is some(size) and not is_valid_length(size) { fail :bad_corner_size }
+  multiple = spacing.Multiple.of(options.repeat_multiple) else fail :bad_repeat_multiple
   if paths.find_where(path => not contours.is_in_range(path)) is some(index) {
     fail :bad_contour(index)
   }
@@ -147,7 +159,7 @@ fn survey(paths: [Contour], pattern: Pattern, options: Options) -> Survey fails 
     })
   }
 
-  Survey { network, rhythm, rule }
+  Survey { network, rhythm, rule, multiple }
 }
 
 fn add_roundings(

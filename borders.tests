@@ -192,3 +192,10 @@ test "a refusal says what to change" {
   expect "{Refusal.bad_pattern(:bad_gap("leaf"))}" == "the gap after leaf has to be from 0 to 1e9"
   expect "{Refusal.bad_contour(3)}".starts_with("contour 3 has to keep its coordinates")
 }
+
+test "a repeat multiple that's out of range has its own refusal" {
+  repeat_multiple = each(0, -2, 1001, Int.min_value(), Int.max_value())
+  expect fit([], dashes, Options { repeat_multiple }) fails :bad_repeat_multiple
+  expect "{Refusal.bad_repeat_multiple}" == "repeat_multiple has to be from 1 to 1000"
+  expect fit([], dashes, Options { repeat_multiple: each(1, 1000) }).pieces.is_empty()
+}

@@ -4,7 +4,7 @@ import ./geometry { Point, turn_between }
 import ./network { Network }
 import ./patterns { Motif, Pattern }
 import ./plans { Anchor, Plan, Run, Site }
-import ./spacing { Problem, Rhythm, Spacing }
+import ./spacing { Multiple, Problem, Rhythm, Spacing }
 import ./tracks { Track }
 import ./units { from_ticks, in_units }
 
@@ -68,13 +68,19 @@ pub fn Layout.problems(self) -> List<Stretch> {
 // anchor.
 data Arm { line: List<Point>, angle: F64, ticks: Int, middle: Point, starts_stretch: Bool }
 
-pub fn lay_out(network: Network, plan: Plan, pattern: Pattern, rhythm: Rhythm) -> Layout {
+pub fn lay_out(
+  network: Network,
+  plan: Plan,
+  pattern: Pattern,
+  rhythm: Rhythm,
+  multiple: Multiple,
+) -> Layout {
   proved require every anchor in plan.anchors { anchor.suits(pattern) }
 
   claim follows(result, plan, pattern, rhythm)
   claim every piece in result.pieces { is_from(piece, pattern) }
 
-  spacings = plan.runs.map(run => rhythm.space(plan.caps(run), run.to - run.from))
+  spacings = plan.runs.map(run => rhythm.space(plan.caps(run), run.to - run.from, multiple))
   var arms = List.filled(plan.anchors.size, List<Arm>())
   for index, run in plan.runs {
     track = network.chains[run.chain].track
