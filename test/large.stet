@@ -25,6 +25,20 @@ fn grid_of_cells() {
   check("problems", layout.problems().size, 0)
 }
 
+// No count is within these limits, so every wall is squeezed to the multiple.
+fn grid_at_the_largest_multiple() {
+  across = side / 10
+  cells = List.filled_by(across * across, i => {
+    Contour.rectangle(F64(i % across) * 52.0, F64(i / across) * 52.0, 52.0, 52.0)
+  })
+
+  exact = Pattern { ..Pattern.dashed(6.0, 4.0), min_scale: 1.0, max_scale: 1.0 }
+  layout = borders.fit(cells, exact, Options { repeat_multiple: 1000 })
+  walls = 2 * across * (across + 1)
+  check("dashes", layout.pieces.size, (across + 1) * (across + 1) + 999 * walls)
+  check("problems", layout.problems().size, walls)
+}
+
 // At the default tolerance, this circle has some 300,000 edges.
 fn circle_at_the_edge_of_the_range() {
   layout = borders.fit([Contour.circle(point(9e8, -9e8), 1e8)], Pattern.dotted(2e3, 8e3))
@@ -65,6 +79,7 @@ fn long_outline_of_cuts() {
 
 fn main() {
   grid_of_cells()
+  grid_at_the_largest_multiple()
   circle_at_the_edge_of_the_range()
   sheet_of_labels()
   long_outline_of_cuts()

@@ -1,7 +1,7 @@
 // Checks what `repeat_multiple` changes, and what it leaves alone.
 
-import borders { Contour, Layout, Motif, Options, Pattern, Problem, fit, point }
-import ./samples { distance }
+import borders { Contour, Layout, Motif, Options, Pattern, Piece, Point, Problem, Role, fit, point }
+import ./samples { Drawing, Style, distance }
 
 const dashes = Pattern.dashed(6.0, 4.0)
 const even = Options { repeat_multiple: 2 }
@@ -127,4 +127,56 @@ test "a side keeps its count and its corners, if a multiple's ornaments would ov
   layout = fit([box(100.0, 15.0)], Pattern.dotted(8.0, 2.0), even)
   expect holds(layout, [(10, 1.0), (1, 3.5), (10, 1.0), (1, 3.5)]) and layout.dropped.is_empty()
   expect layout.problems().map(stretch => stretch.problem) == [:stretched, :stretched]
+}
+
+// Where the corners, ends and junctions are, each with its role and the name of its piece. A
+// junction's angles are left out, since on a curve they depend on how long its dash is.
+fn landmarks(layout: Layout) -> List<(Point, Text)> {
+  var found = List<(Point, Text)>()
+  for stretch in layout.stretches {
+    last = stretch.spans[stretch.spans.size - 1]
+    for (at, span) in [(stretch.start, stretch.spans[0]), (stretch.end, last)] {
+      found.push((at, span.piece.map(index => describe(layout.pieces[index])) else "blank"))
+    }
+  }
+
+  found + layout.dropped.map(dropped => (dropped.position, describe_role(dropped.role)))
+}
+
+fn describe(piece: Piece) -> Text { "{piece.name} {describe_role(piece.role)}" }
+
+fn describe_role(role: Role) -> Text {
+  if role is :junction(arms) { "junction of {arms.size}" } else { "{role}" }
+}
+
+test "only counts and spacing change, and no more is reported" (drawing: Drawing, style: Style) {
+  (paths, pattern) = (drawing.paths(), style.pattern())
+  (repeat_multiple, corner_size) = each<(Int, F64?)>((2, none), (3, 50.0), (12, none))
+  plain = fit(paths, pattern, Options { corner_size })
+  layout = fit(paths, pattern, Options { corner_size, repeat_multiple })
+  expect landmarks(layout) == landmarks(plain)
+  for index, stretch in layout.stretches {
+    before = plain.stretches[index]
+    expect stretch.length == before.length
+    expect (stretch.problem is none) == (before.problem is none)
+    if before.repeats % repeat_multiple == 0 or stretch.repeats % repeat_multiple != 0 {
+      expect stretch.repeats == before.repeats and stretch.problem == before.problem
+      expect stretch.spans.map(span => span.length) == before.spans.map(span => span.length)
+    }
+  }
+}
+
+test "the largest multiple can squeeze the smallest pattern to nothing" {
+  exact = Pattern { ..Pattern.dashed(3e-6, 2e-6), min_scale: 1.0, max_scale: 1.0 }
+  layout = fit([line(2e-5)], exact, Options { repeat_multiple: 1000 })
+  expect layout.problems() is [stretch] and stretch.repeats == 1000 and stretch.problem == :squeezed
+  expect layout.pieces.all(piece => piece.position.x.is_finite() and piece.angle == 0.0)
+}
+
+test "the largest multiple can nearly double the count on the longest path" {
+  coil = Contour.polyline(List.filled_by(1000, i => point(F64(i) * 1e5, F64(i % 2) * 1e9)))
+  pattern = Pattern { ..Pattern.dashed(5e8, 4.9e8), min_scale: 0.5, max_scale: 1.0 }
+  options = Options { corner_angle: 180.0 }
+  expect counts(fit([coil], pattern, options)) == [1009]
+  expect holds(fit([coil], pattern, Options { ..options, repeat_multiple: 1000 }), [(2000, 0.5)])
 }

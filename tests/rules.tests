@@ -4,11 +4,13 @@ import borders { Contour, Motif, Options, Pattern, fit, point }
 import ./curves { curves_of }
 import ./samples { Drawing, Spot, Style, Zoom, distance_to_line, length_of, motif_of }
 
-fn with_and_without_size() -> Options { each(Options {}, Options { corner_size: 50.0 }) }
+fn each_options() -> Options {
+  each(Options {}, Options { corner_size: 50.0 }, Options { repeat_multiple: 4 })
+}
 
 test "every stretch is whole repeats that add up to its length" (drawing: Drawing, style: Style) {
   pattern = style.pattern()
-  layout = fit(drawing.paths(), pattern, with_and_without_size())
+  layout = fit(drawing.paths(), pattern, each_options())
   for stretch in layout.stretches {
     expect stretch.spans.all(span => span.length >= 0.0)
     expect stretch.spans.sum(span => span.length).is_near(stretch.length, 1e-9)
@@ -27,7 +29,7 @@ test "every stretch is whole repeats that add up to its length" (drawing: Drawin
 
 test "a piece covers its length, and a rigid one keeps its own" (drawing: Drawing, style: Style) {
   pattern = style.pattern()
-  layout = fit(drawing.paths(), pattern, with_and_without_size())
+  layout = fit(drawing.paths(), pattern, each_options())
   var spanned = List.filled(layout.pieces.size, 0.0), overhangs = Set<Int>()
   for stretch in layout.stretches {
     for span in stretch.spans {
@@ -51,7 +53,7 @@ test "a piece covers its length, and a rigid one keeps its own" (drawing: Drawin
 
 test "stretches start and stop on the right piece" (drawing: Drawing, style: Style) {
   pattern = style.pattern()
-  layout = fit(drawing.paths(), pattern, with_and_without_size())
+  layout = fit(drawing.paths(), pattern, each_options())
   for stretch in layout.stretches {
     last = stretch.spans[stretch.spans.size - 1]
     for (at, span) in [(stretch.start, stretch.spans[0]), (stretch.end, last)] {
@@ -79,7 +81,7 @@ test "stretches start and stop on the right piece" (drawing: Drawing, style: Sty
 
 test "a stretch that isn't reported is within the limits" (drawing: Drawing, style: Style) {
   pattern = style.pattern()
-  layout = fit(drawing.paths(), pattern, with_and_without_size())
+  layout = fit(drawing.paths(), pattern, each_options())
   for stretch in layout.stretches {
     if stretch.problem == :too_short { continue }
     expect (stretch.problem == :squeezed) == (stretch.scale < pattern.min_scale)
@@ -97,7 +99,7 @@ test "a stretch that isn't reported is within the limits" (drawing: Drawing, sty
 
 test "drawing everything again changes nothing" (drawing: Drawing, style: Style) {
   paths = drawing.paths()
-  (pattern, options) = (style.pattern(), with_and_without_size())
+  (pattern, options) = (style.pattern(), each_options())
   expect fit(paths + paths.reversed(), pattern, options) == fit(paths, pattern, options)
 }
 
@@ -152,7 +154,8 @@ test "the smallest and largest drawings are laid out" (drawing: Drawing, style: 
     Contour.polyline(points.map(at => at * size + point(shift, shift)))
   })
 
-  for piece in fit(paths, pattern, Options { corner_size: each(none, 1e9) }).pieces {
+  options = each(Options {}, Options { corner_size: 1e9 }, Options { repeat_multiple: 12 })
+  for piece in fit(paths, pattern, options).pieces {
     expect [piece.position.x, piece.position.y, piece.angle, piece.length].all(x => x.is_finite())
   }
 }
