@@ -93,13 +93,16 @@ Refusal is Shown {
 // is still filled, and is listed by the layout's `problems`.
 pub fn fit(paths: [Contour], pattern: Pattern, options: Options = Options {}) -> Layout
     fails Refusal {
-  // Rules 1 to 5 and 7 in NOTES.md hold, for the chains, corners and roundings that the geometry
-  // finds.
+  // Rules 1 to 5, 7 and 10 in NOTES.md hold, for the chains, corners and roundings that the
+  // geometry finds.
   claim if survey(paths, pattern, options) returns found {
-    succeeds and patterns.is_rhythm_of(found.rhythm, pattern) and any plan: Plan {
-      plan.is_sound(found.network, pattern, found.rhythm, found.rule)
-        and layouts.follows(result, plan, pattern, found.rhythm)
-    }
+    succeeds
+      and patterns.is_rhythm_of(found.rhythm, pattern)
+      and found.multiple == options.repeat_multiple
+      and any plan: Plan {
+        plan.is_sound(found.network, pattern, found.rhythm, found.rule)
+          and layouts.follows(result, plan, pattern, found.rhythm, found.multiple)
+      }
   } else {
     fails
   }
@@ -129,6 +132,7 @@ data Survey {
 
 fn survey(paths: [Contour], pattern: Pattern, options: Options) -> Survey fails Refusal {
   claim if succeeds { patterns.is_rhythm_of(result.rhythm, pattern) }
+  claim if succeeds { result.multiple == options.repeat_multiple }
 
   rhythm = patterns.rhythm_of(pattern) catch reason { fail Refusal.bad_pattern(reason) }
   repeat = units.from_ticks(rhythm.length())

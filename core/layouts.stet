@@ -77,7 +77,7 @@ pub fn lay_out(
 ) -> Layout {
   proved require every anchor in plan.anchors { anchor.suits(pattern) }
 
-  claim follows(result, plan, pattern, rhythm)
+  claim follows(result, plan, pattern, rhythm, multiple)
   claim every piece in result.pieces { is_from(piece, pattern) }
 
   spacings = plan.runs.map(run => rhythm.space(plan.caps(run), run.to - run.from, multiple))
@@ -306,7 +306,13 @@ fn junction_piece(motif: Motif, arms: [Arm]) -> Piece {
 
 // Each of the plan's runs has a stretch, whose lengths keep the rules of spacing, and whose pieces
 // are the pattern's.
-pub spec fn follows(layout: Layout, plan: Plan, pattern: Pattern, rhythm: Rhythm) -> Bool {
+pub spec fn follows(
+  layout: Layout,
+  plan: Plan,
+  pattern: Pattern,
+  rhythm: Rhythm,
+  multiple: Multiple,
+) -> Bool {
   layout.lists_dropped(plan)
     and layout.stretches.size == plan.runs.size
     and every i, run in plan.runs {
@@ -314,7 +320,8 @@ pub spec fn follows(layout: Layout, plan: Plan, pattern: Pattern, rhythm: Rhythm
       stretch.has_repeats(pattern, layout.pieces)
         and stretch.joins(plan, run, layout.pieces)
         and any spacing: Spacing {
-          stretch.shows(run, spacing) and rhythm.accepts(plan.caps(run), run.to - run.from, spacing)
+          stretch.shows(run, spacing)
+            and rhythm.accepts(plan.caps(run), run.to - run.from, multiple, spacing)
         }
     }
 }

@@ -170,11 +170,34 @@ fn Rhythm.best_count(self, caps: Caps, length: Ticks) -> Int {
 // The best multiple is one of the two on either side of the best count. But no ornament is squeezed
 // for the sake of a multiple, and no limit is broken that could have been kept.
 fn Rhythm.best_multiple(self, caps: Caps, length: Ticks, multiple: Multiple) -> Int {
+  proved require @can_squeeze(caps, 1, length)
+
+  claim result >= 1 and @rigid_total(caps, result) <= length
+  claim every count: Int {
+    if count >= 1 and @fits(caps, count, length) { @fits(caps, result, length) }
+  }
+
+  claim @keeps_to_multiple(caps, length, multiple, result)
+
+  // It's only ever changed from a count that isn't a multiple to one that is.
+  claim result == @best_count(caps, length)
+    or (result % multiple == 0 and @best_count(caps, length) % multiple != 0)
+
   usual = @best_count(caps, length)
   if usual % multiple == 0 { return usual }
 
   fewer = usual - usual % multiple
   best = if fewer == 0 { multiple } else { @better_count(caps, length, fewer, fewer + multiple) }
+  prove every count: Int {
+    if count >= 1 and count % multiple == 0 and @fits(caps, count, length) {
+      @fits(caps, best, length)
+    }
+  } by {
+    prove count <= fewer or count >= fewer + multiple
+    counts_between_fit(self, caps, length, count, fewer, usual)
+    counts_between_fit(self, caps, length, usual, fewer + multiple, count)
+  }
+
   budget = @budget(caps, length, best)
   if budget.problem(@limits) is none { return best }
 
@@ -226,7 +249,7 @@ fn Rhythm.slots(self, caps: Caps, repeats: Int) -> List<Slot> {
 
 // Fits a whole number of repeats to a stretch.
 pub fn Rhythm.space(self, caps: Caps, length: Ticks, multiple: Multiple = 1) -> Spacing {
-  claim @accepts(caps, length, result)
+  claim @accepts(caps, length, multiple, result)
 
   if length < @shortest(caps) { return space_caps_alone(caps, length) }
 
@@ -272,11 +295,34 @@ fn space_caps_alone(caps: Caps, length: Ticks) -> Spacing {
 // The claims above are written in these terms, which are never compiled.
 
 // Everything that's promised of one stretch.
-pub spec fn Rhythm.accepts(self, caps: Caps, length: Int, spacing: Spacing) -> Bool {
+pub spec fn Rhythm.accepts(
+  self,
+  caps: Caps,
+  length: Int,
+  multiple: Multiple,
+  spacing: Spacing,
+) -> Bool {
   spacing.lengths.sum() == length
     and @has_whole_repeats(caps, length, spacing)
     and @keeps_rigid_lengths(caps, length, spacing)
     and @reports_rightly(caps, length, spacing)
+    and @keeps_to_multiple(caps, length, multiple, spacing.repeats)
+}
+
+// A count is a multiple, unless no multiple is within the limits. Even then it is one, unless it's
+// within the limits itself, or the smallest multiple's ornaments are longer than the stretch.
+spec fn Rhythm.keeps_to_multiple(
+  self,
+  caps: Caps,
+  length: Int,
+  multiple: Multiple,
+  repeats: Int,
+) -> Bool {
+  if repeats % multiple == 0 { return true }
+
+  (@fits(caps, repeats, length) or @rigid_total(caps, multiple) > length) and every count: Int {
+    if count >= 1 and count % multiple == 0 { not @fits(caps, count, length) }
+  }
 }
 
 // Only a stretch that can't hold one repeat has none. It has a gap between its caps.
@@ -359,6 +405,21 @@ spec fn is_within(given: Int, asked: Int, limits: Limits) -> Bool {
     and (given - 1) * full_scale < asked * limits.max_scale
 }
 
+// A stretch is spaced just as it is without a multiple, if its count was one already or still
+// isn't.
+pub proof fn only_a_new_multiple_changes_spacing(
+  rhythm: Rhythm,
+  caps: Caps,
+  length: Ticks,
+  multiple: Multiple,
+) {
+  claim if rhythm.space(caps, length, 1) returns plain
+      and rhythm.space(caps, length, multiple) returns spacing
+      and (plain.repeats % multiple == 0 or spacing.repeats % multiple != 0) {
+    identical(spacing, plain)
+  }
+}
+
 proof fn share_is_within(share: Int, amount: Int, weight: Int, whole: Int, limits: Limits) {
   claim if weight >= 0
       and is_share(share, amount, weight, whole)
@@ -376,5 +437,21 @@ proof fn nearest_counts_suffice(rhythm: Rhythm, caps: Caps, length: Int, fewer: 
 
   claim if count >= 1 and rhythm.fits(caps, count, length) {
     rhythm.fits(caps, if count <= fewer { fewer } else { fewer + 1 }, length)
+  }
+}
+
+// The counts that fit are all in a row.
+proof fn counts_between_fit(
+  rhythm: Rhythm,
+  caps: Caps,
+  length: Int,
+  low: Int,
+  count: Int,
+  high: Int,
+) {
+  claim if low <= count <= high
+      and rhythm.fits(caps, low, length)
+      and rhythm.fits(caps, high, length) {
+    rhythm.fits(caps, count, length)
   }
 }
