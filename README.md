@@ -56,6 +56,11 @@ To lay beads that touch, take 0.00001 off the bead and make that the gap: `Patte
 | `corner_reach` | How far to look on each side to measure a turn. Much smaller wiggles are ignored, and a curve that's about this tight is a corner | A quarter of a repeat |
 | `tolerance` | Points and edges that are this close are the same | 0.01, or a thousandth of a repeat if that's less |
 | `corner_size` | The greatest length, along the path, of a rounding or a cut that counts as one corner | None |
+| `repeat_multiple` | Each stretch's number of repeats is a multiple of this, from 1 to 1000 | 1 |
+
+A `repeat_multiple` of 2 puts a piece at the middle of each side, and 4 makes a ring's quarters alike. The piece is off center if a side's two ends take up different lengths, as a loose end and a corner do.
+
+A stretch keeps its usual count in two cases, and neither is a `problem` in itself. One is if that count is within the limits and no multiple is, as on a side that's one repeat long. The other is if even the smallest multiple's ornaments would overlap. Look at a stretch's `repeats` to find them, and widen `min_scale` and `max_scale` to get a multiple in the first case.
 
 Use any unit. Lengths are worked out to a millionth of it, and coordinates and lengths can be up to 1e9. `fit` fails with a `Refusal` if a number is out of range. It doesn't limit how many pieces it makes, so bound the sizes in input that you don't trust.
 
@@ -111,11 +116,14 @@ NOTES.md has the finer rules.
 These are proved of the layout that `fit` returns, for any paths, pattern and options. The proofs begin once the paths have been joined and measured and their corners, roundings and cuts found, and take all that as given. They use the pattern's lengths and limits as rounded to millionths, and count in whole half-millionths, which the layout gives as floats.
 - A stretch's spans add up to exactly its length, and the stretches add up to the length of the joined paths.
 - A stretch holds a whole number of repeats, with the pattern's motifs and gaps in order. That's zero only if one won't fit within the limits, and then it's reported.
+- That number is a multiple of `repeat_multiple` whenever some multiple is within the limits. If it isn't a multiple, it's within the limits itself, or the smallest multiple's ornaments are longer than the stretch.
 - Every piece is the pattern's special piece for its role, or if there's none, one of the repeat's motifs. A rigid one has its own `length`. Its spans aren't resized either, except in a stretch that's shorter than the ornaments at its two ends.
 - Every corner that's found is kept or listed in `dropped`. A kept corner has a piece, and each stretch that starts or stops on it holds a repeat.
 - Each rounding or cut that's found is one of those corners, and no other kind of corner is left on it or at its ends. The corners elsewhere are the same as if there were none. Which ones count, and where their middles are, is only tested.
 - A corner is only dropped if a repeat wouldn't fit between it and an end, a junction or a kept corner, or around its whole loop.
 - If a stretch isn't reported, none of its spans is outside the limits by as much as a half-millionth. If it is, its `problem` is the right one, and no number of repeats would have fit. `problems()` lists just the reported stretches.
+
+It's also proved that a given stretch is spaced exactly as with a `repeat_multiple` of 1, unless its count changes from one that isn't a multiple to one that is.
 
 The proofs cover the calls that return. That `fit` doesn't panic, and that it accepts valid input, is only tested.
 
@@ -124,6 +132,7 @@ All the geometry is only tested, on examples and on generated drawings of lines,
 - **Every path is drawn, and a shared edge only once.** That's tested at the default tolerance, with curves that are drawn again in parts and backward. What's drawn has to stay within four tolerances of the curves, and within half of one on a lone arc.
 - **Ends, junctions and corners are in the right places.** On straight paths, the tests know every one. On curves, they know each clean crossing or end, and check that there's no junction where nothing branches. With a range of options, they check that smooth curves and small wiggles have no corners, and that points along a straight side change none. Real corners on curves, and curves that only touch, are checked on chosen shapes.
 - **Which roundings and cuts count, and their middles, turns and angles.** That's tested on chosen shapes at each limit, and on generated outlines that are split, reversed, started anywhere and drawn twice, at tolerances from 0.001 to 0.5. The generated test leaves out a rounding that turns by `corner_angle` within three tolerances, which may not count.
+- **`repeat_multiple` leaves the corners, ends and junctions where they are,** which is tested on generated drawings. The choice of the multiple that's nearest to scale 1 is tested against trying every one.
 - **Every position, angle and line,** a stretch's `scale`, and the `length` of a dash at a corner, an end, a junction or a loop's start.
 - **There are no other pieces** than those that the stretches' spans refer to.
 - **The finer rules in NOTES.md,** such as which count of repeats is chosen, and when an end or a junction is left without a piece.
