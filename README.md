@@ -113,17 +113,19 @@ These don't count, and get whatever corners they'd have without the option:
 NOTES.md has the finer rules.
 
 ## What's proved
-These are proved of the layout that `fit` returns, for any paths, pattern and options. The proofs begin once the paths have been joined and measured and their corners, roundings and cuts found, and take all that as given. They use the pattern's lengths and limits as rounded to millionths, and count in whole half-millionths, which the layout gives as floats.
+These are proved of the layout that `fit` returns, for any paths, pattern and options. They start from the ends, junctions, corners, roundings and cuts that were found. Joining the paths, measuring them and finding those places is only tested, and so is where each piece is put.
+
+The pattern's lengths and limits are rounded to millionths first. Sums are exact in half-millionths, so adding up the layout's floats can be off in the last digits.
 - A stretch's spans add up to exactly its length, and the stretches add up to the length of the joined paths.
-- A stretch holds a whole number of repeats, with the pattern's motifs and gaps in order. That's zero only if one won't fit within the limits, and then it's reported.
-- That number is a multiple of `repeat_multiple` whenever some multiple is within the limits. If it isn't a multiple, it's within the limits itself, or the smallest multiple's ornaments are longer than the stretch.
-- Every piece is the pattern's special piece for its role, or if there's none, one of the repeat's motifs. A rigid one has its own `length`. Its spans aren't resized either, except in a stretch that's shorter than the ornaments at its two ends.
+- A stretch holds a whole number of repeats, with the pattern's motifs and gaps in order. It holds none only if it's too short for one, and then it's reported.
+- The number of repeats is a multiple of `repeat_multiple` whenever some multiple is within the limits. If none is, it's still a multiple, unless the number that's used is within the limits, or the smallest multiple's ornaments are longer than the stretch.
+- Every piece is the pattern's special piece for its role, or if there's none, one of the repeat's motifs. An ornament keeps its `length`. It takes up just that much of the path, except in a stretch that's shorter than the ornaments at its two ends.
 - Every corner that's found is kept or listed in `dropped`. A kept corner has a piece, and each stretch that starts or stops on it holds a repeat.
-- Each rounding or cut that's found is one of those corners, and no other kind of corner is left on it or at its ends. The corners elsewhere are the same as if there were none. Which ones count, and where their middles are, is only tested.
+- Each rounding or cut that's found is one corner, and replaces any sharp corner on it or at its ends. Elsewhere the same corners are found as without it, though which of them are dropped can change.
 - A corner is only dropped if a repeat wouldn't fit between it and an end, a junction or a kept corner, or around its whole loop.
 - If a stretch isn't reported, none of its spans is outside the limits by as much as a half-millionth. If it is, its `problem` is the right one, and no number of repeats would have fit. `problems()` lists just the reported stretches.
 
-It's also proved that a given stretch is spaced exactly as with a `repeat_multiple` of 1, unless its count changes from one that isn't a multiple to one that is.
+One more rule is proved of the step that spaces a single stretch, and only tested of whole layouts: `repeat_multiple` changes a stretch's spacing only when it turns a count that isn't a multiple into one that is.
 
 The proofs cover the calls that return. That `fit` doesn't panic, and that it accepts valid input, is only tested.
 
@@ -137,6 +139,8 @@ All the geometry is only tested, on examples and on generated drawings of lines,
 - **There are no other pieces** than those that the stretches' spans refer to.
 - **The finer rules in NOTES.md,** such as which count of repeats is chosen, and when an end or a junction is left without a piece.
 
-Two faults are known. A cusp that other paths retrace can come out as a junction with a short stub, in place of a corner. The stub is reported as too short. That happens to about 1 in 400 random cusps that are each retraced three times. And two paths in a row that are each smaller than the tolerance can leave a gap between their neighbors, so that a rounding there doesn't count. The generated test leaves those drawings out too.
+REVIEWS.md lists three bugs that aren't mended yet. The worst is that a point where paths are tangent often becomes several junctions, if another path meets it too.
+
+Two other faults are known. A cusp that other paths retrace can come out as a junction with a short stub, in place of a corner. The stub is reported as too short. That happens to about 1 in 400 random cusps that are each retraced three times. And two paths in a row that are each smaller than the tolerance can leave a gap between their neighbors, so that a rounding there doesn't count. The generated test leaves those drawings out too.
 
 A drawing of a million short edges takes a few seconds. The time grows with the square of the number of long edges that slant side by side or meet at one point, as in diagonal hatching or a fan: 10,000 take about half a second, and 40,000 about eight.
