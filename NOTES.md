@@ -1,8 +1,7 @@
 # Notes
 
 ## Open questions
-- **Should `repeat_multiple` outrank the stretch limits?** The ticket asks for a multiple on every stretch, but rule 5 says that none breaks the limits if some number of repeats would fit, and the ticket doesn't name that rule. So rule 5 wins. With dashes of 6, gaps of 4 and a multiple of 2, a side of 10 keeps its one repeat, and isn't squeezed to two at 0.5. It isn't reported, since it's within the limits. The alternative is to narrow rule 5 to the multiples, and report that side as squeezed.
-- **What should a stretch hold if it has room for one repeat, but not for the ornaments of even the smallest multiple?** Rules 2 and 3 forbid overlapping or squeezing them, and the ticket keeps the corners. So it keeps the count that it has without the option. The alternative is to give it no repeats, and report it as too short.
+None.
 
 ## Rules that must always hold
 1. Every stretch holds a whole number of repeats, so a border never ends in a stub and a closed outline has no seam.
@@ -31,9 +30,11 @@
 - A closed outline with no corners has a piece centered on its first point. If that's an ornament longer than the whole outline, its angle is arbitrary.
 - If two counts of repeats are both within the limits, or neither is, the one whose scale is nearer to 1 as a ratio is used. With `repeat_multiple`, that's the choice among its multiples.
 - `repeat_multiple` has to be from 1 to 1000.
+- The stretch limits outrank `repeat_multiple`. With dashes of 6, gaps of 4 and a multiple of 2, a side of 10 keeps its one repeat, and isn't reported.
+- A stretch that has room for a repeat, but not for the ornaments of the smallest multiple, keeps its usual count.
 - If no number of repeats is within the limits, a stretch gets a multiple however far that squeezes its dashes and gaps, and is reported.
 - A pattern with nothing that can stretch, such as beads that touch, is spread out evenly and reported, unless it fits exactly.
-- A stretch that's too short holds just the pieces at its ends. Dashes shrink until they meet. If ornaments would overlap, the end or junction with fewer arms gets no piece. An ornament that's longer than the stretch overhangs it: the piece keeps its length, and its span and lines have only the part that's on the stretch.
+- A stretch that's too short holds just the pieces at its ends. Dashes shrink until they meet. If the ornaments need more than its length, the end or junction with fewer arms gets no piece, even if the other has only a dash. So an arrow of 8 on a stem of 7 is left off, and listed as dropped. An ornament that's kept and is longer than the stretch overhangs it: the piece keeps its length, and its span and lines have only the part that's on the stretch.
 - A piece follows the direction of the first path that drew any of the run between two ends or junctions. On a curve it lies along its chord, and at a corner it's halfway between the directions in and out. A special end piece faces outward. A junction's piece points along the arm that follows its widest opening.
 - A path that stops and another that starts at the same place are one path. A path that doubles back on itself has an end there.
 - Junctions under four tolerances apart are one junction. So are the two ends of a tangent contact that's shorter than `corner_reach`. A sliver beside a junction is closed, if one side is straight and the other stays within two tolerances of it. Joining can move an edge by a few tolerances.

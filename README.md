@@ -46,7 +46,7 @@ Dashes and gaps stretch, all by the same scale within a stretch. Ornaments are r
 
 Ornaments are only kept apart within a stretch. Those on the two sides of a sharp corner, on separate paths, or on the outer two of three close junctions can overlap, and that isn't reported.
 
-To lay beads that touch, take 0.00001 off the bead and make that the gap: `Pattern { ..Pattern.dotted(bead - 0.00001, 0.00001), max_scale: 3.0 }`. Lengths are rounded to millionths, so with no gap at all, six beads of 10/6 don't fit on a side of 10.
+To lay beads that touch along straight sides, take 0.00001 off the bead and make that the gap: `Pattern { ..Pattern.dotted(bead - 0.00001, 0.00001), max_scale: 3.0 }`. Lengths are rounded to millionths, so with no gap at all, six beads of 10/6 don't fit on a side of 10. The recipe doesn't work on a curve, which is measured a little short: a ring that should hold 25 beads gets 24, and is reported as stretched.
 
 **Options,** as a third argument, such as `Options { tolerance: 0.5 }`:
 
@@ -108,7 +108,7 @@ These don't count, and get whatever corners they'd have without the option:
 - **`pieces`:** each has its motif's `name`, the `position` of its middle, an `angle` in degrees from the x axis toward the y axis, a `length` and a `role` (`:repeat`, `:corner(turn)`, `:end` or `:junction(arm_angles)`). Place an ornament by its position and angle. Stroke a dash along its `lines`, which bend with the path.
 - **`stretches`:** each has a `start`, an `end`, a `length`, its number of `repeats`, their `scale`, and the `spans` that its pieces and gaps take up.
 - **`problems()`:** the stretches that break the limits. They're still filled. A stretch's `problem` is `:stretched` or `:squeezed` if no number of repeats fits it, and `:too_short` if it can't hold one and has no corner to merge across.
-- **`dropped`:** the corners that were given up to merge a short stretch, and any end or junction whose piece would have overlapped its neighbor's ornament.
+- **`dropped`:** the corners that were given up to merge a short stretch, and any end or junction that lost its piece because a stretch was too short for the ornaments at its ends. An arrow of 8 on a stem of 7 is left off and listed here, even where the junction has only a dash.
 
 NOTES.md has the finer rules.
 

@@ -109,6 +109,14 @@ test "a path that's too short for two dots gets one, at its own size" {
   expect layout.dropped == [Dropped { role: :end, position: point(1.0, 0.0) }]
 }
 
+test "an arrow that's longer than its stem is dropped, though the junction has only a dash" {
+  paths = [line(0.0, 0.0, 100.0, 0.0), line(50.0, 0.0, 50.0, 7.0)]
+  layout = fit(paths, Pattern { ..dashes, end: Motif.ornament("arrow", 8.0) })
+  expect layout.pieces.count(piece => piece.name == "arrow") == 2
+  expect layout.dropped == [Dropped { role: :end, position: point(50.0, 7.0) }]
+  expect layout.problems().map(stretch => (stretch.length, stretch.problem)) == [(7.0, :too_short)]
+}
+
 test "beads touch if a little of each is made into a gap, as README.md says" {
   count = each(2..40)
   bead = 10.0 / F64(count)
