@@ -37,6 +37,7 @@ None.
 - A stretch that's too short holds just the pieces at its ends. Dashes shrink until they meet. If the ornaments need more than its length, the end or junction with fewer arms gets no piece, even if the other has only a dash. So an arrow of 8 on a stem of 7 is left off, and listed as dropped. An ornament that's kept and is longer than the stretch overhangs it: the piece keeps its length, and its span and lines have only the part that's on the stretch.
 - A piece follows the direction of the first path that drew any of the run between two ends or junctions. On a curve it lies along its chord, and at a corner it's halfway between the directions in and out. A special end piece faces outward. A junction's piece points along the arm that follows its widest opening.
 - A path that stops and another that starts at the same place are one path. A path that doubles back on itself has an end there.
+- An end or an edge that's within the tolerance of a curve, as the caller gave it, is joined to it, and may be moved onto it. An end that's more than four tolerances away stays loose.
 - Junctions under four tolerances apart are one junction. So are the two ends of a tangent contact that's shorter than `corner_reach`. A sliver beside a junction is closed, if one side is straight and the other stays within two tolerances of it. Joining can move an edge by a few tolerances.
 - A path that's smaller than the tolerance draws nothing.
 

@@ -149,13 +149,15 @@ fn survey(paths: [Contour], pattern: Pattern, options: Options) -> Survey fails 
   short = max(2.0 * tolerance, reach / 8.0)
   smoothing = contours.Smoothing { max_turn: options.corner_angle / 2.0, short }
   outlines = paths.map(path => contours.flatten(path, tolerance / 2.0, tolerance, smoothing))
-  var drawing = Mesh.of(outlines.map(outline => outline.points), tolerance)
+  var by_line = List<sources.Source>()
+  for index, path in paths { by_line.append(sources.of(path, outlines[index])) }
+  var drawing = Mesh.of(outlines.map(outline => outline.points), by_line, tolerance)
   slivers.close(edit drawing, tolerance)
   contacts.tighten(edit drawing, tolerance, reach)
   var network = Network.of(drawing) else fail :too_long
   rule = corners.Rule { min_turn: options.corner_angle, reach: units.to_ticks(reach) }
   if options.corner_size is some(size) {
-    add_roundings(edit network, paths, outlines, roundings.Rule {
+    add_roundings(edit network, by_line, roundings.Rule {
       min_turn: rule.min_turn,
       reach: rule.reach,
       size: units.to_ticks(size),
@@ -166,14 +168,7 @@ fn survey(paths: [Contour], pattern: Pattern, options: Options) -> Survey fails 
   Survey { network, rhythm, rule, multiple }
 }
 
-fn add_roundings(
-  edit network: Network,
-  paths: [Contour],
-  outlines: [contours.Outline],
-  rule: roundings.Rule,
-) {
-  var by_line = List<sources.Source>()
-  for index, path in paths { by_line.append(sources.of(path, outlines[index])) }
+fn add_roundings(edit network: Network, by_line: [sources.Source], rule: roundings.Rule) {
   for edit chain in network.chains {
     chain.roundings = roundings.find(chain.track, chain.lines.map(line => by_line[line]), rule)
   }

@@ -1,9 +1,10 @@
-import ./contours { Contour, flatten }
+import ./contours { Contour }
 import ./geometry { point, rotated }
+import ./meshes
 
 // The ends and junctions, as their positions and how many edges meet there.
 fn nodes_of(contours: [Contour]) -> List<(Point, Int)> {
-  var mesh = Mesh.of(contours.map(contour => flatten(contour, 0.005).points), 0.01)
+  var mesh = meshes.of(contours, 0.01)
   tighten(edit mesh, 0.01, 2.5)
   var nodes = List<(Point, Int)>()
   for index, edges in Routes.of(mesh).edges_at {

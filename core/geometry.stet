@@ -15,6 +15,13 @@ pub fn distance_to_line(at: Point, a: Point, b: Point) -> F64 {
   (b - a).cross(at - a).abs() / distance(a, b)
 }
 
+pub fn nearest_on_line(at: Point, a: Point, b: Point) -> Point {
+  along = (b - a).dot(at - a)
+  if along <= 0.0 { return a }
+  if along >= (b - a).length_squared() { return b }
+  a.mix(b, along / (b - a).length_squared())
+}
+
 pub fn angle_of(direction: Point) -> F64 { direction.y.atan2(direction.x).to_degrees() }
 
 // The angle from one direction to another, from -180 to 180.

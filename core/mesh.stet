@@ -1,7 +1,8 @@
 // Joins polylines into one set of edges that meet only at their ends, with no edge in it twice.
 
 import ./box_tree { Bounds, BoxTree }
-import ./geometry { Point, distance }
+import ./geometry { Point, distance, distance_to_line, nearest_on_line }
+import ./sources { Source, closest_between }
 
 // `from` and `to` are indexes of points. `line` is the first line that drew the edge, counting
 // through all the polylines.
@@ -14,7 +15,8 @@ pub fn Edge.other_end(self, end: Int) -> Int {
 // The edges are in the order, and the direction, in which they were first drawn.
 pub data Mesh { points: List<Point>, edges: List<Edge> }
 
-pub fn Mesh.of(polylines: [List<Point>], tolerance: F64) -> Mesh {
+// `sources` has what the caller drew for each of the polylines' lines.
+pub fn Mesh.of(polylines: [List<Point>], sources: [Source], tolerance: F64) -> Mesh {
   var welder = Welder { tolerance }, drawn = EdgeSet {}, line = 0
   for polyline in polylines {
     indexes = polyline.map(at => welder.index_of(at))
@@ -25,13 +27,17 @@ pub fn Mesh.of(polylines: [List<Point>], tolerance: F64) -> Mesh {
   }
 
   // Overlaps are merged first, since two copies of a curve would seem to cross again and again.
-  merged = split_at_points(drawn.edges, welder.points, tolerance)
-  for crossing in crossings(merged, welder.points, tolerance) { _ = welder.index_of(crossing) }
+  merged = split_at_points(drawn.edges, welder.points, tolerance, sources)
+  for meeting in meetings(merged.edges, welder.points, sources, tolerance) {
+    _ = welder.index_of(meeting)
+  }
 
   // The number of passes is fixed, since each can move an edge by the tolerance. Passes that went
   // on until nothing changed would zip a tangent onto its curve.
-  edges = split_at_points(merged, welder.points, tolerance)
-  Mesh { points: take welder.points, edges }
+  edges = split_at_points(merged.edges, welder.points, tolerance, none).edges
+  var mesh = Mesh { points: welder.points, edges }
+  mesh.move_onto_curves(welder, merged, sources)
+  mesh
 }
 
 // Replaces each point by the one at its index in `targets`.
@@ -118,21 +124,36 @@ fn EdgeSet.add_route(edit self, route: [Int], line: Int) {
   }
 }
 
-// Reroutes each edge through the points that lie on it. Edges that overlap then have the same
-// parts, which are kept once.
-fn split_at_points(edges: [Edge], points: [Point], tolerance: F64) -> List<Edge> {
+// A line strays from its curve by up to half a tolerance, and welding can move it by one more. So
+// what's within the tolerance of the curve can be this many from its edge.
+const widest_miss = 2.5
+
+// `is_stop` says of each point whether an edge was rerouted through it.
+data Split { edges: List<Edge>, is_stop: List<Bool> }
+
+// Reroutes each edge through the points that lie on it, or on its curve if there are sources. Edges
+// that overlap then have the same parts, which are kept once.
+fn split_at_points(edges: [Edge], points: [Point], tolerance: F64, sources: [Source]?) -> Split {
   tree = BoxTree.of(points.map(at => Bounds.around(at, at)))
-  var parts = EdgeSet {}
+  var parts = EdgeSet {}, is_stop = List.filled(points.size, false)
   for edge in edges {
     (a, b) = (points[edge.from], points[edge.to])
     length = distance(a, b)
     direction = (b - a) / length
     var stops = List<(F64, Int)>()
-    tree.each_near(a, b, tolerance, index => {
+    tree.each_near(a, b, widest_miss * tolerance, index => {
+      if index == edge.from or index == edge.to { return }
       offset = points[index] - a
-      along = direction.dot(offset)
-      is_inside = index != edge.from and index != edge.to and 0.0 < along < length
-      if is_inside and direction.cross(offset).abs() <= tolerance { stops.push((along, index)) }
+      var along = direction.dot(offset)
+      if not (0.0 < along < length and direction.cross(offset).abs() <= tolerance) {
+        by_line = sources else return
+        foot = by_line[edge.line].foot(points[index], :part)
+        along = direction.dot(foot - a)
+        if not (0.0 < along < length and distance(foot, points[index]) <= tolerance) { return }
+      }
+
+      stops.push((along, index))
+      is_stop[index] = true
     })
 
     stops.sort_by(stop => stop)
@@ -142,19 +163,46 @@ fn split_at_points(edges: [Edge], points: [Point], tolerance: F64) -> List<Edge>
     parts.add_route(route, edge.line)
   }
 
-  take parts.edges
+  Split { edges: take parts.edges, is_stop }
 }
 
-fn crossings(edges: [Edge], points: [Point], tolerance: F64) -> List<Point> {
+// A curve that was pulled to the stops beside it would zigzag, and could get false corners. So each
+// stop that's noticeably off the first curve through it moves onto that, or to a point that's
+// there.
+fn Mesh.move_onto_curves(edit self, welder: Welder, split: Split, sources: [Source]) {
+  var may_move = split.is_stop + List.filled(@points.size - split.is_stop.size, false)
+  var targets = List.filled_by(@points.size, index => index), has_welded = false
+  for edge in split.edges {
+    for end in [edge.from, edge.to] {
+      if not may_move[end] or sources[edge.line].is_straight() { continue }
+      may_move[end] = false
+      foot = sources[edge.line].foot(@points[end], :segment)
+      if distance(foot, @points[end]) <= welder.tolerance / 10.0 { continue }
+      if welder.nearest(foot) is some(other) and targets[other] != end {
+        targets[end] = targets[other]
+        may_move[other] = false
+        has_welded = true
+      } else {
+        @points[end] = foot
+      }
+    }
+  }
+
+  if has_welded { @redirect(targets) }
+}
+
+// The points where edges cross or touch, away from their ends.
+fn meetings(edges: [Edge], points: [Point], sources: [Source], tolerance: F64) -> List<Point> {
   tree = BoxTree.of(edges.map(edge => Bounds.around(points[edge.from], points[edge.to])))
   var found = List<Point>()
   for index, edge in edges {
     (a, b) = (points[edge.from], points[edge.to])
-    tree.each_near(a, b, tolerance, other => {
-      if other <= index { return }
-      if crossing(a, b, points[edges[other].from], points[edges[other].to]) is some(at) {
-        found.push(at)
-      }
+    tree.each_near(a, b, widest_miss * tolerance, later => {
+      if later <= index { return }
+      other = edges[later]
+      meeting = crossing(a, b, points[other.from], points[other.to])
+        else touch(edge, other, points, sources, tolerance)
+      if meeting is some(at) { found.push(at) }
     })
   }
 
@@ -170,4 +218,23 @@ fn crossing(a: Point, b: Point, c: Point, d: Point) -> Point? {
   // If the two are in line, those sides are just rounding, and they may not even overlap.
   at = a + (b - a) * (side_a / (side_a - side_b))
   if (at - c).dot(d - at) > 0.0 { at } else { none }
+}
+
+// Where two edges' curves come within the tolerance of each other, though their ends don't. It's
+// halfway between the curves, and so within the tolerance of both edges.
+fn touch(edge: Edge, other: Edge, points: [Point], sources: [Source], tolerance: F64) -> Point? {
+  if sources[edge.line].is_straight() and sources[other.line].is_straight() { return none }
+  if [edge.from, edge.to].any(end => end == other.from or end == other.to) { return none }
+
+  // Only the part of the edge that's abreast of the other is searched.
+  (a, b, c, d) = (points[edge.from], points[edge.to], points[other.from], points[other.to])
+  (from, to) = (nearest_on_line(c, a, b), nearest_on_line(d, a, b))
+  if from == to or [from, to].all(at => distance_to_line(at, c, d) > widest_miss * tolerance) {
+    return none
+  }
+
+  curves = [sources[edge.line], sources[other.line]]
+  near = curves[0].foot(try closest_between(curves, from, to, :part), :part)
+  far = curves[1].foot(near, :part)
+  if distance(near, far) <= tolerance { near.mix(far, 0.5) } else { none }
 }

@@ -1,11 +1,10 @@
-import ./contours { Contour, flatten }
+import ./contours { Contour }
 import ./geometry { point, rotated }
+import ./meshes
 
 const tolerance = 0.01
 
-fn mesh_of(contours: [Contour]) -> Mesh {
-  Mesh.of(contours.map(contour => flatten(contour, tolerance / 2.0).points), tolerance)
-}
+fn mesh_of(contours: [Contour]) -> Mesh { meshes.of(contours, tolerance) }
 
 fn line(x0: F64, y0: F64, x1: F64, y1: F64) -> Contour {
   Contour.polyline([point(x0, y0), point(x1, y1)])
@@ -36,7 +35,7 @@ test "ends that are within the tolerance are one point, wherever they are" {
   first = point(0.007, 0.005) * F64(each(0..24))
   second = first + rotated(point(0.009, 0.0), F64(each(0..8)) * 45.0)
   far = point(9.0, 0.0)
-  expect Mesh.of([[first, far], [second, far]], tolerance).points == [first, far]
+  expect mesh_of([first, second].map(end => Contour.polyline([end, far]))).points == [first, far]
 }
 
 test "lines further apart than the tolerance stay apart" {
@@ -92,7 +91,7 @@ test "edges cover the lines once, and meet only at their ends" (drawing: Drawing
     ends.map(at => rotated(at * 100.0, F64(degrees)))
   })
 
-  mesh = Mesh.of(lines, tolerance)
+  mesh = mesh_of(lines.map(ends => Contour.polyline(ends)))
   ends = mesh.edges.map(edge => (mesh.points[edge.from], mesh.points[edge.to]))
   for drawn in lines {
     on_it = ends.filter(((a, b)) => is_on(a, drawn[0], drawn[1]) and is_on(b, drawn[0], drawn[1]))
@@ -115,7 +114,7 @@ test "parts of one line don't cross each other, though rounding puts them out of
     [point(F64(x0), F64(y0)), point(F64(x1), F64(y1))].map(at => rotated(at * 100.0, 64.0))
   })
 
-  mesh = Mesh.of(lines, tolerance)
+  mesh = mesh_of(lines.map(ends => Contour.polyline(ends)))
   ends = mesh.edges.map(edge => (mesh.points[edge.from], mesh.points[edge.to]))
   for (a, b) in ends { expect ends.all(((c, d)) => crossing(a, b, c, d) is none) }
 }

@@ -1,9 +1,10 @@
 import ./contours { Contour, flatten }
 import ./geometry { point }
+import ./meshes
 import ./units { from_ticks }
 
 fn network_of(contours: [Contour]) -> Network {
-  mesh = Mesh.of(contours.map(contour => flatten(contour, 0.005).points), 0.01)
+  mesh = meshes.of(contours, 0.01)
   Network.of(mesh) else panic("it's short")
 }
 

@@ -1,13 +1,13 @@
-import ./contours { Contour, flatten }
+import ./contours { Contour }
 import ./geometry { point }
-import ./mesh { Mesh }
+import ./meshes
 import ./units { from_ticks, to_ticks }
 
 // One repeat can be squeezed into 7.5.
 const dashes = Pattern.dashed(6.0, 4.0)
 
 fn plan_of(contours: [Contour], pattern: Pattern) -> Plan {
-  mesh = Mesh.of(contours.map(contour => flatten(contour, 0.005).points), 0.01)
+  mesh = meshes.of(contours, 0.01)
   network = Network.of(mesh) else panic("it's short")
   Plan.of(network, pattern, patterns.rhythm_of(pattern), Rule {
     min_turn: 25.0,

@@ -1,10 +1,11 @@
-import ./contours { Contour, flatten }
+import ./contours { Contour }
 import ./geometry { Point, point, rotated }
+import ./meshes
 
 const tolerance = 0.01
 
 fn closed_mesh(contours: [Contour]) -> Mesh {
-  var mesh = Mesh.of(contours.map(contour => flatten(contour, tolerance / 2.0).points), tolerance)
+  var mesh = meshes.of(contours, tolerance)
   close(edit mesh, tolerance)
   mesh
 }

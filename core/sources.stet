@@ -1,8 +1,8 @@
 // What the caller drew where a flattened line now is. The lines alone can't tell a gentle curve
-// from a side, or how sharply two curves meet.
+// from a side, how sharply two curves meet, or how near a point is to one.
 
 import ./contours { Contour, Outline, Segment, as_cubic, cubic_at, velocity_at }
-import ./geometry { Point, distance, rotated }
+import ./geometry { Point, distance, nearest_on_line, rotated, turn_between }
 import ./units
 
 type Form =
@@ -59,9 +59,11 @@ fn form_of_cubic(controls: [Point; 4]) -> Form {
   }
 }
 
+pub fn Source.is_straight(self) -> Bool { @form is :straight(_, _) }
+
 // The true direction of an edge that came from this source, unless that's a curve.
 pub fn Source.line_along(self, start: Point, end: Point) -> Point? {
-  if @form is :straight(_, _) { @direction_at(@from, end - start) } else { none }
+  if @is_straight() { @direction_at(@from, end - start) } else { none }
 }
 
 // Where a straight source was drawn to, if joining has moved one of its ends to this point.
@@ -77,7 +79,7 @@ const steps = 4
 // The true directions along an edge that came from this source, from its start to its end. Joining
 // may have moved the edge's ends, split it or reversed it.
 pub fn Source.directions(self, start: Point, end: Point) -> List<Point> {
-  (first, last) = (@nearest(start), @nearest(end))
+  (first, last) = (@nearest(start, 0.0, 1.0), @nearest(end, 0.0, 1.0))
   List.filled_by(steps + 1, step => {
     @direction_at(first + (last - first) * F64(step) / F64(steps), end - start)
   })
@@ -100,12 +102,12 @@ fn Source.direction_at(self, t: F64, chord: Point) -> Point {
   if along > 0.0 { way } else if along < 0.0 { -way } else { chord }
 }
 
-// The place on the segment, in or around this part, that's nearest to a point.
-fn Source.nearest(self, at: Point) -> F64 {
+// The place from `low` to `high`, in or around this part, that's nearest to a point.
+fn Source.nearest(self, at: Point, low: F64, high: F64) -> F64 {
   var t = if @miss(@from, at) <= @miss(@to, at) { @from } else { @to }
   var miss = @miss(t, at), step = (@to - @from) / 2.0
   while miss > units.smallest_length and step > precision {
-    nearer = [max(t - step, 0.0), min(t + step, 1.0)].first_where(next => @miss(next, at) < miss)
+    nearer = [max(t - step, low), min(t + step, high)].first_where(next => @miss(next, at) < miss)
     if nearer is some(next) { (t, miss) = (next, @miss(next, at)) } else { step /= 2.0 }
   }
 
@@ -119,4 +121,50 @@ fn Source.miss(self, t: F64, at: Point) -> F64 {
     :arc(center, radius, sweep) => distance(center + rotated(radius, sweep * t), at)
     :cubic(controls) => distance(cubic_at(controls, t), at)
   }
+}
+
+// How much of a source to look at.
+pub type Extent = part | segment
+
+// The source's nearest point to one that's close to its part.
+pub fn Source.foot(self, at: Point, extent: Extent) -> Point {
+  (low, high) = match extent {
+    :part => (@from, @to)
+    :segment => (0.0, 1.0)
+  }
+
+  match @form {
+    :straight(start, end) => nearest_on_line(at, start, end)
+    :arc(center, radius, sweep) => {
+      middle = rotated(radius, sweep * (low + high) / 2.0)
+      half = sweep.abs() * (high - low) / 2.0
+      center + rotated(middle, turn_between(middle, at - center).clamp(-half, half))
+    }
+    :cubic(controls) => cubic_at(controls, @nearest(at, low, high))
+  }
+}
+
+// How far apart some sources are, beside a point that's close to them all.
+pub fn gap_at(sources: [Source], at: Point, extent: Extent) -> F64 {
+  foot = sources[0].foot(at, extent)
+  sources[1..].map(source => distance(source.foot(foot, extent), foot)).max() else 0.0
+}
+
+// Each step of the search keeps two thirds of the line, so these find a place to a 3,000th of it.
+const search_steps = 20
+
+// Where some sources are closest together, beside the line from a to b. Returns none if that's at
+// one of its ends.
+pub fn closest_between(sources: [Source], a: Point, b: Point, extent: Extent) -> Point? {
+  var low = a, high = b
+  for _ in 0..search_steps {
+    (first, second) = (low.mix(high, 1.0 / 3.0), high.mix(low, 1.0 / 3.0))
+    if gap_at(sources, first, extent) <= gap_at(sources, second, extent) {
+      high = second
+    } else {
+      low = first
+    }
+  }
+
+  if low == a or high == b { none } else { low.mix(high, 0.5) }
 }

@@ -9,8 +9,6 @@ fn sources_along(segments: [Segment], is_closed: Bool = false) -> List<Source> {
   found
 }
 
-fn Source.is_straight(self) -> Bool { @line_along(Point.zero(), point(1.0, 0.0)) is not none }
-
 // The angles at an edge's two ends, to a thousandth of a degree.
 fn angles(source: Source, start: Point, end: Point) -> (F64, F64) {
   ways = source.directions(start, end)

@@ -75,7 +75,7 @@ pub fn ends_of(layout: Layout) -> Int { layout.pieces.count(piece => piece.role 
 pub fn has_stretches(layout: Layout, expected: [(F64, Int)]) -> Bool {
   found = layout.stretches.sorted_by(stretch => stretch.length)
   found.map(stretch => stretch.repeats) == expected.map(one => one.1)
-    and List.filled_by(found.size, i => found[i].length - expected[i].0).all(miss => {
-      miss.abs() <= leeway
-    })
+    and List
+      .filled_by(found.size, i => found[i].length - expected[i].0)
+      .all(miss => { miss.abs() <= leeway })
 }

@@ -20,7 +20,7 @@ test "a ray is joined to a circle at a coarse tolerance too" {
   start = point(30.24, 40.32)
   paths = [Contour.circle(Point.zero(), 50.0), line(start, point(48.0, 64.0))]
   layout = fit(paths, stars_and_arrows, Options { tolerance: 0.5 })
-  expect has_junctions(layout, [(start, 3)]) and ends_of(layout) == 1
+  expect has_junctions(layout, [(start, 3)], 2.0) and ends_of(layout) == 1
   expect layout.problems().is_empty()
 }
 
