@@ -11,6 +11,7 @@ import ./core/contacts
 import ./core/contours
 import ./core/corners
 import ./core/geometry
+import ./core/knots
 import ./core/layouts
 import ./core/mesh { Mesh }
 import ./core/network { Network }
@@ -153,6 +154,7 @@ fn survey(paths: [Contour], pattern: Pattern, options: Options) -> Survey fails 
   for index, path in paths { by_line.append(sources.of(path, outlines[index])) }
   var drawing = Mesh.of(outlines.map(outline => outline.points), by_line, tolerance)
   slivers.close(edit drawing, tolerance)
+  knots.untie(edit drawing, by_line, tolerance, reach)
   contacts.tighten(edit drawing, tolerance, reach)
   var network = Network.of(drawing) else fail :too_long
   rule = corners.Rule { min_turn: options.corner_angle, reach: units.to_ticks(reach) }

@@ -3,6 +3,7 @@
 import ./box_tree { Bounds, BoxTree }
 import ./geometry { Point, distance, distance_to_line, nearest_on_line }
 import ./sources { Source, closest_between }
+import ./tips { Tips }
 
 // `from` and `to` are indexes of points. `line` is the first line that drew the edge, counting
 // through all the polylines.
@@ -13,17 +14,19 @@ pub fn Edge.other_end(self, end: Int) -> Int {
 }
 
 // The edges are in the order, and the direction, in which they were first drawn.
-pub data Mesh { points: List<Point>, edges: List<Edge> }
+pub data Mesh { points: List<Point>, edges: List<Edge>, tips: Tips }
 
 // `sources` has what the caller drew for each of the polylines' lines.
 pub fn Mesh.of(polylines: [List<Point>], sources: [Source], tolerance: F64) -> Mesh {
-  var welder = Welder { tolerance }, drawn = EdgeSet {}, line = 0
+  var welder = Welder { tolerance }, drawn = EdgeSet {}, tips = Tips {}, line = 0
   for polyline in polylines {
     indexes = polyline.map(at => welder.index_of(at))
     for i in 1..indexes.size {
       drawn.add_route(indexes[i - 1..=i], line)
       line += 1
     }
+
+    tips.add(polyline, indexes)
   }
 
   // Overlaps are merged first, since two copies of a curve would seem to cross again and again.
@@ -35,7 +38,7 @@ pub fn Mesh.of(polylines: [List<Point>], sources: [Source], tolerance: F64) -> M
   // The number of passes is fixed, since each can move an edge by the tolerance. Passes that went
   // on until nothing changed would zip a tangent onto its curve.
   edges = split_at_points(merged.edges, welder.points, tolerance, none).edges
-  var mesh = Mesh { points: welder.points, edges }
+  var mesh = Mesh { points: welder.points, edges, tips }
   mesh.move_onto_curves(welder, merged, sources)
   mesh
 }
@@ -48,6 +51,7 @@ pub fn Mesh.redirect(edit self, targets: [Int]) {
   }
 
   @edges = take moved.edges
+  @tips.redirect(targets)
 }
 
 // Replaces the edge at each of these indexes by a route of points between its ends.
@@ -168,14 +172,16 @@ fn split_at_points(edges: [Edge], points: [Point], tolerance: F64, sources: [Sou
 
 // A curve that was pulled to the stops beside it would zigzag, and could get false corners. So each
 // stop that's noticeably off the first curve through it moves onto that, or to a point that's
-// there.
+// there. A straight line that was drawn first keeps its points, except at a path's end.
 fn Mesh.move_onto_curves(edit self, welder: Welder, split: Split, sources: [Source]) {
   var may_move = split.is_stop + List.filled(@points.size - split.is_stop.size, false)
   var targets = List.filled_by(@points.size, index => index), has_welded = false
   for edge in split.edges {
     for end in [edge.from, edge.to] {
-      if not may_move[end] or sources[edge.line].is_straight() { continue }
+      is_straight = sources[edge.line].is_straight()
+      if not may_move[end] or (is_straight and @tips.is_end(end)) { continue }
       may_move[end] = false
+      if is_straight { continue }
       foot = sources[edge.line].foot(@points[end], :segment)
       if distance(foot, @points[end]) <= welder.tolerance / 10.0 { continue }
       if welder.nearest(foot) is some(other) and targets[other] != end {

@@ -2,7 +2,7 @@
 // from a side, how sharply two curves meet, or how near a point is to one.
 
 import ./contours { Contour, Outline, Segment, as_cubic, cubic_at, velocity_at }
-import ./geometry { Point, distance, nearest_on_line, rotated, turn_between }
+import ./geometry { Point, distance, distance_to_line, nearest_on_line, rotated, turn_between }
 import ./units
 
 type Form =
@@ -13,7 +13,8 @@ type Form =
   | cubic([Point; 4])
 
 // The part of a segment that one line stands for. The whole segment runs from 0 to 1.
-pub type Source { form: Form, from: F64, to: F64 }
+// `neighbors` are the steps from this line to the one before it and the one after, or 0 for none.
+pub type Source { form: Form, from: F64, to: F64, neighbors: [Int; 2] = [-1, 1] }
 
 // Returns a source for each of the outline's lines.
 pub fn of(contour: Contour, outline: Outline) -> List<Source> {
@@ -31,6 +32,13 @@ pub fn of(contour: Contour, outline: Outline) -> List<Source> {
       :line(to) | :quadratic(_, to) | :cubic(_, _, to) => to
       :arc(center, sweep) => center + rotated(start - center, sweep)
     }
+  }
+
+  if not found.is_empty() {
+    last = found.size - 1
+    is_loop = distance(outline.points[0], outline.points[last + 1]) < units.smallest_length
+    found[0].neighbors[0] = if is_loop { last } else { 0 }
+    found[last].neighbors[1] = if is_loop { -last } else { 0 }
   }
 
   found
@@ -123,17 +131,22 @@ fn Source.miss(self, t: F64, at: Point) -> F64 {
   }
 }
 
-// How much of a source to look at.
-pub type Extent = part | segment
+// How much of a source to look at. `onward` carries its segment on past both ends.
+pub type Extent = part | segment | onward
 
 // The source's nearest point to one that's close to its part.
 pub fn Source.foot(self, at: Point, extent: Extent) -> Point {
   (low, high) = match extent {
     :part => (@from, @to)
     :segment => (0.0, 1.0)
+    :onward => (-1.0, 2.0)
   }
 
   match @form {
+    :straight(start, end) if extent == :onward => {
+      way = (end - start).normalize_or_zero()
+      start + way * way.dot(at - start)
+    }
     :straight(start, end) => nearest_on_line(at, start, end)
     :arc(center, radius, sweep) => {
       middle = rotated(radius, sweep * (low + high) / 2.0)
@@ -144,10 +157,44 @@ pub fn Source.foot(self, at: Point, extent: Extent) -> Point {
   }
 }
 
+// The segment's direction, either way, beside a point that's close to this part. Its length is 1.
+pub fn Source.heading(self, at: Point) -> Point {
+  way = match @form {
+    :straight(start, end) => end - start
+    :arc(center, _, _) => (at - center).perpendicular()
+    :cubic(controls) =>
+      velocity_at(controls, @nearest(at, 0.0, 1.0).clamp(precision, 1.0 - precision))
+  }
+
+  way.normalize_or_zero()
+}
+
+// Lines that turn by less than this many degrees may stand for a curve.
+const widest_step = 30.0
+
+// A curve may have been drawn as many short lines. This follows those from one of them toward a
+// point, and returns the last that gets nearer.
+pub fn toward(by_line: [Source], line: Int, at: Point) -> Source {
+  var best = line
+  for side in 0..2 {
+    var next = best
+    while by_line[next].neighbors[side] != 0 {
+      next += by_line[next].neighbors[side]
+      (:straight(a, b), :straight(c, d)) = (by_line[best].form, by_line[next].form) else break
+      if next != best and distance(c, d) < units.smallest_length { continue }
+      if turn_between(b - a, d - c).abs() >= widest_step { break }
+      if distance_to_line(at, c, d) >= distance_to_line(at, a, b) { break }
+      best = next
+    }
+  }
+
+  by_line[best]
+}
+
 // How far apart some sources are, beside a point that's close to them all.
 pub fn gap_at(sources: [Source], at: Point, extent: Extent) -> F64 {
   foot = sources[0].foot(at, extent)
-  sources[1..].map(source => distance(source.foot(foot, extent), foot)).max() else 0.0
+  sources[1..].map(source => distance(source.foot(at, extent), foot)).max() else 0.0
 }
 
 // Each step of the search keeps two thirds of the line, so these find a place to a 3,000th of it.

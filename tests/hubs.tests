@@ -3,8 +3,8 @@
 import borders { Contour, Options, Point, fit }
 import random { Rng }
 import ./curves { Curve, chords_of, path_of }
-import ./figures { Placement, between, ends_of, has_junctions, has_stretches, stars }
-import ./samples { direction }
+import ./figures { Placement, between, ends_of, has_junctions, has_stretches, junctions_of, stars }
+import ./samples { direction, distance }
 
 test "straight spokes that are stored as Béziers have one hub" {
   count = each(12, 16, 36, 72)
@@ -52,7 +52,13 @@ test "spokes of any kind have one junction, where they start" (seed: u64) {
 
   placement = Placement.any(edit rng)
   layout = fit(placement.draw(edit rng, spokes), stars, Options { tolerance })
-  expect has_junctions(layout, [(placement.offset, ways.size)], 4.0 * tolerance)
+  expect junctions_of(layout) is [(at, arms)]
+    and arms == ways.size
+    and distance(at, placement.offset) <= 4.0 * tolerance
+
+  // Joining moves an edge by a few tolerances, which can pass for a corner if that's near the
+  // reach.
+  expect layout.dropped.all(entry => tolerance == 0.5 and entry.role is :corner(_))
   expect ends_of(layout) == ways.size and layout.stretches.size == ways.size
 
   length = fit(spokes[..1], stars).stretches[0].length

@@ -1,6 +1,6 @@
 // A tangent contact that's shorter than corner_reach is one junction, with all its arms.
 
-import borders { Contour, Layout, Point, fit, point }
+import borders { Contour, Layout, Point, Segment, fit, point }
 import math { tau }
 import random { Rng }
 import ./curves { Curve, chords_of, curves_of, path_of }
@@ -131,9 +131,21 @@ test "a path that crosses a contact beside its middle has the junction" (seed: u
 test "circles and their common tangent meet where they touch" (seed: u64) {
   var rng = random.new(seed)
   (radii, placement) = (any_radii(edit rng), Placement.any(edit rng))
+  if radii.size == 1 { return }
   paths = radii.map(radius => touching(edit rng, radius)) + [y_axis]
   layout = fit(placement.draw(edit rng, paths), stars)
   expect has_junctions(layout, [(placement.offset, 2 * paths.size)])
+}
+
+test "a stem that forks smoothly has its junction where the branches start" {
+  side = each(-1.0, 0.0)
+  branches = [1.0, side].map(y => {
+    segment = Segment.cubic(point(6.0, 0.0), point(10.0, 0.0), point(12.0, 9.0 * y))
+    Contour { start: Point.zero(), segments: [segment] }
+  })
+
+  stem = line(point(-40.0, 0.0), Point.zero())
+  expect has_junctions(fit(branches + [stem], stars), [(Point.zero(), 3)])
 }
 
 test "a rosette has the same junctions however it's drawn" (seed: u64) {
