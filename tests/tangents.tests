@@ -5,8 +5,8 @@ import math { tau }
 import random { Rng }
 import ./curves { Curve, chords_of, curves_of, path_of }
 import ./figures {
-  Placement, any_circle, arc, between, dashes, ends_of, has_junctions, has_stretches, leeway, line,
-  stars,
+  Placement, any_circle, arc, between, dashes, ends_of, has_junctions, has_stretches, junctions_of,
+  leeway, line, stars,
 }
 import ./samples { direction }
 
@@ -146,6 +146,22 @@ test "a stem that forks smoothly has its junction where the branches start" {
 
   stem = line(point(-40.0, 0.0), Point.zero())
   expect has_junctions(fit(branches + [stem], stars), [(Point.zero(), 3)])
+}
+
+test "a line keeps its end, though a curve sets off along it from nearby" {
+  (origin, start) = (Point.zero(), point(5.0, 0.0))
+  curve = Contour { start, segments: [:cubic(origin, point(0.0, 1.0), origin)] }
+  layout = fit([curve, line(point(6.0, 0.0), point(3.0, 0.0))], dashes)
+  expect has_junctions(layout, [(start, 3)], 0.6) and ends_of(layout) == 3
+}
+
+test "a line keeps its end, wherever a curve starts along it" (seed: u64) {
+  var rng = random.new(seed)
+  (radius, start) = (between(edit rng, 5.0, 300.0), between(edit rng, 0.1, 2.0))
+  branch = curves_of([arc(point(start, radius), radius, -90.0, 10.0)])[0]
+  paths = [line(Point.zero(), point(90.0, 0.0)), path_of(chords_of(branch, 1000))]
+  layout = fit(Placement.any(edit rng).draw(edit rng, paths), dashes)
+  expect junctions_of(layout) is [(_, 3)] and ends_of(layout) == 3
 }
 
 test "a rosette has the same junctions however it's drawn" (seed: u64) {
