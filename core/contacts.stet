@@ -39,6 +39,7 @@ fn tighten_once(edit mesh: Mesh, slack: F64, longest: F64) -> Bool {
       mesh.points[a].mix(mesh.points[b], 0.5)
     }
 
+    if tip is some(end) and is_only_one_path(mesh, route, end, slack) { continue }
     if not can_shrink_to(mesh, edges_at, route, target, slack) { continue }
 
     for index in route { targets[index] = mesh.points.size }
@@ -48,6 +49,14 @@ fn tighten_once(edit mesh: Mesh, slack: F64, longest: F64) -> Bool {
   if mesh.points.size == point_count { return false }
   mesh.redirect(targets)
   true
+}
+
+// Whether a stub isn't a cusp, because one path stops at its end and another stops or turns back
+// before it gets there.
+fn is_only_one_path(mesh: Mesh, route: [Int], end: Int, slack: F64) -> Bool {
+  mesh.tips.is_end(end) and route[1..route.size - 1].any(index => {
+    mesh.tips.has(index) and distance(mesh.points[index], mesh.points[end]) > slack
+  })
 }
 
 fn length_of(mesh: Mesh, route: [Int]) -> F64 {

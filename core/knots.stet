@@ -104,7 +104,7 @@ fn Search.knot_around(self, junction: Int) -> Knot? {
   // If two paths only touch, their one junction is already as good as any place on their contact.
   is_lone = members.count(index => @drawing.edges_at[index].size != 2) == 1
   only_touch = edges.size <= 4
-    and not @drawing.mesh.tips.is_end(center.root)
+    and @drawing.mesh.tips.ends_at(center.root) < 3
     and @drawing.spread(root_edges + edges, center.at) < clear_angle
   if is_lone and only_touch { return none }
 

@@ -4,8 +4,9 @@
 import ./geometry { Point, angle_of, thousandths }
 import ./units
 
-// `headings` has each point that a path starts or stops at, with the direction that it leaves in.
-pub data Tips { ends: Set<Int> = Set(), turns: Set<Int> = Set(), headings: Set<(Int, Int)> = Set() }
+// `ends` has, for each point that paths start or stop at, the directions that they leave it in. A
+// copy of a path adds none.
+pub data Tips { ends: Map<Int, Set<Int>> = Map(), turns: Set<Int> = Set() }
 
 // `indexes` has the mesh's point for each of the polyline's.
 pub fn Tips.add(edit self, polyline: [Point], indexes: [Int]) {
@@ -16,11 +17,8 @@ pub fn Tips.add(edit self, polyline: [Point], indexes: [Int]) {
       indexes.find_last_where(index => index != indexes[end])
     }
 
-    // Where one path stops and another starts, their ends cancel. A copy's don't.
     heading = thousandths(angle_of(polyline[next else return] - polyline[end]))
-    if @headings.add((indexes[end], heading)) and not @ends.add(indexes[end]) {
-      _ = @ends.swap_remove(indexes[end])
-    }
+    @ends.get_or_insert(indexes[end], Set()).add(heading)
   }
 
   var before = Point.zero()
@@ -32,16 +30,18 @@ pub fn Tips.add(edit self, polyline: [Point], indexes: [Int]) {
   }
 }
 
+pub fn Tips.ends_at(self, index: Int) -> Int { @ends.get(index)?.size else 0 }
+
 // Whether a path stops there, and no other takes over.
-pub fn Tips.is_end(self, index: Int) -> Bool { @ends.has(index) }
+pub fn Tips.is_end(self, index: Int) -> Bool { @ends_at(index) % 2 == 1 }
 
-// Whether a path turns by more than a right angle there.
-pub fn Tips.is_turn(self, index: Int) -> Bool { @turns.has(index) }
-
-pub fn Tips.has(self, index: Int) -> Bool { @is_end(index) or @is_turn(index) }
+// Whether a path stops there, or turns by more than a right angle.
+pub fn Tips.has(self, index: Int) -> Bool { @is_end(index) or @turns.has(index) }
 
 // Replaces each point by the one at its index in `targets`.
 pub fn Tips.redirect(edit self, targets: [Int]) {
-  @ends = Set.of(@ends.map(index => targets[index]))
+  var moved = Map<Int, Set<Int>>()
+  for index, headings in @ends { moved.get_or_insert(targets[index], Set()).add_all(headings) }
+  @ends = moved
   @turns = Set.of(@turns.map(index => targets[index]))
 }

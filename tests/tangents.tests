@@ -152,7 +152,7 @@ test "a line keeps its end, though a curve sets off along it from nearby" {
   (origin, start) = (Point.zero(), point(5.0, 0.0))
   curve = Contour { start, segments: [:cubic(origin, point(0.0, 1.0), origin)] }
   layout = fit([curve, line(point(6.0, 0.0), point(3.0, 0.0))], dashes)
-  expect has_junctions(layout, [(start, 3)], 0.6) and ends_of(layout) == 3
+  expect junctions_of(layout) is [(_, 3)] and ends_of(layout) == 3
 }
 
 test "a line keeps its end, wherever a curve starts along it" (seed: u64) {
