@@ -51,12 +51,13 @@ fn tighten_once(edit mesh: Mesh, slack: F64, longest: F64) -> Bool {
   true
 }
 
-// Whether a stub isn't a cusp, because one path stops at its end and another stops or turns back
-// before it gets there.
+// Whether a stub isn't a cusp, because just one path gets to its end, and another stops or turns
+// back before it gets there.
 fn is_only_one_path(mesh: Mesh, route: [Int], end: Int, slack: F64) -> Bool {
-  mesh.tips.is_end(end) and route[1..route.size - 1].any(index => {
-    mesh.tips.has(index) and distance(mesh.points[index], mesh.points[end]) > slack
-  })
+  near = route.filter(index => distance(mesh.points[index], mesh.points[end]) <= 2.0 * slack)
+  mesh.tips.is_end(end)
+    and not near.any(index => mesh.tips.is_turn(index))
+    and route.any(index => mesh.tips.has(index) and not near.has(index))
 }
 
 fn length_of(mesh: Mesh, route: [Int]) -> F64 {

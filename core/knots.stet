@@ -215,7 +215,7 @@ fn Search.is_radial(self, run: Run, center: Point) -> Bool {
   out.all(apart => apart <= limit) and @drawing.all_pass(run.edges, center, widest_miss)
 }
 
-// Returns none unless its arms make a junction, and draw all that the knot did.
+// Returns none unless its arms make a junction or a cusp, and draw all that the knot did.
 fn Search.knot_of(self, members: Set<Int>, center: Center) -> Knot? {
   var knot = Knot { center: center.at, points: members.keys(), edges: [], arms: [] }
   var strokes = List<List<Point>>()
@@ -249,5 +249,6 @@ fn Search.knot_of(self, members: Set<Int>, center: Center) -> Knot? {
     }
   }))
 
-  if is_drawn and knot.arms.size >= 3 { knot } else { none }
+  fewest_arms = if @drawing.edges_at[center.root].size == 1 { 2 } else { 3 }
+  if is_drawn and knot.arms.size >= fewest_arms { knot } else { none }
 }

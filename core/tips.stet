@@ -35,8 +35,10 @@ pub fn Tips.ends_at(self, index: Int) -> Int { @ends.get(index)?.size else 0 }
 // Whether a path stops there, and no other takes over.
 pub fn Tips.is_end(self, index: Int) -> Bool { @ends_at(index) % 2 == 1 }
 
-// Whether a path stops there, or turns by more than a right angle.
-pub fn Tips.has(self, index: Int) -> Bool { @is_end(index) or @turns.has(index) }
+// Whether a path turns by more than a right angle there.
+pub fn Tips.is_turn(self, index: Int) -> Bool { @turns.has(index) }
+
+pub fn Tips.has(self, index: Int) -> Bool { @is_end(index) or @is_turn(index) }
 
 // Replaces each point by the one at its index in `targets`.
 pub fn Tips.redirect(edit self, targets: [Int]) {

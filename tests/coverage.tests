@@ -163,6 +163,18 @@ test "a curve that doesn't cross itself encloses nothing, however it's retraced"
   for paths in retraced_cusps(seed) { expect loops_in(fit(paths, solid)) == 0 }
 }
 
+// README.md gives the rate of this known fault as about 1 in 400.
+test "a cusp that's retraced seldom becomes a junction" {
+  var junctions = 0
+  for seed in 0..100 {
+    for paths in retraced_cusps(u64(seed)) {
+      junctions += fit(paths, solid).pieces.count(piece => piece.role is :junction(_))
+    }
+  }
+
+  expect junctions <= 5
+}
+
 test "a junction doesn't slide along its stub, and cut off a curve that bends back" {
   arch = Contour { start: point(1.0, 0.0), segments: [:quadratic(point(1.0, 1.0), Point.zero())] }
   base = Contour.polyline([Point.zero(), point(2.0, 0.0)])

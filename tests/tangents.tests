@@ -164,6 +164,12 @@ test "a line keeps its end, wherever a curve starts along it" (seed: u64) {
   expect junctions_of(layout) is [(_, 3)] and ends_of(layout) == 3
 }
 
+test "a curve that nearly has a cusp has no junction, and no ends but its own" {
+  segment = Segment.cubic(point(6.0, 3.0), point(1.0, 0.0), point(6.0, 4.0))
+  layout = fit([Contour { start: point(2.0, 1.0), segments: [segment] }], dashes)
+  expect junctions_of(layout).is_empty() and ends_of(layout) == 2
+}
+
 test "a rosette has the same junctions however it's drawn" (seed: u64) {
   var rng = random.new(seed)
   (radius, placement) = (between(edit rng, 10.0, 150.0), Placement.any(edit rng))
