@@ -21,12 +21,11 @@ pub fn Mesh.of(polylines: [List<Point>], sources: [Source], tolerance: F64) -> M
   var welder = Welder { tolerance }, drawn = EdgeSet {}, tips = Tips {}, line = 0
   for polyline in polylines {
     indexes = polyline.map(at => welder.index_of(at))
+    tips.add(polyline, indexes, sources[line..])
     for i in 1..indexes.size {
       drawn.add_route(indexes[i - 1..=i], line)
       line += 1
     }
-
-    tips.add(polyline, indexes)
   }
 
   // Overlaps are merged first, since two copies of a curve would seem to cross again and again.

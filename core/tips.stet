@@ -2,23 +2,24 @@
 // been joined to another that does.
 
 import ./geometry { Point, angle_of, thousandths }
+import ./sources { Source }
 import ./units
 
-// `ends` has, for each point that paths start or stop at, the directions that they leave it in. A
-// copy of a path adds none.
-pub data Tips { ends: Map<Int, Set<Int>> = Map(), turns: Set<Int> = Set() }
+// `ends` has the paths that start or stop at each point. A copy of a path adds none.
+pub data Tips { ends: Map<Int, Set<End>> = Map(), turns: Set<Int> = Set() }
 
-// `indexes` has the mesh's point for each of the polyline's.
-pub fn Tips.add(edit self, polyline: [Point], indexes: [Int]) {
-  for end in [0, polyline.size - 1] {
-    next = if end == 0 {
-      indexes.find_where(index => index != indexes[end])
-    } else {
-      indexes.find_last_where(index => index != indexes[end])
-    }
+// How a path leaves one of its ends. `heading` is in thousandths of a degree.
+pub data End { heading: Int, is_straight: Bool }
 
-    heading = thousandths(angle_of(polyline[next else return] - polyline[end]))
-    @ends.get_or_insert(indexes[end], Set()).add(heading)
+// `indexes` has the mesh's point for each of the polyline's, and `by_line` has each line's source.
+pub fn Tips.add(edit self, polyline: [Point], indexes: [Int], by_line: [Source]) {
+  last = polyline.size - 1
+  second = indexes.find_where(index => index != indexes[0]) else return
+  next_to_last = indexes.find_last_where(index => index != indexes[last]) else return
+  for (end, next, line) in [(0, second, second - 1), (last, next_to_last, next_to_last)] {
+    heading = thousandths(angle_of(polyline[next] - polyline[end]))
+    @ends.get_or_insert(indexes[end], Set())
+      .add(End { heading, is_straight: by_line[line].is_straight() })
   }
 
   var before = Point.zero()
@@ -32,8 +33,11 @@ pub fn Tips.add(edit self, polyline: [Point], indexes: [Int]) {
 
 pub fn Tips.ends_at(self, index: Int) -> Int { @ends.get(index)?.size else 0 }
 
-// Whether a path stops there, and no other takes over.
-pub fn Tips.is_end(self, index: Int) -> Bool { @ends_at(index) % 2 == 1 }
+// Whether a line or a curve stops there, and no other of its kind takes over.
+pub fn Tips.is_end(self, index: Int) -> Bool {
+  ends = @ends.get(index) else return false
+  ends.size % 2 == 1 or ends.count(end => end.is_straight) % 2 == 1
+}
 
 // Whether a path turns by more than a right angle there.
 pub fn Tips.is_turn(self, index: Int) -> Bool { @turns.has(index) }
@@ -42,8 +46,8 @@ pub fn Tips.has(self, index: Int) -> Bool { @is_end(index) or @is_turn(index) }
 
 // Replaces each point by the one at its index in `targets`.
 pub fn Tips.redirect(edit self, targets: [Int]) {
-  var moved = Map<Int, Set<Int>>()
-  for index, headings in @ends { moved.get_or_insert(targets[index], Set()).add_all(headings) }
+  var moved = Map<Int, Set<End>>()
+  for index, ends in @ends { moved.get_or_insert(targets[index], Set()).add_all(ends) }
   @ends = moved
   @turns = Set.of(@turns.map(index => targets[index]))
 }

@@ -170,6 +170,14 @@ test "a curve that nearly has a cusp has no junction, and no ends but its own" {
   expect junctions_of(layout).is_empty() and ends_of(layout) == 2
 }
 
+test "a curve's contact stops where a line takes over from it" {
+  (joint, crossing) = (point(12.0, 12.0), point(12.0, 12.5625))
+  doubled = Contour { start: joint, segments: [:quadratic(point(12.0, 16.0), point(12.0, 4.0))] }
+  segment = Segment.cubic(point(8.0, 12.0), point(12.0, 4.0), joint)
+  layout = fit([doubled, Contour { start: point(16.0, 16.0), segments: [segment] }], dashes)
+  expect junctions_of(layout).filter(junction => junction.1 > 3) == [(crossing, 4)]
+}
+
 test "a rosette has the same junctions however it's drawn" (seed: u64) {
   var rng = random.new(seed)
   (radius, placement) = (between(edit rng, 10.0, 150.0), Placement.any(edit rng))
