@@ -36,6 +36,14 @@ pub fn chords_of(curve: Curve, count: Int) -> List<Curve> {
   })
 }
 
+// The usual Bézier for an arc of up to 45 degrees.
+pub fn as_cubic(arc: Curve) -> Curve {
+  (end, from, to) = (arc.at(1.0), arc.heading(0.0), arc.heading(1.0))
+  quarter_turn = from.cross(to).atan2(from.dot(to)) / 4.0
+  handle = distance(arc.start, end) / (3.0 * quarter_turn.cos().powi(2))
+  Curve { start: arc.start, segment: :cubic(arc.start + from * handle, end - to * handle, end) }
+}
+
 // The curve runs from t = 0 to t = 1.
 pub fn Curve.at(self, t: F64) -> Point { @blossom(t, t, t) }
 

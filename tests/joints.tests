@@ -1,8 +1,10 @@
 // A corner between curves is on their joint, and their smooth parts have none.
 
 import borders { Contour, Layout, Motif, Options, Pattern, Point, Segment, fit, point }
-import ./figures { dashes, has_stretches, leeway }
-import ./samples { distance }
+import random { Rng }
+import ./curves { Curve, as_cubic, chords_of, path_of }
+import ./figures { Placement, between, dashes, has_stretches, leeway }
+import ./samples { degrees_of, direction, distance }
 
 const rosette = Motif.ornament("rosette", 8.0)
 
@@ -33,4 +35,53 @@ test "a small wave's crest has its rosette on the joint" {
   expect has_corners(layout, [Point.zero()])
   expect has_stretches(layout, [(18.85, 2), (18.85, 2)])
   expect layout.stretches.all(stretch => stretch.problem == :squeezed)
+}
+
+// The same arc or line as itself, as Béziers or as short lines.
+fn redrawn(edit rng: Rng, curve: Curve) -> List<Curve> {
+  match rng.below(4) {
+    0 => List.filled_by(4, i => as_cubic(curve.part(F64(i) / 4.0, F64(i + 1) / 4.0)))
+    1 => chords_of(curve, 100)
+    else => [curve]
+  }
+}
+
+// A side that leaves the origin. It's straight, or bends either way with a radius of 2 reaches or
+// more, and so is a curve.
+fn any_side(edit rng: Rng, degrees: F64, reach: F64) -> Curve {
+  way = direction(degrees)
+  if rng.chance(0.2) {
+    return Curve { start: Point.zero(), segment: :line(way * 8.0 * reach) }
+  }
+
+  sign = if rng.chance(0.5) { 1.0 } else { -1.0 }
+  radius = (2.0 + 6.0 * rng.float().powi(3)) * reach
+  Curve { start: Point.zero(), segment: :arc(way.perpendicular() * sign * radius, sign * 100.0) }
+}
+
+// The way from a side's start to the point that's some distance along it.
+fn chord_of(side: Curve, length: F64) -> Point {
+  side.at(length * 1e-4 / distance(side.start, side.at(1e-4)))
+}
+
+test "a joint that counts has the only corner, whichever way its sides bend" (seed: u64) {
+  var rng = random.new(seed)
+  reach = each(2.5, 10.0)
+  turn = between(edit rng, 5.0, if rng.chance(0.7) { 50.0 } else { 100.0 })
+  (before, after) = (any_side(edit rng, 180.0, reach), any_side(edit rng, turn, reach))
+  curves = redrawn(edit rng, before.part(1.0, 0.0)) + redrawn(edit rng, after)
+  way_round = if rng.chance(0.5) {
+    curves
+  } else {
+    curves.reversed().map(one => one.part(1.0, 0.0))
+  }
+
+  placement = Placement.any(edit rng)
+  paths = placement.draw(edit rng, [path_of(way_round)])
+  layout = fit(paths, dashes, Options { corner_reach: reach })
+
+  // A joint that's gentle, by itself or across the reach, may have no corner instead.
+  across = degrees_of(chord_of(after, reach)) - degrees_of(-chord_of(before, reach))
+  is_gentle = min(turn, across) < 26.0
+  expect has_corners(layout, [placement.offset]) or (is_gentle and has_corners(layout, []))
 }

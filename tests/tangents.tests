@@ -3,7 +3,7 @@
 import borders { Contour, Layout, Point, Segment, fit, point }
 import math { tau }
 import random { Rng }
-import ./curves { Curve, chords_of, curves_of, path_of }
+import ./curves { as_cubic, chords_of, curves_of, path_of }
 import ./figures {
   Placement, any_circle, arc, between, dashes, ends_of, has_junctions, has_stretches, junctions_of,
   leeway, line, stars,
@@ -76,15 +76,6 @@ fn redrawn(edit rng: Rng, circle: Contour) -> List<Contour> {
     2 => [path_of(chords_of(whole, 2000))]
     else => [circle]
   }
-}
-
-// It's the usual stand-in for an arc of 45 degrees.
-fn as_cubic(eighth: Curve) -> Curve {
-  end = eighth.at(1.0)
-  handle = 0.346546 * (end - eighth.start).length()
-  (first, second) =
-    (eighth.start + eighth.heading(0.0) * handle, end - eighth.heading(1.0) * handle)
-  Curve { start: eighth.start, segment: :cubic(first, second, end) }
 }
 
 // Whether all of each path was drawn, and no part twice.
