@@ -85,3 +85,33 @@ test "a joint that counts has the only corner, whichever way its sides bend" (se
   is_gentle = min(turn, across) < 26.0
   expect has_corners(layout, [placement.offset]) or (is_gentle and has_corners(layout, []))
 }
+
+// A box of 100 by 60, with one of its corners scooped out.
+fn scooped_box(radius: F64) -> Contour {
+  segments: List<Segment> = [
+    :line(point(100.0 - radius, 0.0)),
+    :arc(point(100.0, 0.0), -90.0),
+    :line(point(100.0, 60.0)),
+    :line(point(0.0, 60.0)),
+  ]
+
+  Contour { start: Point.zero(), segments, is_closed: true }
+}
+
+fn scooped_corners(radius: F64) -> List<Point> {
+  [(0.0, 0.0), (100.0 - radius, 0.0), (100.0, radius), (100.0, 60.0), (0.0, 60.0)].map(
+    ((x, y)) => point(x, y)
+  )
+}
+
+test "a scooped corner is one stretch, between the corners at its ends" {
+  layout =
+    fit([scooped_box(20.0)], Pattern { ..dashes, corner: rosette }, Options { corner_reach: 10.0 })
+  expect has_corners(layout, scooped_corners(20.0)) and layout.problems().is_empty()
+  expect layout.stretches[1].length.is_near(31.42, leeway) and layout.stretches[1].repeats == 3
+}
+
+test "a small scoop has no third corner to drop" {
+  layout = fit([scooped_box(5.0)], dashes)
+  expect has_corners(layout, scooped_corners(5.0)) and layout.problems().is_empty()
+}
