@@ -115,3 +115,29 @@ test "a small scoop has no third corner to drop" {
   layout = fit([scooped_box(5.0)], dashes)
   expect has_corners(layout, scooped_corners(5.0)) and layout.problems().is_empty()
 }
+
+test "an arc between two sharp joints has no corner of its own, whichever way they turn" (
+  seed: u64,
+) {
+  var rng = random.new(seed)
+  reach = each(2.5, 10.0)
+  radius = (2.0 + 3.0 * rng.float().powi(4)) * reach
+  sweep = if rng.chance(0.5) { 90.0 } else { between(edit rng, 70.0, 140.0) }
+  arc = Curve { start: point(radius, 0.0), segment: :arc(Point.zero(), sweep) }
+
+  // Each side leaves outward, as at a scoop, or inward. It's too short to meet the other.
+  [first, last] = [0.0, 1.0].map(t => {
+    way = arc.at(t) / radius * if rng.chance(0.8) { 5.0 * reach } else { -1.9 * reach }
+    Curve { start: arc.at(t), segment: :line(arc.at(t) + way) }
+  }) else panic("it has two ends")
+
+  placement = Placement.any(edit rng)
+  path = path_of([first.part(1.0, 0.0)] + redrawn(edit rng, arc) + [last])
+  fine_dashes = Pattern.dashed(0.6, 0.4)
+  layout = fit(placement.draw(edit rng, [path]), fine_dashes, Options {
+    corner_reach: reach,
+    tolerance: 0.01,
+  })
+
+  expect has_corners(layout, [placement.of(first.start), placement.of(last.start)])
+}
