@@ -26,6 +26,8 @@ None.
 - Bends that are within `corner_reach` of each other count as one corner, so the others aren't listed as dropped.
 - Within half of `corner_reach` of an end or a junction, a bend has to be sharper to be a corner: twice `corner_angle` at half that distance, and so on.
 - Unless it counts as a rounding, a bend that keeps turning is a curve and not a corner. A right angle that's rounded by up to about 1.5 times `corner_reach` is one corner, at its middle.
+- A corner where a curve starts or stops is centered on that joint, whether its sides are lines, arcs or Béziers. A joint that turns by less than `corner_angle`, by itself or across `corner_reach`, needn't be a corner. Short lines count as a curve here if four of their joints in a row turn alike.
+- The joints at a curve's ends don't give it a corner of its own. So a quarter circle whose radius is at least twice `corner_reach` is a curve when it's scooped, and the scoop's only corners are at its two ends.
 - A curve can get corners if it's too tight for the tolerance to follow, which is if it turns by `corner_angle` within three tolerances.
 - A closed outline with no corners has a piece centered on its first point. If that's an ornament longer than the whole outline, its angle is arbitrary.
 - If two counts of repeats are both within the limits, or neither is, the one whose scale is nearer to 1 as a ratio is used. With `repeat_multiple`, that's the choice among its multiples.

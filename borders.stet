@@ -11,6 +11,7 @@ import ./core/contacts
 import ./core/contours
 import ./core/corners
 import ./core/geometry
+import ./core/joints
 import ./core/knots
 import ./core/layouts
 import ./core/mesh { Mesh }
@@ -157,6 +158,10 @@ fn survey(paths: [Contour], pattern: Pattern, options: Options) -> Survey fails 
   knots.untie(edit drawing, by_line, tolerance, reach)
   contacts.tighten(edit drawing, tolerance, reach)
   var network = Network.of(drawing) else fail :too_long
+  for edit chain in network.chains {
+    chain.joints = joints.find(chain.track, chain.lines, by_line)
+  }
+
   rule = corners.Rule { min_turn: options.corner_angle, reach: units.to_ticks(reach) }
   if options.corner_size is some(size) {
     add_roundings(edit network, by_line, roundings.Rule {

@@ -1,6 +1,7 @@
 // Finds a track's real corners, and decides which to keep when they're too close together.
 
 import ./geometry { angle_of, rotated, thousandths, turn_between }
+import ./joints { Joint, nearest, turn_without }
 import ./spacing { Ticks }
 import ./tracks { Track }
 
@@ -23,8 +24,16 @@ const least_share = 0.6
 // For its length, the track turns at a corner itself by at least this share of how it turns nearby.
 const least_own_share = 0.1
 
+// A joint that's gentler than a corner still matters to a bend, if it has this share of its turn.
+const least_joint_share = 0.3
+
 // Returns the corners in order along the track. Each rounding replaces any others that are on it.
-pub fn find(track: Track, rule: Rule, roundings: [Rounding] = []) -> List<Corner> {
+pub fn find(
+  track: Track,
+  rule: Rule,
+  roundings: [Rounding] = [],
+  joints: [Joint] = [],
+) -> List<Corner> {
   require every i in 1..roundings.size { roundings[i - 1].corner.at < roundings[i].corner.at }
   require every rounding in roundings {
     rounding.from <= rounding.corner.at <= rounding.to
@@ -36,15 +45,16 @@ pub fn find(track: Track, rule: Rule, roundings: [Rounding] = []) -> List<Corner
   claim have_roundings(result, roundings, track)
 
   // Everywhere else, the corners are those that there would be without any roundings.
-  claim every corner in find_sharp(track, rule) {
+  claim every corner in find_sharp(track, rule, joints) {
     is_among(corner, result) or is_covered(corner, roundings, track.length())
   }
 
   claim every corner in result {
-    is_among(corner, find_sharp(track, rule)) or is_covered(corner, roundings, track.length())
+    is_among(corner, find_sharp(track, rule, joints))
+      or is_covered(corner, roundings, track.length())
   }
 
-  sharp = uncovered(find_sharp(track, rule), roundings, track.length())
+  sharp = uncovered(find_sharp(track, rule, joints), roundings, track.length())
   (sharp + roundings.map(rounding => rounding.corner)).sorted_by(corner => corner.at)
 }
 
@@ -88,7 +98,7 @@ fn add_places(edit places: Set<Int>, corners: [Corner], from: Int, to: Int) {
   for index in first..end { places.add(corners[index].at) }
 }
 
-fn find_sharp(track: Track, rule: Rule) -> List<Corner> {
+fn find_sharp(track: Track, rule: Rule, joints: [Joint]) -> List<Corner> {
   claim lie_along(result, track)
 
   first = if track.is_loop { 0 } else { 1 }
@@ -99,13 +109,18 @@ fn find_sharp(track: Track, rule: Rule) -> List<Corner> {
 
   // The vertices around a corner seem to bend too, so only the sharpest in each group counts. That
   // comes before the test for a curve, which the two shoulders of a short arc would pass.
-  var peaks = List<Corner>()
+  var places = Set<Int>()
   for index, bend in bends {
-    if is_peak(bends, index, rule.reach, lap) and not is_curve(track, bend, rule) {
-      peaks.push(bend)
+    if is_peak(bends, index, rule.reach, lap) {
+      if is_curve(track, bend, rule) { continue }
+      if place_for(track, bend, rule, joints) is some(at) { places.add(at) }
+    } else if thousandths(joint_turn(bend, joints)) >= thousandths(rule.min_turn) {
+      // A sharp joint is a corner, though the curve beside it may seem sharper.
+      if not is_curve(track, bend, rule) { places.add(bend.at) }
     }
   }
 
+  peaks = bends.filter(bend => places.has(bend.at))
   thin_out(peaks, rule.reach, track.length(), lap)
 }
 
@@ -159,6 +174,54 @@ fn is_peak(bends: [Corner], index: Int, reach: Ticks, lap: Ticks?) -> Bool {
 
 fn is_curve(track: Track, bend: Corner, rule: Rule) -> Bool {
   bend.turn.abs() < least_share * turn_at(track, bend.at, 2 * reach_at(track, bend.at, rule)).abs()
+}
+
+// How far a bend turns at a joint that's right on it, if there's one. It's negative if they
+// disagree.
+fn joint_turn(bend: Corner, joints: [Joint]) -> F64 {
+  joint = joints.get(joints.partition_point(joint => joint.at < bend.at)) else return 0.0
+  if joint.at != bend.at { 0.0 } else if bend.turn > 0.0 { joint.turn } else { -joint.turn }
+}
+
+// Where a peak's corner is. It's only at the peak if it would be one without the joints around it.
+// A joint in reach lends it some turn, and then has the corner itself. One that's further off can
+// hide that the curve keeps turning.
+fn place_for(track: Track, peak: Corner, rule: Rule, joints: [Joint]) -> Int? {
+  reach = reach_at(track, peak.at, rule)
+  notable = min(rule.min_turn, least_joint_share * peak.turn.abs())
+  if joints.is_empty() or joint_turn(peak, joints) >= notable { return peak.at }
+
+  all = joints_around(track, peak, reach, joints, 0.0)
+  is_sharp_itself = [reach / 16, reach / 4].any(across => {
+    turn_without(track, peak.at, across, all[0], all[1]).abs() >= rule.min_turn
+  })
+
+  if is_sharp_itself { return peak.at }
+
+  // A slight kink at each end of a tight rounding doesn't make it part of a circle.
+  sharp = joints_around(track, peak, reach, joints, notable)
+  turn = turn_without(track, peak.at, reach, all[0], all[1]).abs()
+  wider = turn_without(track, peak.at, 2 * reach, sharp[0], sharp[1]).abs()
+  if thousandths(turn) >= thousandths(rule.min_turn) and turn >= least_share * wider {
+    return peak.at
+  }
+
+  lender = (sharp + all).filter_map(joint => joint).first_where(at => (at - peak.at).abs() < reach)
+  (try lender).floor_mod(track.length())
+}
+
+// The nearest joints behind a peak and ahead of it that turn by some degrees. One that's in reach
+// only counts if it turns the same way.
+fn joints_around(
+  track: Track,
+  peak: Corner,
+  reach: Ticks,
+  joints: [Joint],
+  least_turn: F64,
+) -> List<Int?> {
+  [-2 * reach, 2 * reach].map(offset => nearest(joints, track, peak.at, offset, (at, turn) => {
+    turn.abs() >= least_turn and ((at - peak.at).abs() >= reach or turn * peak.turn > 0.0)
+  }))
 }
 
 // Twice the reach has to stay on an open track, and see no more than half of a loop.

@@ -2,6 +2,7 @@
 
 import ./corners { Rounding }
 import ./geometry { Point }
+import ./joints { Joint }
 import ./mesh { Mesh }
 import ./routes { Routes }
 import ./tracks { Track }
@@ -11,8 +12,13 @@ pub data Node { position: Point, arms: Int }
 
 // `ends` are the indexes of the nodes where it starts and stops. A loop that meets nothing has
 // none. `lines` has the line that first drew each of the track's edges.
-pub data Chain { track: Track, ends: (Int, Int)?, lines: List<Int>, roundings: List<Rounding> = [] }
-  where track.is_loop == (ends is none)
+pub data Chain {
+  track: Track,
+  ends: (Int, Int)?,
+  lines: List<Int>,
+  joints: List<Joint> = [],
+  roundings: List<Rounding> = [],
+} where track.is_loop == (ends is none)
 
 pub data Network { nodes: List<Node>, chains: List<Chain> }
 

@@ -50,7 +50,7 @@ pub fn Plan.of(network: Network, pattern: Pattern, rhythm: Rhythm, rule: Rule) -
 fn corners_on(chain: Chain, rule: Rule) -> List<Corner> {
   claim corners.have_roundings(result, chain.roundings, chain.track)
 
-  corners.find(chain.track, rule, chain.roundings)
+  corners.find(chain.track, rule, chain.roundings, chain.joints)
 }
 
 fn Plan.add_chain(

@@ -69,6 +69,8 @@ fn form_of_cubic(controls: [Point; 4]) -> Form {
 
 pub fn Source.is_straight(self) -> Bool { @form is :straight(_, _) }
 
+pub fn Source.is_same_segment(self, other: Source) -> Bool { @form == other.form }
+
 // The true direction of an edge that came from this source, unless that's a curve.
 pub fn Source.line_along(self, start: Point, end: Point) -> Point? {
   if @is_straight() { @direction_at(@from, end - start) } else { none }

@@ -37,6 +37,9 @@ test "a small wave's crest has its rosette on the joint" {
   expect layout.stretches.all(stretch => stretch.problem == :squeezed)
 }
 
+// These leave room for every corner, so that none is dropped.
+const fine_dashes = Pattern.dashed(0.6, 0.4)
+
 // The same arc or line as itself, as Béziers or as short lines.
 fn redrawn(edit rng: Rng, curve: Curve) -> List<Curve> {
   match rng.below(4) {
@@ -78,7 +81,7 @@ test "a joint that counts has the only corner, whichever way its sides bend" (se
 
   placement = Placement.any(edit rng)
   paths = placement.draw(edit rng, [path_of(way_round)])
-  layout = fit(paths, dashes, Options { corner_reach: reach })
+  layout = fit(paths, fine_dashes, Options { corner_reach: reach, tolerance: 0.01 })
 
   // A joint that's gentle, by itself or across the reach, may have no corner instead.
   across = degrees_of(chord_of(after, reach)) - degrees_of(-chord_of(before, reach))
@@ -133,7 +136,6 @@ test "an arc between two sharp joints has no corner of its own, whichever way th
 
   placement = Placement.any(edit rng)
   path = path_of([first.part(1.0, 0.0)] + redrawn(edit rng, arc) + [last])
-  fine_dashes = Pattern.dashed(0.6, 0.4)
   layout = fit(placement.draw(edit rng, [path]), fine_dashes, Options {
     corner_reach: reach,
     tolerance: 0.01,
