@@ -18,8 +18,9 @@ pub fn find(track: Track, lines: [Int], by_line: [Source]) -> List<Joint> {
   for index in (if track.is_loop { 0 } else { 1 })..track.edge_count() {
     (before, after) = (by_line[lines[(index - 1).floor_mod(lines.size)]], by_line[lines[index]])
     turn = if before.is_straight() and after.is_straight() {
-      if not ends_sampled_curve(track, index) { continue }
-      turn_of(track, index)
+      own = turn_of(track, index)
+      if own.abs() < least_turn or not ends_sampled_curve(track, index) { continue }
+      own
     } else {
       if before.is_same_segment(after) { continue }
       (a, b, c) = (track.vertex(index - 1), track.vertex(index), track.vertex(index + 1))

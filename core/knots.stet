@@ -19,6 +19,9 @@ const exact = 0.001
 const clear_angle = 4.0
 const widest_hub = 50.0
 
+// Paths that cross at this many degrees always have one of the mesh's points close to the crossing.
+const steep_angle = 30.0
+
 // A tangent's fork has to be less than `reach` from the center. That allows twice the length of a
 // contact that has to be one junction, since joining can make a contact longer than it is.
 pub fn untie(edit mesh: Mesh, by_line: [Source], tolerance: F64, reach: F64) {
@@ -116,7 +119,7 @@ fn Search.knot_around(self, junction: Int) -> Knot? {
 fn Search.center_of(self, junction: Int, edges: [Int]) -> Center {
   start = @drawing.point(junction)
   var best = Center { at: start, root: junction }, least = @drawing.miss(edges, start)
-  (width, is_tangent) = (widest_stray + least, @drawing.spread(edges, start) < clear_angle)
+  (width, spread) = (widest_stray + least, @drawing.spread(edges, start))
   var waiting: List<Int> = [junction], seen = Set.of(waiting)
   while waiting.pop() is some(from) {
     for edge in @drawing.edges_at[from] {
@@ -127,7 +130,7 @@ fn Search.center_of(self, junction: Int, edges: [Int]) -> Center {
         and [b, a.mix(b, 0.5)].all(at => @drawing.all_pass(edges, at, width))
 
       // A tangent point can also be just past the last of the edges that its paths share.
-      if not (if is_along { seen.add(next) } else { is_tangent }) { continue }
+      if not (if is_along { seen.add(next) } else { spread < clear_angle }) { continue }
 
       var places = List<Center>()
       if is_along {
@@ -135,7 +138,9 @@ fn Search.center_of(self, junction: Int, edges: [Int]) -> Center {
         places.push(Center { at: b, root: next })
       }
 
-      if closest_between(@drawing.paths(edges, a), a, b, :onward) is some(between)
+      if spread < steep_angle
+          and closest_between(@drawing.paths(edges, a), a, b, :onward, least * @drawing.tolerance)
+            is some(between)
           and @drawing.all_pass(edges, a.mix(between, 0.5), width) {
         places.push(Center { at: @drawing.foot(edges[0], between), root: from })
       }

@@ -231,15 +231,18 @@ fn touch(edge: Edge, other: Edge, points: [Point], sources: [Source], tolerance:
   if sources[edge.line].is_straight() and sources[other.line].is_straight() { return none }
   if [edge.from, edge.to].any(end => end == other.from or end == other.to) { return none }
 
-  // Only the part of the edge that's abreast of the other is searched.
+  // Curves touch where they're parallel, so their edges roughly are too.
   (a, b, c, d) = (points[edge.from], points[edge.to], points[other.from], points[other.to])
+  if (b - a).cross(d - c).abs() > (b - a).dot(d - c).abs() { return none }
+
+  // Only the part of the edge that's abreast of the other is searched.
   (from, to) = (nearest_on_line(c, a, b), nearest_on_line(d, a, b))
   if from == to or [from, to].all(at => distance_to_line(at, c, d) > widest_miss * tolerance) {
     return none
   }
 
   curves = [sources[edge.line], sources[other.line]]
-  near = curves[0].foot(try closest_between(curves, from, to, :part), :part)
+  near = curves[0].foot(try closest_between(curves, from, to, :part, tolerance), :part)
   far = curves[1].foot(near, :part)
   if distance(near, far) <= tolerance { near.mix(far, 0.5) } else { none }
 }

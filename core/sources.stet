@@ -89,7 +89,7 @@ const steps = 4
 // The true directions along an edge that came from this source, from its start to its end. Joining
 // may have moved the edge's ends, split it or reversed it.
 pub fn Source.directions(self, start: Point, end: Point) -> List<Point> {
-  (first, last) = (@nearest(start, 0.0, 1.0), @nearest(end, 0.0, 1.0))
+  (first, last) = (@nearest(start), @nearest(end))
   List.filled_by(steps + 1, step => {
     @direction_at(first + (last - first) * F64(step) / F64(steps), end - start)
   })
@@ -112,12 +112,12 @@ fn Source.direction_at(self, t: F64, chord: Point) -> Point {
   if along > 0.0 { way } else if along < 0.0 { -way } else { chord }
 }
 
-// The place from `low` to `high`, in or around this part, that's nearest to a point.
-fn Source.nearest(self, at: Point, low: F64, high: F64) -> F64 {
+// The place on the segment, in or around this part, that's nearest to a point.
+fn Source.nearest(self, at: Point) -> F64 {
   var t = if @miss(@from, at) <= @miss(@to, at) { @from } else { @to }
   var miss = @miss(t, at), step = (@to - @from) / 2.0
   while miss > units.smallest_length and step > precision {
-    nearer = [max(t - step, low), min(t + step, high)].first_where(next => @miss(next, at) < miss)
+    nearer = [max(t - step, 0.0), min(t + step, 1.0)].first_where(next => @miss(next, at) < miss)
     if nearer is some(next) { (t, miss) = (next, @miss(next, at)) } else { step /= 2.0 }
   }
 
@@ -150,12 +150,36 @@ pub fn Source.foot(self, at: Point, extent: Extent) -> Point {
       start + way * way.dot(at - start)
     }
     :straight(start, end) => nearest_on_line(at, start, end)
+    :arc(center, radius, _) if extent == :onward =>
+      center + (at - center).normalize_or_zero() * radius.length()
     :arc(center, radius, sweep) => {
       middle = rotated(radius, sweep * (low + high) / 2.0)
       half = sweep.abs() * (high - low) / 2.0
       center + rotated(middle, turn_between(middle, at - center).clamp(-half, half))
     }
-    :cubic(controls) => cubic_at(controls, @nearest(at, low, high))
+    :cubic(controls) => cubic_at(controls, @slide(controls, at, low, high))
+  }
+}
+
+// Slides along a cubic from the middle of this part, for as long as that gets nearer to a point.
+// Each step goes to where its tangent is nearest, or part of the way.
+fn Source.slide(self, controls: [Point; 4], at: Point, low: F64, high: F64) -> F64 {
+  var t = (@from + @to) / 2.0, offset = at - cubic_at(controls, t)
+  loop {
+    way = velocity_at(controls, t)
+    if way == Point.zero() { return t }
+
+    var next = (t + (offset.dot(way) / way.length_squared()).clamp(-0.1, 0.1)).clamp(low, high)
+    loop {
+      if (next - t).abs() < precision { return next }
+      moved = at - cubic_at(controls, next)
+      if moved.length_squared() < offset.length_squared() {
+        (t, offset) = (next, moved)
+        break
+      }
+
+      next = (t + next) / 2.0
+    }
   }
 }
 
@@ -164,8 +188,7 @@ pub fn Source.heading(self, at: Point) -> Point {
   way = match @form {
     :straight(start, end) => end - start
     :arc(center, _, _) => (at - center).perpendicular()
-    :cubic(controls) =>
-      velocity_at(controls, @nearest(at, 0.0, 1.0).clamp(precision, 1.0 - precision))
+    :cubic(controls) => velocity_at(controls, @slide(controls, at, precision, 1.0 - precision))
   }
 
   way.normalize_or_zero()
@@ -177,6 +200,8 @@ const widest_step = 30.0
 // A curve may have been drawn as many short lines. This follows those from one of them toward a
 // point, and returns the last that gets nearer.
 pub fn toward(by_line: [Source], line: Int, at: Point) -> Source {
+  if not by_line[line].is_straight() { return by_line[line] }
+
   var best = line
   for side in 0..2 {
     var next = best
@@ -196,15 +221,27 @@ pub fn toward(by_line: [Source], line: Int, at: Point) -> Source {
 // How far apart some sources are, beside a point that's close to them all.
 pub fn gap_at(sources: [Source], at: Point, extent: Extent) -> F64 {
   foot = sources[0].foot(at, extent)
-  sources[1..].map(source => distance(source.foot(at, extent), foot)).max() else 0.0
+  var gap = 0.0
+  for source in sources[1..] { gap = max(gap, distance(source.foot(at, extent), foot)) }
+  gap
 }
 
 // Each step of the search keeps two thirds of the line, so these find a place to a 3,000th of it.
 const search_steps = 20
 
 // Where some sources are closest together, beside the line from a to b. Returns none if that's at
-// one of its ends.
-pub fn closest_between(sources: [Source], a: Point, b: Point, extent: Extent) -> Point? {
+// one of its ends, or if they plainly never get `within` some distance.
+pub fn closest_between(
+  sources: [Source],
+  a: Point,
+  b: Point,
+  extent: Extent,
+  within: F64,
+) -> Point? {
+  // The gap grows ever faster on both sides of its least.
+  widest = max(gap_at(sources, a, extent), gap_at(sources, b, extent))
+  if 2.0 * gap_at(sources, a.mix(b, 0.5), extent) - widest > within { return none }
+
   var low = a, high = b
   for _ in 0..search_steps {
     (first, second) = (low.mix(high, 1.0 / 3.0), high.mix(low, 1.0 / 3.0))
