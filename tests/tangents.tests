@@ -119,6 +119,22 @@ test "a path that crosses a contact beside its middle has the junction" (seed: u
   expect has_junctions(layout, [(placement.of(at), 6)])
 }
 
+test "a contact is one junction, though a copy of one of its paths stops on it" (seed: u64) {
+  var rng = random.new(seed)
+  (radius, placement) = (between(edit rng, 6.0, 77.0), Placement.any(edit rng))
+  y = between(edit rng, -0.5, 0.5) * contact_length(radius, F64.infinity())
+  (center, way) = (point(-radius, 0.0), if rng.chance(0.5) { 1.0 } else { -1.0 })
+  again = each(
+    arc(center, radius, (y / radius).to_degrees(), 90.0 * way),
+    line(point(0.0, y), point(0.0, 20.0 * way)),
+  )
+
+  paths = [touching(edit rng, -radius), y_axis, line(center, Point.zero()), again]
+  layout = fit(placement.draw(edit rng, paths), dashes)
+  expect has_junctions(layout, [(placement.offset, 5)])
+  expect draws(layout, tau * radius + 100.0 + radius)
+}
+
 test "circles and their common tangent meet where they touch" (seed: u64) {
   var rng = random.new(seed)
   (radii, placement) = (any_radii(edit rng), Placement.any(edit rng))
