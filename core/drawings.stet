@@ -23,6 +23,11 @@ fn Drawing.path(self, edge: Int, near: Point) -> Source {
 // The nearest point of an edge's path.
 pub fn Drawing.foot(self, edge: Int, at: Point) -> Point { @path(edge, at).foot(at, :onward) }
 
+// Whether a point is within some tolerances of an edge's segment, as far as that was drawn.
+pub fn Drawing.is_on_segment(self, edge: Int, at: Point, tolerances: F64) -> Bool {
+  distance(@source(edge).foot(at, :segment), at) <= tolerances * @tolerance
+}
+
 // Whether the paths of some edges all pass within some tolerances of a point.
 pub fn Drawing.all_pass(self, edges: [Int], at: Point, tolerances: F64) -> Bool {
   edges.all(edge => distance(@foot(edge, at), at) <= tolerances * @tolerance)

@@ -170,14 +170,8 @@ fn Search.members_around(self, center: Center) -> Set<Int> {
       run = @run_from(from, edge, center)
       if members.has(run.end()) or not @is_fork(run.end(), center.at) { continue }
 
-      // A path that starts or turns back on the way only seems to come from the center.
-      is_blocked = run.points[1..].any(index => {
-        @is_taken[index]
-          or (@drawing.mesh.tips.has(index)
-            and distance(@drawing.point(index), center.at) > @stray())
-      })
-
-      if not is_blocked and @is_radial(run, center.at) {
+      is_free = not run.points[1..].any(index => @is_taken[index])
+      if is_free and @is_radial(run, center.at) and not @only_seems_radial(run, center) {
         members.add(run.end())
         waiting.push(run.end())
       }
@@ -218,6 +212,24 @@ fn Search.is_radial(self, run: Run, center: Point) -> Bool {
   out = run.points.map(index => distance(@drawing.point(index), center))
   limit = max(out[0], out[out.size - 1]) + @stray()
   out.all(apart => apart <= limit) and @drawing.all_pass(run.edges, center, widest_miss)
+}
+
+// A path that starts or turns back along a run only seems to come from the center.
+fn Search.only_seems_radial(self, run: Run, center: Center) -> Bool {
+  on_way = run.points[1..].filter(index => distance(@drawing.point(index), center.at) > @stray())
+  if on_way.any(index => @drawing.mesh.tips.is_turn(index)) { return true }
+  if not on_way.any(index => @drawing.mesh.tips.is_end(index)) { return false }
+
+  // One that starts there may be a copy of part of another, which then shows at some other fork.
+  (fork, root) = (run.end(), center.root)
+  forks = @drawing.edges_at[root].map(first => @run_from(root, first, center).end()) + [fork]
+  from_center = forks
+    .flat_map(index => @drawing.edges_at[index])
+    .filter(edge => @drawing.is_on_segment(edge, center.at, widest_miss))
+  not @drawing.edges_at[fork].all(edge => {
+    at = @drawing.foot(edge, @drawing.point(@drawing.mesh.edges[edge].other_end(fork)))
+    from_center.any(other => @drawing.is_on_segment(other, at, exact))
+  })
 }
 
 // Returns none unless its arms make a junction or a cusp, and draw all that the knot did.
