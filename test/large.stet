@@ -1,7 +1,7 @@
 // Lays out drawings that are too big for the tests. Comparing every pair of their edges would take
 // hours.
 
-import borders { Contour, Options, Pattern, Segment, point }
+import borders { Contour, Options, Pattern, Point, Segment, point }
 
 const side = 200
 
@@ -77,10 +77,43 @@ fn long_outline_of_cuts() {
   check("dropped corners", layout.dropped.size, 1)
 }
 
+// Each coin touches its four neighbors, and a rule runs through each row of those contacts.
+fn sheet_of_coins() {
+  across = side / 4
+  coins = List.filled_by(across * across, i => {
+    Contour.circle(point(F64(i % across), F64(i / across)) * 50.0, 25.0)
+  })
+
+  rules = List.filled_by(across, row => {
+    Contour.polyline([point(-40.0, F64(row) * 50.0), point(F64(across) * 50.0, F64(row) * 50.0)])
+  })
+
+  layout = borders.fit(coins + rules, Pattern.dashed(6.0, 4.0))
+  junctions = layout.pieces.count(piece => piece.role is :junction(_))
+  check("junctions", junctions, 2 * across * across)
+  check("dropped junctions", layout.dropped.size, 0)
+}
+
+fn hub_of_curves() {
+  count = 90
+  spokes = List.filled_by(count, i => {
+    angle = (4.0 * F64(i)).to_radians()
+    tip = point(angle.cos(), angle.sin()) * 1e4
+    Contour {
+      start: Point.zero(),
+      segments: [:cubic(Point.zero(), tip, tip + tip.perpendicular())],
+    }
+  })
+
+  check("stretches", borders.fit(spokes, Pattern.dashed(6.0, 4.0)).stretches.size, count)
+}
+
 fn main() {
   grid_of_cells()
   grid_at_the_largest_multiple()
   circle_at_the_edge_of_the_range()
   sheet_of_labels()
   long_outline_of_cuts()
+  sheet_of_coins()
+  hub_of_curves()
 }
