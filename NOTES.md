@@ -40,7 +40,7 @@ None.
 - A piece follows the direction of the first path that drew any of the run between two ends or junctions. On a curve it lies along its chord, and at a corner it's halfway between the directions in and out. A special end piece faces outward. A junction's piece points along the arm that follows its widest opening.
 - A path that stops and another that starts at the same place are one path. A path that doubles back on itself has an end there.
 - An end or an edge that's within the tolerance of a curve, as the caller gave it, is joined to it, and may be moved onto it. An end that's more than four tolerances away stays loose.
-- A tangent contact that's shorter than `corner_reach` is one junction, with every arm that meets there. If another path meets the contact, the junction is there, and otherwise it may be anywhere on it. A longer contact may stay two junctions. An edge that paths really share isn't a contact.
+- A tangent contact that's shorter than `corner_reach` is one junction, with every arm that meets there. If another path meets the contact, the junction is there, and otherwise it may be anywhere on it. A longer contact may stay two junctions. An edge that paths really share isn't a contact, unless it's so short that the curves that leave it would have stayed within two tolerances of it.
 - Paths that start at one point, and leave it in clearly different directions, are one junction there, whatever kind of segment they're made of. That's 4 degrees or more apart.
 - Junctions under four tolerances apart are one junction. A sliver beside a junction is closed, if one side is straight and the other stays within two tolerances of it. Joining can move an edge by a few tolerances.
 - A path that's smaller than the tolerance draws nothing.

@@ -29,6 +29,8 @@ demo/main.stet draws eight samples as SVG, and shows how to render pieces: `stet
 ## What you give
 **Paths.** `Contour.rectangle`, `circle`, `polygon` and `polyline` make the usual ones. Any other is a `Contour { start, segments, is_closed }`, whose segments are `:line(to)`, `:quadratic(control, to)`, `:cubic(first, second, to)` and `:arc(center, degrees)`. All the paths in one call are one drawing, and join wherever they touch or cross.
 
+Paths that are tangent stay within the tolerance of each other for some way. That *contact* is one junction if it's shorter than `corner_reach`. A longer one may stay two junctions, with a short stretch between them. A circle touches a line for `sqrt(8 * radius * tolerance)`, so with a repeat of 10 and the default options, the limit is a radius of 78. For two circles, count the radius as `a * b / (a + b)` if they touch from outside, and `a * b / (a - b)` from inside. A smaller `tolerance` shortens a contact.
+
 **A pattern.** `Pattern.dashed(dash, gap)` and `Pattern.dotted(dot, gap)` are the usual ones, and this has everything:
 
 ```stet
@@ -132,15 +134,23 @@ The proofs cover the calls that return. That `fit` doesn't panic, and that it ac
 ## What's only tested
 All the geometry is only tested, on examples and on generated drawings of lines, arcs and Béziers. The tests in tests/ measure layouts against the exact curves.
 - **Every path is drawn, and a shared edge only once.** That's tested at the default tolerance, with curves that are drawn again in parts and backward. What's drawn has to stay within four tolerances of the curves, and within half of one on a lone arc.
-- **Ends, junctions and corners are in the right places.** On straight paths, the tests know every one. On curves, they know each clean crossing or end, and check that there's no junction where nothing branches. With a range of options, they check that smooth curves and small wiggles have no corners, and that points along a straight side change none. Real corners on curves, and curves that only touch, are checked on chosen shapes.
+- **Ends, junctions and corners are in the right places.** On straight paths, the tests know every one. On curves, they know each clean crossing or end, and check that there's no junction where nothing branches. With a range of options, they check that smooth curves and small wiggles have no corners, and that points along a straight side change none.
+- **Where curves meet.** These figures are generated at any angle and position, and with their paths in any order. Most have their curves as Béziers or short lines too.
+  - Circles and lines that are tangent have one junction, which is on any other path that meets the contact.
+  - An end, a copy or a passing edge is joined within the tolerance of a curve, and an end stays loose beyond four.
+  - Spokes that are 10 degrees apart or more have one hub.
+  - A sharp joint between curves has the only corner, and an arc between two such joints has none of its own. Those curves have a radius of at least twice `corner_reach`.
 - **Which roundings and cuts count, and their middles, turns and angles.** That's tested on chosen shapes at each limit, and on generated outlines that are split, reversed, started anywhere and drawn twice, at tolerances from 0.001 to 0.5. The generated test leaves out a rounding that turns by `corner_angle` within three tolerances, which may not count.
 - **`repeat_multiple` leaves the corners, ends and junctions where they are,** which is tested on generated drawings. The choice of the multiple that's nearest to scale 1 is tested against trying every one.
 - **Every position, angle and line,** a stretch's `scale`, and the `length` of a dash at a corner, an end, a junction or a loop's start.
 - **There are no other pieces** than those that the stretches' spans refer to.
 - **The finer rules in NOTES.md,** such as which count of repeats is chosen, and when an end or a junction is left without a piece.
 
-REVIEWS.md lists three bugs that aren't mended yet. The worst is that a point where paths are tangent often becomes several junctions, if another path meets it too.
-
-Two other faults are known. A cusp that other paths retrace can come out as a junction with a short stub, in place of a corner. The stub is reported as too short. That happens to about 1 in 400 random cusps that are each retraced three times. And two paths in a row that are each smaller than the tolerance can leave a gap between their neighbors, so that a rounding there doesn't count. The generated test leaves those drawings out too.
+These faults are known:
+- A cusp that other paths retrace can come out as a junction with a short stub, in place of a corner. The stub is reported as too short. That happens to about 1 in 800 random cusps that are each retraced three times.
+- Two paths in a row that are each smaller than the tolerance can leave a gap between their neighbors, so that a rounding there doesn't count. The generated test leaves those drawings out too.
+- A curve that's drawn as short lines can keep two junctions on a contact, if another path crosses the contact beside its middle. That happens to about 1 in 25 of those.
+- With a tolerance as large as a fifth of `corner_reach`, joining can bend a path enough to give it a false corner. Beside a junction, that's listed in `dropped`.
+- A curve whose radius is under twice `corner_reach` can get a corner of its own, beside a joint that turns the other way.
 
 A drawing of a million short edges takes a few seconds. The time grows with the square of the number of long edges that slant side by side or meet at one point, as in diagonal hatching or a fan: 10,000 take about half a second, and 40,000 about eight.

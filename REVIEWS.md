@@ -1,5 +1,7 @@
 # Reviews
 
+Bugs 1, 2, 4, 5 and 6 below are mended, and the owner has settled bug 3 as built.
+
 ## 2027-01-09, at 692b486
 Three bugs, all in the parts that are only tested. None is in `repeat_multiple`. The pattern is `Pattern.dashed(6.0, 4.0)` and the options are the defaults, unless a case says otherwise.
 

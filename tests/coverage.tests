@@ -163,7 +163,7 @@ test "a curve that doesn't cross itself encloses nothing, however it's retraced"
   for paths in retraced_cusps(seed) { expect loops_in(fit(paths, solid)) == 0 }
 }
 
-// README.md gives the rate of this known fault as about 1 in 400.
+// README.md gives the rate of this known fault as about 1 in 800.
 test "a cusp that's retraced seldom becomes a junction" {
   var junctions = 0
   for seed in 0..100 {
