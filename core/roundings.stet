@@ -1,4 +1,4 @@
-// Finds the roundings and cuts that each count as one corner. NOTES.md defines them.
+// Finds the roundings and cuts that each count as one corner. README.md and NOTES.md define them.
 
 import ./corners { Corner, Rounding }
 import ./geometry { Point, angle_of, rotated, thousandths, turn_between }
