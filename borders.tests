@@ -1,9 +1,6 @@
-const dashes = Pattern.dashed(6.0, 4.0)
-const dots = Pattern.dotted(2.0, 4.0)
+import ./tests/figures { dashes, line }
 
-fn line(x0: F64, y0: F64, x1: F64, y1: F64) -> Contour {
-  Contour.polyline([point(x0, y0), point(x1, y1)])
-}
+const dots = Pattern.dotted(2.0, 4.0)
 
 fn piece_at(layout: Layout, x: F64, y: F64) -> Piece {
   near = layout.pieces.filter(piece => geometry.distance(piece.position, point(x, y)) < 1e-5)
@@ -30,7 +27,7 @@ test "a rectangle has a dash bent around each corner" {
 }
 
 test "an open path starts and stops with a whole dash" {
-  layout = fit([line(0.0, 0.0, 26.0, 0.0)], dashes)
+  layout = fit([line(point(0.0, 0.0), point(26.0, 0.0))], dashes)
   expect layout.stretches[0].spans.map(span => span.length) == [6.0, 4.0, 6.0, 4.0, 6.0]
   for x in [3.0, 23.0] {
     piece = piece_at(layout, x, 0.0)
@@ -50,7 +47,11 @@ test "a circle has no seam" {
 }
 
 test "end pieces face outward" {
-  layout = fit([line(0.0, 0.0, 0.0, 50.0)], Pattern { ..dashes, end: Motif.ornament("arrow", 8.0) })
+  layout = fit([line(point(0.0, 0.0), point(0.0, 50.0))], Pattern {
+    ..dashes,
+    end: Motif.ornament("arrow", 8.0),
+  })
+
   expect names_along(layout, 0) == ["arrow", "dash", "dash", "dash", "arrow"]
   expect piece_at(layout, 0.0, 4.0).angle == -90.0 and piece_at(layout, 0.0, 46.0).angle == 90.0
 }
@@ -98,19 +99,20 @@ test "a corner that's merged away is listed" {
 }
 
 test "stretches that break the limits are reported" {
-  layout = fit([Contour.rectangle(0.0, 0.0, 40.0, 13.0), line(0.0, 50.0, 5.0, 50.0)], dashes)
+  layout =
+    fit([Contour.rectangle(0.0, 0.0, 40.0, 13.0), line(point(0.0, 50.0), point(5.0, 50.0))], dashes)
   expect layout.problems().map(stretch => (stretch.length, stretch.problem))
     == [(13.0, :stretched), (13.0, :stretched), (5.0, :too_short)]
 }
 
 test "a path that's too short for two dots gets one, at its own size" {
-  layout = fit([line(0.0, 0.0, 1.0, 0.0)], dots)
+  layout = fit([line(point(0.0, 0.0), point(1.0, 0.0))], dots)
   expect layout.pieces is [dot] and dot.length == 2.0 and dot.position == point(0.5, 0.0)
   expect layout.dropped == [Dropped { role: :end, position: point(1.0, 0.0) }]
 }
 
 test "an arrow that's longer than its stem is dropped, though the junction has only a dash" {
-  paths = [line(0.0, 0.0, 100.0, 0.0), line(50.0, 0.0, 50.0, 7.0)]
+  paths = [line(point(0.0, 0.0), point(100.0, 0.0)), line(point(50.0, 0.0), point(50.0, 7.0))]
   layout = fit(paths, Pattern { ..dashes, end: Motif.ornament("arrow", 8.0) })
   expect layout.pieces.count(piece => piece.name == "arrow") == 2
   expect layout.dropped == [Dropped { role: :end, position: point(50.0, 7.0) }]
@@ -121,7 +123,8 @@ test "beads touch if a little of each is made into a gap, as README.md says" {
   count = each(2..40)
   bead = 10.0 / F64(count)
   beads = Pattern { ..Pattern.dotted(bead - 0.00001, 0.00001), max_scale: 3.0 }
-  (path, sides) = each((line(0.0, 0.0, 10.0, 0.0), 1), (Contour.rectangle(0.0, 0.0, 10.0, 10.0), 4))
+  (path, sides) =
+    each((line(point(0.0, 0.0), point(10.0, 0.0)), 1), (Contour.rectangle(0.0, 0.0, 10.0, 10.0), 4))
   layout = fit([path], beads)
   expect layout.pieces.size == sides * count and layout.problems().is_empty()
 }
@@ -139,7 +142,7 @@ test "the options decide what's a corner and what's shared" {
   expect fit(jog, dashes).stretches.size == 1
   expect fit(jog, dashes, Options { corner_reach: 0.1 }).stretches.size == 2
 
-  rails = [line(0.0, 0.0, 40.0, 0.0), line(0.0, 0.3, 40.0, 0.3)]
+  rails = [line(point(0.0, 0.0), point(40.0, 0.0)), line(point(0.0, 0.3), point(40.0, 0.3))]
   expect fit(rails, dashes).stretches.size == 2
   expect fit(rails, dashes, Options { tolerance: 0.5 }).stretches.size == 1
 }
@@ -148,7 +151,7 @@ test "the default options shrink with a small pattern" {
   (size, tolerance) = each((0.1, 0.001), (1.0, 0.01), (100.0, 0.01))
   pattern = Pattern.dashed(6.0 * size, 4.0 * size)
   for (apart, count) in [(0.9 * tolerance, 1), (1.1 * tolerance, 2)] {
-    rails = [0.0, apart].map(y => line(0.0, y, 40.0 * size, y))
+    rails = [0.0, apart].map(y => line(point(0.0, y), point(40.0 * size, y)))
     expect fit(rails, pattern).stretches.size == count
   }
 
@@ -161,7 +164,11 @@ test "the default options shrink with a small pattern" {
 }
 
 test "a junction that's dropped still has its arms' angles" {
-  ladder = [line(0.0, -20.0, 0.0, 20.0), line(-20.0, 0.0, 1.0, 0.0), line(1.0, -20.0, 1.0, 20.0)]
+  ladder = [
+    line(point(0.0, -20.0), point(0.0, 20.0)),
+    line(point(-20.0, 0.0), point(1.0, 0.0)),
+    line(point(1.0, -20.0), point(1.0, 20.0)),
+  ]
   expect fit(ladder, dots).dropped is [dropped]
     and dropped.position == point(1.0, 0.0)
     and dropped.role is :junction(arms)
@@ -175,9 +182,9 @@ test "nothing to draw gives an empty layout" {
 }
 
 test "bad input is refused" {
-  good = line(0.0, 0.0, 9.0, 0.0)
+  good = line(point(0.0, 0.0), point(9.0, 0.0))
   bad = each(F64.nan(), F64.infinity(), 0.0, -1.0)
-  expect fit([good, line(0.0, 0.0, F64.nan(), 0.0)], dashes) fails :bad_contour(1)
+  expect fit([good, line(point(0.0, 0.0), point(F64.nan(), 0.0))], dashes) fails :bad_contour(1)
   expect fit([good], Pattern { repeat: [] }) fails :bad_pattern(:bad_repeat)
   expect fit([good], dashes, Options { corner_angle: bad }) fails :bad_corner_angle
   expect fit([good], dashes, Options { corner_reach: bad }) fails :bad_corner_reach

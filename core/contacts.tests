@@ -1,6 +1,7 @@
 import ./contours { Contour }
 import ./geometry { point, rotated }
 import ./meshes
+import /tests/figures { line }
 
 // The ends and junctions, as their positions and how many edges meet there.
 fn nodes_of(contours: [Contour]) -> List<(Point, Int)> {
@@ -15,10 +16,6 @@ fn nodes_of(contours: [Contour]) -> List<(Point, Int)> {
 }
 
 fn arms_of(contours: [Contour]) -> List<Int> { nodes_of(contours).map(node => node.1).sorted() }
-
-fn line(x0: F64, y0: F64, x1: F64, y1: F64) -> Contour {
-  Contour.polyline([point(x0, y0), point(x1, y1)])
-}
 
 test "circles that touch have one junction" (size: u8, degrees: u8) {
   radius = 5.0 + F64(size) / 4.0
@@ -50,29 +47,36 @@ test "a thin spike keeps its tip, and has no junction" {
 }
 
 test "a real stub stays, however finely the line that it leaves is sampled" {
-  expect arms_of([sampled(Point.zero(), 0.0, 0.011), line(0.0, 0.0, 0.0, 1.0)]) == [1, 1, 1, 3]
+  expect arms_of([sampled(Point.zero(), 0.0, 0.011), line(point(0.0, 0.0), point(0.0, 1.0))])
+    == [1, 1, 1, 3]
 }
 
 test "a junction stays where it is, though an arm bends back into line with its stub" {
   arch = Contour { start: point(1.0, 0.0), segments: [:quadratic(point(1.0, 1.0), Point.zero())] }
-  expect nodes_of([arch, line(0.0, 0.0, 2.0, 0.0)]) == [(point(1.0, 0.0), 3), (point(2.0, 0.0), 1)]
+  expect nodes_of([arch, line(point(0.0, 0.0), point(2.0, 0.0))])
+    == [(point(1.0, 0.0), 3), (point(2.0, 0.0), 1)]
 }
 
 test "junctions that are really apart stay apart" {
-  offset_stems = [line(-9.0, 0.0, 9.0, 0.0), line(0.0, 0.0, 0.0, 9.0), line(0.05, 0.0, 0.05, -9.0)]
+  offset_stems = [
+    line(point(-9.0, 0.0), point(9.0, 0.0)),
+    line(point(0.0, 0.0), point(0.0, 9.0)),
+    line(point(0.05, 0.0), point(0.05, -9.0)),
+  ]
   expect arms_of(offset_stems) == [1, 1, 1, 1, 3, 3]
 }
 
 test "junctions that are under four tolerances apart become one" {
   offset_stems = [
-    line(-9.0, 0.0, 9.0, 0.0),
-    line(0.0, 0.0, 0.0, 9.0),
-    line(0.039, 0.0, 0.039, -9.0),
+    line(point(-9.0, 0.0), point(9.0, 0.0)),
+    line(point(0.0, 0.0), point(0.0, 9.0)),
+    line(point(0.039, 0.0), point(0.039, -9.0)),
   ]
   expect arms_of(offset_stems) == [1, 1, 1, 1, 4]
 }
 
 test "a long edge stays shared, however gently the paths part" {
   grazing = [point(-90.0, 0.02), point(-5.0, 0.0), point(5.0, 0.0), point(90.0, 0.02)]
-  expect arms_of([line(-90.0, 0.0, 90.0, 0.0), Contour.polyline(grazing)]) == [1, 1, 1, 1, 3, 3]
+  expect arms_of([line(point(-90.0, 0.0), point(90.0, 0.0)), Contour.polyline(grazing)])
+    == [1, 1, 1, 1, 3, 3]
 }

@@ -1,14 +1,11 @@
 import ./contours { Contour }
 import ./geometry { point, rotated }
 import ./meshes
+import /tests/figures { line }
 
 const tolerance = 0.01
 
 fn mesh_of(contours: [Contour]) -> Mesh { meshes.of(contours, tolerance) }
-
-fn line(x0: F64, y0: F64, x1: F64, y1: F64) -> Contour {
-  Contour.polyline([point(x0, y0), point(x1, y1)])
-}
 
 fn Mesh.length(self) -> F64 {
   @edges.sum(edge => distance(@points[edge.from], @points[edge.to]))
@@ -26,7 +23,8 @@ fn Mesh.branches(self) -> List<Int> {
 }
 
 test "an edge that's drawn twice is kept once, in its first direction" {
-  mesh = mesh_of([line(0.0, 0.0, 9.0, 0.0), line(9.004, 0.0, 0.0, -0.009)])
+  mesh =
+    mesh_of([line(point(0.0, 0.0), point(9.0, 0.0)), line(point(9.004, 0.0), point(0.0, -0.009))])
   expect mesh.points == [point(0.0, 0.0), point(9.0, 0.0)]
   expect mesh.edges == [Edge { from: 0, to: 1, line: 0 }]
 }
@@ -39,7 +37,10 @@ test "ends that are within the tolerance are one point, wherever they are" {
 }
 
 test "lines further apart than the tolerance stay apart" {
-  expect mesh_of([line(0.0, 0.0, 9.0, 0.0), line(0.0, 0.011, 9.0, 0.011)]).edges.size == 2
+  expect mesh_of([
+    line(point(0.0, 0.0), point(9.0, 0.0)),
+    line(point(0.0, 0.011), point(9.0, 0.011)),
+  ]).edges.size == 2
 }
 
 test "rectangles that share part of a side" {
@@ -50,8 +51,8 @@ test "rectangles that share part of a side" {
 }
 
 test "a line that stops just short of another, or just past it, joins it" {
-  stem = line(5.0, 9.0, 5.0, each(-0.009, 0.0, 0.009))
-  expect mesh_of([line(0.0, 0.0, 9.0, 0.0), stem]).branches() == [1, 1, 1, 3]
+  stem = line(point(5.0, 9.0), point(5.0, each(-0.009, 0.0, 0.009)))
+  expect mesh_of([line(point(0.0, 0.0), point(9.0, 0.0)), stem]).branches() == [1, 1, 1, 3]
 }
 
 test "lines that cross at one place share one point" {
@@ -78,7 +79,7 @@ test "a curve is shared even if it's cut up differently" (start: u8, sweep: i8, 
 }
 
 test "a path that stays in one place has no edges" {
-  expect mesh_of([line(1.0, 1.0, 1.0, 1.001), Contour.polygon([])]).edges.is_empty()
+  expect mesh_of([line(point(1.0, 1.0), point(1.0, 1.001)), Contour.polygon([])]).edges.is_empty()
 }
 
 type Coordinate = Int where 0 <= it <= 5

@@ -2,6 +2,7 @@ import ./contours { Contour, Segment, flatten }
 import ./geometry { point, rotated }
 import ./sources
 import ./units { from_ticks, to_ticks }
+import /tests/figures { walk }
 
 // The lengths of the straight runs along an open path, with none for each curve.
 fn runs_of(path: Contour, tolerance: F64 = 0.01) -> List<F64?> {
@@ -10,17 +11,6 @@ fn runs_of(path: Contour, tolerance: F64 = 0.01) -> List<F64?> {
   exact = of(track, sources.of(path, outline), track.edge_count(), tolerance)
   straighten(exact, track, 25.0, to_ticks(2.5), tolerance)
     .map(part => { part.direction.map(_ => from_ticks(part.length).round_to(2)) })
-}
-
-// Each step turns by some degrees, and then goes some way.
-fn walk(steps: [(F64, F64)]) -> Contour {
-  var points: List<Point> = [Point.zero()], heading = 0.0
-  for (turn, length) in steps {
-    heading += turn
-    points.push(points[points.size - 1] + rotated(point(length, 0.0), heading))
-  }
-
-  Contour.polyline(points)
 }
 
 // Twenty steps of 1, which stray by up to 0.009 from their line.

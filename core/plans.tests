@@ -2,9 +2,7 @@ import ./contours { Contour }
 import ./geometry { point }
 import ./meshes
 import ./units { from_ticks, to_ticks }
-
-// One repeat can be squeezed into 7.5.
-const dashes = Pattern.dashed(6.0, 4.0)
+import /tests/figures { dashes, through }
 
 fn plan_of(contours: [Contour], pattern: Pattern) -> Plan {
   mesh = meshes.of(contours, 0.01)
@@ -17,10 +15,7 @@ fn plan_of(contours: [Contour], pattern: Pattern) -> Plan {
 
 fn Plan.lengths(self) -> List<F64> { @runs.map(run => from_ticks(run.to - run.from).round_to(3)) }
 
-fn through(points: [(Int, Int)]) -> Contour {
-  Contour.polyline(points.map(((x, y)) => point(F64(x), F64(y))))
-}
-
+// One repeat of the dashes can be squeezed into 7.5.
 test "a side with just enough room for a repeat keeps both its corners" {
   plan = plan_of([Contour.rectangle(0.0, 0.0, 40.0, 7.5)], dashes)
   expect plan.lengths() == [40.0, 7.5, 40.0, 7.5] and plan.dropped.is_empty()
@@ -32,21 +27,22 @@ test "a side that's too short is merged with a neighbor" {
 }
 
 test "the sharper corner is the one that's kept" {
-  plan = plan_of([through([(0, 0), (40, 0), (44, 3), (14, 43)])], dashes)
+  plan = plan_of([through([(0.0, 0.0), (40.0, 0.0), (44.0, 3.0), (14.0, 43.0)])], dashes)
   expect plan.lengths() == [45.0, 50.0]
   expect plan.dropped is [dropped] and dropped.corner.at == to_ticks(40.0)
 }
 
 test "of two equal corners, the one beside the longer side is kept" {
-  (before, after, lengths) = each((30, 40, [35.0, 40.0]), (40, 30, [40.0, 35.0]))
-  step = through([(-before, 0), (0, 0), (0, 5), (after, 5)])
+  (before, after, lengths) = each((30.0, 40.0, [35.0, 40.0]), (40.0, 30.0, [40.0, 35.0]))
+  step = through([(-before, 0.0), (0.0, 0.0), (0.0, 5.0), (after, 5.0)])
   expect plan_of([step], dashes).lengths() == lengths
 }
 
 test "a corner needs more room beside an end, which has a whole dash" {
-  expect plan_of([through([(0, 0), (9, 0), (9, 40)])], dashes).lengths() == [49.0]
-  expect plan_of([through([(0, 0), (40, 0), (40, 9)])], dashes).lengths() == [49.0]
-  expect plan_of([through([(0, 0), (10, 0), (10, 10)])], dashes).lengths() == [10.0, 10.0]
+  expect plan_of([through([(0.0, 0.0), (9.0, 0.0), (9.0, 40.0)])], dashes).lengths() == [49.0]
+  expect plan_of([through([(0.0, 0.0), (40.0, 0.0), (40.0, 9.0)])], dashes).lengths() == [49.0]
+  expect plan_of([through([(0.0, 0.0), (10.0, 0.0), (10.0, 10.0)])], dashes).lengths()
+    == [10.0, 10.0]
 }
 
 test "a corner piece needs room too" {
@@ -63,8 +59,8 @@ test "a loop with no corners, or no room for any, is pinned by a seam" {
 }
 
 test "an end gives way to a junction if their dots would overlap" {
-  (overshoot, blank) = each((5, 1), (6, 0))
-  cross = [through([(-overshoot, 0), (40, 0)]), through([(0, -40), (0, 40)])]
+  (overshoot, blank) = each((5.0, 1), (6.0, 0))
+  cross = [through([(-overshoot, 0.0), (40.0, 0.0)]), through([(0.0, -40.0), (0.0, 40.0)])]
   plan = plan_of(cross, Pattern.dotted(4.0, 4.0))
   expect plan.anchors.count(anchor => anchor.motif is none) == blank
   expect plan.anchors.all(anchor => anchor.site == :end or anchor.motif is not none)

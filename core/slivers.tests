@@ -1,6 +1,7 @@
 import ./contours { Contour }
 import ./geometry { Point, point, rotated }
 import ./meshes
+import /tests/figures { through }
 
 const tolerance = 0.01
 
@@ -13,10 +14,6 @@ fn closed_mesh(contours: [Contour]) -> Mesh {
 // Each loop adds one more edge than it does points.
 fn Mesh.extra_edges(self) -> Int {
   @edges.size - @edges_at().count(edges => not edges.is_empty())
-}
-
-fn through(points: [(F64, F64)]) -> Contour {
-  Contour.polyline(points.map(((x, y)) => point(x, y)))
 }
 
 test "a spoke that stops near a shared arc doesn't split its two copies" {

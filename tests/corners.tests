@@ -3,9 +3,8 @@
 import borders { Contour, Layout, Options, Pattern, Point, fit, point }
 import random
 import ./curves { Curve }
+import ./figures { dashes, through }
 import ./samples { Coordinate, Sweep, Zoom, direction, distance }
-
-const dashes = Pattern.dashed(6.0, 4.0)
 
 // Every corner that was found, whether it got a piece or was dropped.
 fn corners_of(layout: Layout) -> List<Point> {
@@ -136,7 +135,7 @@ test "a circle has no corners at a coarse tolerance, or at a small corner angle"
 
 test "a point in the middle of a narrow end doesn't take its corners away" {
   slot = [(-50.0, 0.0), (0.0, 0.0), (0.0, 1.325), (0.0, 2.65), (-50.0, 2.65)]
-  layout = fit([Contour.polyline(slot.map(((x, y)) => point(x, y)))], dashes)
+  layout = fit([through(slot)], dashes)
   expect corners_of(layout) == [point(0.0, 0.0), point(0.0, 2.65)]
 }
 

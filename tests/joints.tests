@@ -3,10 +3,8 @@
 import borders { Contour, Layout, Motif, Options, Pattern, Point, Segment, fit, point }
 import random { Rng }
 import ./curves { Curve, as_cubic, chords_of, path_of }
-import ./figures { Placement, between, dashes, has_stretches, leeway }
+import ./figures { Placement, between, dashes, has_stretches, leeway, points, rosette }
 import ./samples { degrees_of, direction, distance }
-
-const rosette = Motif.ornament("rosette", 8.0)
 
 // Whether just these corners were found, in any order, and none was dropped.
 fn has_corners(layout: Layout, expected: [Point], margin: F64 = leeway) -> Bool {
@@ -102,9 +100,7 @@ fn scooped_box(radius: F64) -> Contour {
 }
 
 fn scooped_corners(radius: F64) -> List<Point> {
-  [(0.0, 0.0), (100.0 - radius, 0.0), (100.0, radius), (100.0, 60.0), (0.0, 60.0)].map(
-    ((x, y)) => point(x, y)
-  )
+  points([(0.0, 0.0), (100.0 - radius, 0.0), (100.0, radius), (100.0, 60.0), (0.0, 60.0)])
 }
 
 test "a scooped corner is one stretch, between the corners at its ends" {

@@ -1,14 +1,12 @@
 // Checks what `repeat_multiple` changes, and what it leaves alone.
 
 import borders { Contour, Layout, Motif, Options, Pattern, Piece, Point, Problem, Role, fit, point }
+import ./figures { cut_box, dashes, line, rosette }
 import ./samples { Drawing, Style, distance }
 
-const dashes = Pattern.dashed(6.0, 4.0)
 const even = Options { repeat_multiple: 2 }
 
 fn box(width: F64, height: F64) -> Contour { Contour.rectangle(0.0, 0.0, width, height) }
-
-fn line(length: F64) -> Contour { Contour.polyline([point(0.0, 0.0), point(length, 0.0)]) }
 
 fn counts(layout: Layout) -> List<Int> { layout.stretches.map(stretch => stretch.repeats) }
 
@@ -54,7 +52,7 @@ test "a box whose counts are even already doesn't change" {
 }
 
 test "a box gets an ornament at the middle of each side" {
-  pattern = Pattern { ..Pattern.dotted(4.0, 6.0), corner: Motif.ornament("rosette", 8.0) }
+  pattern = Pattern { ..Pattern.dotted(4.0, 6.0), corner: rosette }
   layout = fit([box(110.0, 70.0)], pattern, even)
   expect holds(layout, [(10, 1.1), (6, 1.17), (10, 1.1), (6, 1.17)])
   expect has_pieces(layout, "dot", middles) and is_clean(layout)
@@ -70,10 +68,10 @@ test "a ring's quarters are alike" {
 }
 
 test "an open line gets a dash at its middle" {
-  expect counts(fit([line(96.0)], dashes)) == [9]
+  expect counts(fit([line(Point.zero(), point(96.0, 0.0))], dashes)) == [9]
 
   (repeat_multiple, expected) = each((2, (10, 0.91)), (4, (8, 1.12)))
-  layout = fit([line(96.0)], dashes, Options { repeat_multiple })
+  layout = fit([line(Point.zero(), point(96.0, 0.0))], dashes, Options { repeat_multiple })
   expect holds(layout, [expected])
   expect has_pieces(layout, "dash", [(48.0, 0.0)]) and is_clean(layout)
 }
@@ -92,9 +90,7 @@ test "two rooms keep their corners and junctions, and their shared wall is even 
 }
 
 test "a cut box keeps a corner in the middle of each cut" {
-  outline = [(10, 0), (90, 0), (100, 10), (100, 50), (90, 60), (10, 60), (0, 50), (0, 10)]
-  cut_box = Contour.polygon(outline.map(((x, y)) => point(F64(x), F64(y))))
-  layout = fit([cut_box], dashes, Options { ..even, corner_size: 20.0 })
+  layout = fit([cut_box(10.0)], dashes, Options { ..even, corner_size: 20.0 })
   expect counts_by_length(layout) == [(54.14, 6), (54.14, 6), (94.14, 10), (94.14, 10)]
 
   corners = layout.pieces.filter(piece => piece.role is :corner(_))
@@ -113,8 +109,8 @@ test "a side that no count fits gets the nearest multiple, and is still reported
 }
 
 test "a line that's too short for a repeat is as it was" {
-  layout = fit([line(8.0)], dashes, even)
-  expect layout == fit([line(8.0)], dashes) and layout.dropped.is_empty()
+  layout = fit([line(Point.zero(), point(8.0, 0.0))], dashes, even)
+  expect layout == fit([line(Point.zero(), point(8.0, 0.0))], dashes) and layout.dropped.is_empty()
   expect layout.problems() is [stretch] and stretch.repeats == 0 and stretch.problem == :too_short
 }
 
@@ -168,7 +164,7 @@ test "only counts and spacing change, and no more is reported" (drawing: Drawing
 
 test "the largest multiple can squeeze the smallest pattern to nothing" {
   exact = Pattern { ..Pattern.dashed(3e-6, 2e-6), min_scale: 1.0, max_scale: 1.0 }
-  layout = fit([line(2e-5)], exact, Options { repeat_multiple: 1000 })
+  layout = fit([line(Point.zero(), point(2e-5, 0.0))], exact, Options { repeat_multiple: 1000 })
   expect layout.problems() is [stretch] and stretch.repeats == 1000 and stretch.problem == :squeezed
   expect layout.pieces.all(piece => piece.position.x.is_finite() and piece.angle == 0.0)
 }

@@ -3,14 +3,11 @@
 import borders { Contour, Layout, Options, Pattern, Point, fit, point }
 import random { Rng }
 import ./curves { Curve, chords_of, curves_of, path_of }
+import ./figures { between, dashes }
 import ./samples { degrees_of, direction, distance, is_same_angle, length_of }
-
-const dashes = Pattern.dashed(6.0, 4.0)
 
 // One vertex of a polygon, once it's been rounded or cut. `length` is along its curves.
 data Bend { curves: List<Curve>, length: F64, middle: Point, turn: F64, angle: F64 }
-
-fn between(edit rng: Rng, low: F64, high: F64) -> F64 { low + (high - low) * rng.float() }
 
 // A polygon that may turn either way, with sides of at least 60.
 fn vertices(edit rng: Rng) -> List<Point> {

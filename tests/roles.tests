@@ -2,6 +2,7 @@
 
 import borders { Layout, Options, Pattern, Point, Role, fit }
 import ./curves { Curve, curves_of, exits, landmarks, passes }
+import ./figures { dashes }
 import ./samples { Drawing, Style, distance }
 
 // An end, a junction or a corner, whether it got a piece or was dropped.
@@ -87,9 +88,7 @@ test "straight paths have a corner at each bend of 25 degrees or more" (
   expect corners.size == expected
 }
 
-const dashes = Pattern.dashed(6.0, 4.0)
-
-// Its default tolerance.
+// The default tolerance, for the dashes.
 const tolerance = 0.01
 
 // The arms at a place, if they're well apart and nothing else is near enough to be joined to them.

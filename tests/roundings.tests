@@ -2,12 +2,10 @@
 
 import borders { Contour, Layout, Motif, Options, Pattern, Point, Segment, fit, point }
 import ./curves { Curve, chords_of, curves_of, path_of }
+import ./figures { cut_box, dashes, points, rosette, rounded_box, through, walk }
 import ./samples { direction, distance }
 
-const dashes = Pattern.dashed(6.0, 4.0)
 const usual = Options { corner_size: 20.0 }
-
-fn points(pairs: [(F64, F64)]) -> List<Point> { pairs.map(((x, y)) => point(x, y)) }
 
 // Whether the corners that got a piece are just these, in any order.
 fn has_corners(layout: Layout, expected: [(F64, F64)], margin: F64 = 0.01) -> Bool {
@@ -37,30 +35,6 @@ fn is_as_before(path: Contour, options: Options = usual) -> Bool {
 }
 
 const box_turns: List<(F64, F64)> = [(90.0, 45.0), (90.0, 135.0), (90.0, -135.0), (90.0, -45.0)]
-
-fn cut_box(cut: F64) -> Contour {
-  Contour.polygon(points([
-    (cut, 0.0),
-    (100.0 - cut, 0.0),
-    (100.0, cut),
-    (100.0, 60.0 - cut),
-    (100.0 - cut, 60.0),
-    (cut, 60.0),
-    (0.0, 60.0 - cut),
-    (0.0, cut),
-  ]))
-}
-
-// Each step turns by some degrees, and then goes some way.
-fn walk(steps: [(F64, F64)]) -> Contour {
-  var passed: List<Point> = [Point.zero()], heading = 0.0
-  for (turn, length) in steps {
-    heading += turn
-    passed.push(passed[passed.size - 1] + direction(heading) * length)
-  }
-
-  Contour.polyline(passed)
-}
 
 test "a cut box has one corner in the middle of each cut" {
   layout = fit([cut_box(10.0)], dashes, usual)
@@ -118,22 +92,6 @@ test "a cut with a junction on it doesn't count" {
   expect has_corners(layout, [(95.0, 55.0), (5.0, 55.0), (5.0, 5.0), (100.0, 10.0)])
 }
 
-fn rounded_box(width: F64, height: F64, radius: F64) -> Contour {
-  (right, bottom) = (width - radius, height - radius)
-  segments: List<Segment> = [
-    :line(point(right, 0.0)),
-    :arc(point(right, radius), 90.0),
-    :line(point(width, bottom)),
-    :arc(point(right, bottom), 90.0),
-    :line(point(radius, height)),
-    :arc(point(radius, bottom), 90.0),
-    :line(point(0.0, radius)),
-    :arc(point(radius, radius), 90.0),
-  ]
-
-  Contour { start: point(radius, 0.0), segments, is_closed: true }
-}
-
 const card = rounded_box(100.0, 60.0, 8.0)
 const card_corners: List<(F64, F64)> = [(97.66, 2.34), (97.66, 57.66), (2.34, 57.66), (2.34, 2.34)]
 
@@ -173,7 +131,7 @@ test "a rounded box has one corner in the middle of each rounding" {
 }
 
 test "a rounding takes the corner piece" {
-  layout = fit([card], Pattern { ..dashes, corner: Motif.ornament("rosette", 8.0) }, usual)
+  layout = fit([card], Pattern { ..dashes, corner: rosette }, usual)
   rosettes = layout.pieces.filter(piece => piece.name == "rosette")
   expect rosettes.map(piece => piece.length) == [8.0, 8.0, 8.0, 8.0]
   expect has_corners(layout, card_corners)
@@ -272,7 +230,7 @@ test "a Bézier whose handles overshoot turns both ways" {
 }
 
 test "a rounding with a junction at its end doesn't count" {
-  layout = fit([card, Contour.polyline(points([(100.0, 8.0), (140.0, 8.0)]))], dashes, usual)
+  layout = fit([card, through([(100.0, 8.0), (140.0, 8.0)])], dashes, usual)
   expect has_corners(layout, card_corners[1..]) and layout.dropped.is_empty()
   expect layout.pieces.filter(piece => piece.role is :junction(_)) is [junction]
     and distance(junction.position, point(100.0, 8.0)) < 1e-9

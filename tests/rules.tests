@@ -2,6 +2,7 @@
 
 import borders { Contour, Motif, Options, Pattern, fit, point }
 import ./curves { curves_of }
+import ./figures { dashes }
 import ./samples { Drawing, Spot, Style, Zoom, distance_to_line, length_of, motif_of }
 
 fn each_options() -> Options {
@@ -176,7 +177,7 @@ test "a regular polygon keeps every corner if its sides have room" (
     point(angle.cos(), angle.sin()) * radius
   })
 
-  layout = fit([Contour.polygon(vertices)], Pattern.dashed(6.0, 4.0))
+  layout = fit([Contour.polygon(vertices)], dashes)
   corners = layout.pieces.filter(piece => piece.role is :corner(_))
   expect corners.map(piece => piece.position) == vertices
   expect layout.dropped.is_empty()
