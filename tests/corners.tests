@@ -2,15 +2,10 @@
 
 import borders { Contour, Layout, Options, Pattern, Point, fit, point }
 import random
+import ./answers { all_corners_of }
 import ./curves { Curve }
 import ./figures { dashes, through }
 import ./samples { Coordinate, Sweep, Zoom, direction, distance }
-
-// Every corner that was found, whether it got a piece or was dropped.
-fn corners_of(layout: Layout) -> List<Point> {
-  layout.pieces.filter(piece => piece.role is :corner(_)).map(piece => piece.position)
-    + layout.dropped.filter(entry => entry.role is :corner(_)).map(entry => entry.position)
-}
 
 data Setting { tolerance: F64, angle: F64, reach: F64 }
 
@@ -24,7 +19,7 @@ fn each_setting(check: fn(Setting)) {
 
 fn Setting.corners_on(self, path: Contour) -> List<Point> {
   options = Options { tolerance: @tolerance, corner_angle: @angle, corner_reach: @reach }
-  corners_of(fit([path], dashes, options))
+  all_corners_of(fit([path], dashes, options))
 }
 
 test "a circle or an arc has no corners, unless the tolerance is too coarse to follow it" (
@@ -91,8 +86,8 @@ test "points along its straight sides don't change a path's corners" (
     sampled.push(plain[i])
   }
 
-  found = corners_of(fit([Contour.polyline(sampled)], dashes))
-  expected = corners_of(fit([Contour.polyline(plain)], dashes))
+  found = all_corners_of(fit([Contour.polyline(sampled)], dashes))
+  expected = all_corners_of(fit([Contour.polyline(plain)], dashes))
   expect found.size == expected.size
   for i, corner in found { expect distance(corner, expected[i]) < 1e-6 }
 }
@@ -117,30 +112,31 @@ test "small wiggles are never corners, beside an end or a junction or anywhere e
   x = F64(crossing) * reach / 50.0
   across = Contour.polyline([point(x, -90.0), point(x, 90.0)])
   stroke = shaky_line(seed, F64(length) * reach / 25.0, reach)
-  expect corners_of(fit([stroke, across], dashes, Options { corner_reach: reach })) == []
+  expect all_corners_of(fit([stroke, across], dashes, Options { corner_reach: reach })) == []
 }
 
 test "a real corner near an end is still found" {
   (degrees, leg) = each((26.0, 1.3), (45.0, 0.8), (90.0, 0.4))
   hook: List<Point> = [point(-50.0, 0.0), Point.zero(), direction(degrees) * leg]
-  expect corners_of(fit([Contour.polyline(each(hook, hook.reversed()))], dashes)) == [Point.zero()]
+  expect all_corners_of(fit([Contour.polyline(each(hook, hook.reversed()))], dashes))
+    == [Point.zero()]
 }
 
 test "a circle has no corners at a coarse tolerance, or at a small corner angle" {
   (radius, options) =
     each((7.0, Options { tolerance: 0.5 }), (200.0, Options { corner_angle: 0.5 }))
   layout = fit([Contour.circle(Point.zero(), radius)], dashes, options)
-  expect corners_of(layout).is_empty() and layout.problems().is_empty()
+  expect all_corners_of(layout).is_empty() and layout.problems().is_empty()
 }
 
 test "a point in the middle of a narrow end doesn't take its corners away" {
   slot = [(-50.0, 0.0), (0.0, 0.0), (0.0, 1.325), (0.0, 2.65), (-50.0, 2.65)]
   layout = fit([through(slot)], dashes)
-  expect corners_of(layout) == [point(0.0, 0.0), point(0.0, 2.65)]
+  expect all_corners_of(layout) == [point(0.0, 0.0), point(0.0, 2.65)]
 }
 
 test "a shaky line has no corners near its ends either" {
   stroke = Contour.polyline(List.filled_by(100, i => point(F64(i) * 8.0, F64(i % 2) * 4.0)))
   layout = fit([stroke], dashes, Options { corner_reach: 60.0 })
-  expect corners_of(layout) == [] and layout.stretches.size == 1
+  expect all_corners_of(layout) == [] and layout.stretches.size == 1
 }

@@ -1,4 +1,4 @@
-// Small figures whose junctions and corners are known, and ways to draw them differently.
+// The patterns and the small figures that tests share, and ways to draw those differently.
 
 import borders { Contour, Layout, Motif, Pattern, Point, Segment, point }
 import random { Rng }
@@ -7,9 +7,6 @@ import ./samples { direction, distance }
 pub const dashes = Pattern.dashed(6.0, 4.0)
 pub const rosette = Motif.ornament("rosette", 8.0)
 pub const stars = Pattern { ..dashes, junction: Motif.ornament("star", 8.0) }
-
-// How far a position or a length may be off: four times the default tolerance.
-pub const leeway = 0.04
 
 pub fn between(edit rng: Rng, low: F64, high: F64) -> F64 { low + (high - low) * rng.float() }
 
@@ -97,31 +94,4 @@ pub fn Placement.draw(self, edit rng: Rng, paths: [Contour]) -> List<Contour> {
 
   rng.shuffle(edit placed)
   placed
-}
-
-// Each junction that got a piece, and how many arms it has.
-pub fn junctions_of(layout: Layout) -> List<(Point, Int)> {
-  layout.pieces.filter_map(piece => {
-    :junction(angles) = piece.role else return none
-    (piece.position, angles.size)
-  })
-}
-
-// Whether there are just these junctions, in any order, and nothing was dropped.
-pub fn has_junctions(layout: Layout, expected: [(Point, Int)], margin: F64 = leeway) -> Bool {
-  found = junctions_of(layout)
-  layout.dropped.is_empty() and found.size == expected.size and expected.all(((at, arms)) => {
-    found.any(junction => distance(junction.0, at) <= margin and junction.1 == arms)
-  })
-}
-
-pub fn ends_of(layout: Layout) -> Int { layout.pieces.count(piece => piece.role == :end) }
-
-// Whether the stretches have these lengths and numbers of repeats, from the shortest up.
-pub fn has_stretches(layout: Layout, expected: [(F64, Int)]) -> Bool {
-  found = layout.stretches.sorted_by(stretch => stretch.length)
-  found.map(stretch => stretch.repeats) == expected.map(one => one.1)
-    and List
-      .filled_by(found.size, i => found[i].length - expected[i].0)
-      .all(miss => { miss.abs() <= leeway })
 }

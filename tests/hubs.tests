@@ -2,8 +2,9 @@
 
 import borders { Contour, Options, Point, fit }
 import random { Rng }
+import ./answers { ends_of, has_junctions, has_stretches, junctions_of, leeway, shortest_first }
 import ./curves { Curve, chords_of, path_of }
-import ./figures { Placement, between, ends_of, has_junctions, has_stretches, junctions_of, stars }
+import ./figures { Placement, between, stars }
 import ./samples { direction, distance }
 
 test "straight spokes that are stored as Béziers have one hub" {
@@ -15,7 +16,8 @@ test "straight spokes that are stored as Béziers have one hub" {
 
   layout = fit(spokes, stars)
   expect has_junctions(layout, [(Point.zero(), count)]) and ends_of(layout) == count
-  expect has_stretches(layout, List.filled(count, (50.0, 5))) and layout.problems().is_empty()
+  expect has_stretches(shortest_first(layout), List.filled(count, (50.0, 5)), leeway)
+    and layout.problems().is_empty()
 }
 
 // A spoke from the origin toward `tip`, as any kind of segment that runs either way. If `bend`

@@ -2,8 +2,9 @@
 
 import borders { Contour, Motif, Options, Pattern, Point, fit, point }
 import random { Rng }
+import ./answers { ends_of, has_junctions, has_stretches, leeway, shortest_first }
 import ./curves { Curve }
-import ./figures { Placement, between, ends_of, has_junctions, has_stretches, line, stars }
+import ./figures { Placement, between, line, stars }
 import ./samples { direction }
 
 const stars_and_arrows = Pattern { ..stars, end: Motif.ornament("arrow", 8.0) }
@@ -34,7 +35,8 @@ test "an arc that rounding has left just outside a circle is part of it" {
   quarter = Contour { start: point(42.43, 42.43), segments: [:arc(Point.zero(), 90.0)] }
   layout = fit([ring, quarter], stars_and_arrows)
   expect has_junctions(layout, []) and ends_of(layout) == 0
-  expect has_stretches(layout, [(376.99, 38)]) and layout.problems().is_empty()
+  expect has_stretches(shortest_first(layout), [(376.99, 38)], leeway)
+    and layout.problems().is_empty()
 }
 
 // An arc or a Bézier from the origin to (100,0), which bends toward y all the way.

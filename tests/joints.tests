@@ -2,17 +2,10 @@
 
 import borders { Contour, Layout, Motif, Options, Pattern, Point, Segment, fit, point }
 import random { Rng }
+import ./answers { has_corners, has_stretches, leeway, shortest_first }
 import ./curves { Curve, as_cubic, chords_of, path_of }
-import ./figures { Placement, between, dashes, has_stretches, leeway, points, rosette }
+import ./figures { Placement, between, dashes, points, rosette }
 import ./samples { degrees_of, direction, distance }
-
-// Whether just these corners were found, in any order, and none was dropped.
-fn has_corners(layout: Layout, expected: [Point], margin: F64 = leeway) -> Bool {
-  found = layout.pieces.filter(piece => piece.role is :corner(_))
-  layout.dropped.is_empty()
-    and found.size == expected.size
-    and expected.all(at => found.any(piece => distance(piece.position, at) <= margin))
-}
 
 fn crest(radius: F64) -> Contour {
   segments: List<Segment> = [
@@ -25,13 +18,14 @@ fn crest(radius: F64) -> Contour {
 test "a wave's crest has its rosette on the joint" {
   layout = fit([crest(25.0)], Pattern { ..Pattern.dashed(24.0, 16.0), corner: rosette })
   expect has_corners(layout, [Point.zero()])
-  expect has_stretches(layout, [(78.54, 2), (78.54, 2)]) and layout.problems().is_empty()
+  expect has_stretches(shortest_first(layout), [(78.54, 2), (78.54, 2)], leeway)
+    and layout.problems().is_empty()
 }
 
 test "a small wave's crest has its rosette on the joint" {
   layout = fit([crest(6.0)], Pattern { ..dashes, corner: rosette })
   expect has_corners(layout, [Point.zero()])
-  expect has_stretches(layout, [(18.85, 2), (18.85, 2)])
+  expect has_stretches(shortest_first(layout), [(18.85, 2), (18.85, 2)], leeway)
   expect layout.stretches.all(stretch => stretch.problem == :squeezed)
 }
 

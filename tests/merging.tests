@@ -1,6 +1,7 @@
 // Rules 4 and 5 on whole drawings. The room that a repeat needs is worked out here from README.md.
 
 import borders { Layout, Motif, Options, Pattern, Point, Role, Stretch, fit }
+import ./answers { all_corners_of, dropped_corners_of, kept_corners_of }
 import ./samples { Drawing, Style }
 
 // Lengths are rounded to a millionth.
@@ -63,14 +64,6 @@ fn options_with(reach: Reach) -> Options {
   Options { corner_reach: F64(reach) / 4.0, tolerance: 0.01 }
 }
 
-fn corners_of(layout: Layout) -> List<Point> {
-  layout.pieces.filter(piece => piece.role is :corner(_)).map(piece => piece.position)
-}
-
-fn dropped_corners_of(layout: Layout) -> List<Point> {
-  layout.dropped.filter(entry => entry.role is :corner(_)).map(entry => entry.position)
-}
-
 test "every corner gets a piece or is listed as dropped, and merging loses no length" (
   drawing: Drawing,
   style: Style,
@@ -79,8 +72,8 @@ test "every corner gets a piece or is listed as dropped, and merging loses no le
   unmerged = fit(drawing.paths(), keeps_all, options_with(reach))
   layout = fit(drawing.paths(), style.pattern(), options_with(reach))
   expect unmerged.dropped.is_empty()
-  expect (corners_of(layout) + dropped_corners_of(layout)).sorted_by(at => (at.x, at.y))
-    == corners_of(unmerged).sorted_by(at => (at.x, at.y))
+  expect all_corners_of(layout).sorted_by(at => (at.x, at.y))
+    == kept_corners_of(unmerged).sorted_by(at => (at.x, at.y))
   expect layout.stretches
     .sum(stretch => stretch.length)
     .is_near(unmerged.stretches.sum(stretch => stretch.length), margin)

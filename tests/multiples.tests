@@ -1,6 +1,7 @@
 // Checks what `repeat_multiple` changes, and what it leaves alone.
 
 import borders { Contour, Layout, Motif, Options, Pattern, Piece, Point, Problem, Role, fit, point }
+import ./answers { is_clean }
 import ./figures { cut_box, dashes, line, rosette }
 import ./samples { Drawing, Style, distance }
 
@@ -27,8 +28,6 @@ fn has_pieces(layout: Layout, name: Str, places: [(F64, F64)]) -> Bool {
     layout.pieces.any(piece => piece.name == name and distance(piece.position, point(x, y)) < 0.01)
   })
 }
-
-fn is_clean(layout: Layout) -> Bool { layout.dropped.is_empty() and layout.problems().is_empty() }
 
 const middles: List<(F64, F64)> = [(55.0, 0.0), (110.0, 35.0), (55.0, 70.0), (0.0, 35.0)]
 

@@ -2,6 +2,7 @@
 
 import borders { Contour, Layout, Options, Pattern, Point, fit, point }
 import random { Rng }
+import ./answers { kept_corners_of }
 import ./curves { Curve, chords_of, curves_of, path_of }
 import ./figures { between, dashes }
 import ./samples { degrees_of, direction, distance, is_same_angle, length_of }
@@ -157,8 +158,7 @@ fn check(seed: u64, tolerance: F64) {
 
 // Every corner that was found on or beside a bend, whether it got a piece or was dropped.
 fn corners_near(bend: Bend, layout: Layout) -> List<Point> {
-  all = layout.pieces.filter(piece => piece.role is :corner(_)).map(piece => piece.position)
-    + layout.dropped.map(entry => entry.position)
+  all = kept_corners_of(layout) + layout.dropped.map(entry => entry.position)
   all.filter(at => distance(at, bend.middle) <= bend.length)
 }
 

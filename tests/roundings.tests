@@ -1,18 +1,15 @@
 // Checks which roundings and cuts count as corners, and what they get, on chosen shapes.
 
 import borders { Contour, Layout, Motif, Options, Pattern, Point, Segment, fit, point }
+import ./answers { has_stretches, is_clean, keeps_corners }
 import ./curves { Curve, chords_of, curves_of, path_of }
 import ./figures { cut_box, dashes, points, rosette, rounded_box, through, walk }
 import ./samples { direction, distance }
 
 const usual = Options { corner_size: 20.0 }
 
-// Whether the corners that got a piece are just these, in any order.
-fn has_corners(layout: Layout, expected: [(F64, F64)], margin: F64 = 0.01) -> Bool {
-  found = layout.pieces.filter(piece => piece.role is :corner(_))
-  found.size == expected.size
-    and points(expected).all(at => found.any(piece => distance(piece.position, at) <= margin))
-}
+// How far a position or a length may be off, unless a test gives its own.
+const margin = 0.01
 
 // The turn and the angle of each corner that got a piece, to two places.
 fn turns_and_angles(layout: Layout) -> List<(F64, F64)> {
@@ -22,15 +19,7 @@ fn turns_and_angles(layout: Layout) -> List<(F64, F64)> {
   })
 }
 
-// Whether the stretches have these lengths and numbers of repeats, in order.
-fn has_stretches(layout: Layout, expected: [(F64, Int)]) -> Bool {
-  layout.stretches.map(stretch => stretch.repeats) == expected.map(one => one.1)
-    and List
-      .filled_by(expected.size, i => layout.stretches[i].length - expected[i].0)
-      .all(miss => miss.abs() <= 0.01)
-}
-
-fn is_as_before(path: Contour, options: Options = usual) -> Bool {
+fn is_as_without_corner_size(path: Contour, options: Options = usual) -> Bool {
   fit([path], dashes, options) == fit([path], dashes, Options { ..options, corner_size: none })
 }
 
@@ -38,15 +27,15 @@ const box_turns: List<(F64, F64)> = [(90.0, 45.0), (90.0, 135.0), (90.0, -135.0)
 
 test "a cut box has one corner in the middle of each cut" {
   layout = fit([cut_box(10.0)], dashes, usual)
-  expect has_corners(layout, [(95.0, 5.0), (95.0, 55.0), (5.0, 55.0), (5.0, 5.0)])
+  expect keeps_corners(layout, points([(95.0, 5.0), (95.0, 55.0), (5.0, 55.0), (5.0, 5.0)]), margin)
   expect turns_and_angles(layout) == box_turns
-  expect has_stretches(layout, [(54.14, 5), (94.14, 9), (54.14, 5), (94.14, 9)])
-  expect layout.dropped.is_empty() and layout.problems().is_empty()
+  expect has_stretches(layout.stretches, [(54.14, 5), (94.14, 9), (54.14, 5), (94.14, 9)], margin)
+  expect is_clean(layout)
 }
 
 test "a small cut has its piece in the middle too" {
   layout = fit([cut_box(1.0)], dashes, usual)
-  expect has_corners(layout, [(99.5, 0.5), (99.5, 59.5), (0.5, 59.5), (0.5, 0.5)])
+  expect keeps_corners(layout, points([(99.5, 0.5), (99.5, 59.5), (0.5, 59.5), (0.5, 0.5)]), margin)
   expect layout.dropped.is_empty()
 }
 
@@ -63,7 +52,7 @@ test "a cut's ends have to turn the same way, by corner_angle to 150 degrees in 
   way = each(1.0, -1.0)
   path = walk([(0.0, 50.0), (way * first, 10.0), (way * second, 50.0)])
   turn = way * (first + second)
-  expect is_as_before(path) != counts
+  expect is_as_without_corner_size(path) != counts
   if counts {
     expect turns_and_angles(fit([path], dashes, usual)) == [(turn, turn / 2.0)]
   }
@@ -73,27 +62,31 @@ test "a cut has to be shorter than both its sides, and no longer than corner_siz
   (side, cut, counts) =
     each((15.02, 15.0, true), (15.01, 15.0, false), (50.0, 20.0, true), (50.0, 20.05, false))
   (before, after) = each((side, 50.0), (50.0, side))
-  expect is_as_before(walk([(0.0, before), (45.0, cut), (45.0, after)])) != counts
+  expect is_as_without_corner_size(walk([(0.0, before), (45.0, cut), (45.0, after)])) != counts
 }
 
 test "a side has to be as long as corner_reach" {
   (side, counts) = each((2.5, true), (2.49, false))
-  expect is_as_before(walk([(0.0, 50.0), (45.0, 1.0), (45.0, side)])) != counts
+  expect is_as_without_corner_size(walk([(0.0, 50.0), (45.0, 1.0), (45.0, side)])) != counts
 }
 
 test "the short sides of a plain box or an octagon aren't cuts" {
-  expect is_as_before(Contour.rectangle(0.0, 0.0, 100.0, 18.0))
-  expect is_as_before(walk(List.filled(8, (45.0, 15.0))))
+  expect is_as_without_corner_size(Contour.rectangle(0.0, 0.0, 100.0, 18.0))
+  expect is_as_without_corner_size(walk(List.filled(8, (45.0, 15.0))))
 }
 
 test "a cut with a junction on it doesn't count" {
   stem = Contour.polyline([each(point(90.0, 0.0), point(91.0, 1.0)), point(120.0, -20.0)])
   layout = fit([cut_box(10.0), stem], dashes, usual)
-  expect has_corners(layout, [(95.0, 55.0), (5.0, 55.0), (5.0, 5.0), (100.0, 10.0)])
+  expect keeps_corners(
+    layout,
+    points([(95.0, 55.0), (5.0, 55.0), (5.0, 5.0), (100.0, 10.0)]),
+    margin,
+  )
 }
 
 const card = rounded_box(100.0, 60.0, 8.0)
-const card_corners: List<(F64, F64)> = [(97.66, 2.34), (97.66, 57.66), (2.34, 57.66), (2.34, 2.34)]
+const card_corners = points([(97.66, 2.34), (97.66, 57.66), (2.34, 57.66), (2.34, 2.34)])
 
 // The card, with each of its sides and roundings drawn in another way.
 fn redrawn(side: fn(Curve) -> List<Curve>, rounding: fn(Curve) -> List<Curve>) -> Contour {
@@ -125,24 +118,25 @@ fn elbow(arcs: [(F64, F64, F64)], last_joint: F64 = 0.0) -> Contour {
 
 test "a rounded box has one corner in the middle of each rounding" {
   layout = fit([card], dashes, usual)
-  expect has_corners(layout, card_corners) and turns_and_angles(layout) == box_turns
-  expect has_stretches(layout, [(56.57, 6), (96.57, 10), (56.57, 6), (96.57, 10)])
-  expect layout.dropped.is_empty() and layout.problems().is_empty()
+  expect keeps_corners(layout, card_corners, margin) and turns_and_angles(layout) == box_turns
+  expect has_stretches(layout.stretches, [(56.57, 6), (96.57, 10), (56.57, 6), (96.57, 10)], margin)
+  expect is_clean(layout)
 }
 
 test "a rounding takes the corner piece" {
   layout = fit([card], Pattern { ..dashes, corner: rosette }, usual)
   rosettes = layout.pieces.filter(piece => piece.name == "rosette")
   expect rosettes.map(piece => piece.length) == [8.0, 8.0, 8.0, 8.0]
-  expect has_corners(layout, card_corners)
+  expect keeps_corners(layout, card_corners, margin)
   expect layout.stretches.map(stretch => stretch.repeats) == [5, 9, 5, 9]
 }
 
 test "a rounding that's longer than corner_size doesn't count" {
   small = Options { corner_size: 12.0 }
   layout = fit([card], dashes, small)
-  expect has_corners(layout, []) and has_stretches(layout, [(306.26, 31)])
-  expect is_as_before(card, small)
+  expect keeps_corners(layout, [], margin)
+    and has_stretches(layout.stretches, [(306.26, 31)], margin)
+  expect is_as_without_corner_size(card, small)
 }
 
 test "a rounded box has the same corners however it's drawn" {
@@ -162,16 +156,16 @@ test "a rounded box has the same corners however it's drawn" {
     [redrawn(side => chords_of(side, 100), arc => chords_of(arc, 100))],
   )
 
-  expect has_corners(fit(paths, dashes, usual), card_corners)
-  expect has_corners(fit(paths, dashes, Options { ..usual, tolerance: 0.5 }), card_corners, 0.5)
+  expect keeps_corners(fit(paths, dashes, usual), card_corners, margin)
+  expect keeps_corners(fit(paths, dashes, Options { ..usual, tolerance: 0.5 }), card_corners, 0.5)
 }
 
 test "a rounding may turn by 180 degrees or more" {
   long = Options { corner_size: 50.0 }
   layout = fit([rounded_box(100.0, 30.0, 15.0)], dashes, long)
-  expect has_corners(layout, [(100.0, 15.0), (0.0, 15.0)])
+  expect keeps_corners(layout, points([(100.0, 15.0), (0.0, 15.0)]), margin)
   expect turns_and_angles(layout) == [(180.0, 90.0), (180.0, -90.0)]
-  expect has_stretches(layout, [(117.12, 12), (117.12, 12)])
+  expect has_stretches(layout.stretches, [(117.12, 12), (117.12, 12)], margin)
 
   // Its sides stop before they cross.
   bulb = elbow([(0.0, 12.0, -200.0)])
@@ -181,8 +175,12 @@ test "a rounding may turn by 180 degrees or more" {
 test "no part of a wide rounding is a side, however coarse the tolerance is" {
   tolerance = each(0.01, 0.5)
   options = Options { corner_size: 400.0, tolerance }
-  expected = [(58.58, 58.58), (941.42, 58.58), (941.42, 541.42), (58.58, 541.42)]
-  expect has_corners(fit([rounded_box(1000.0, 600.0, 200.0)], dashes, options), expected, tolerance)
+  expected = points([(58.58, 58.58), (941.42, 58.58), (941.42, 541.42), (58.58, 541.42)])
+  expect keeps_corners(
+    fit([rounded_box(1000.0, 600.0, 200.0)], dashes, options),
+    expected,
+    tolerance,
+  )
 }
 
 test "a circle, a scooped corner and an S-bend aren't roundings" {
@@ -197,14 +195,17 @@ test "a circle, a scooped corner and an S-bend aren't roundings" {
     :arc(point(0.0, 0.0), -90.0),
   ]
 
-  expect is_as_before(Contour.circle(Point.zero(), 3.0))
-  expect is_as_before(Contour { start: point(8.0, 0.0), segments, is_closed: true })
-  expect is_as_before(elbow([(0.0, 5.0, 90.0), (0.0, 5.0, -90.0)]))
+  expect is_as_without_corner_size(Contour.circle(Point.zero(), 3.0))
+  expect is_as_without_corner_size(Contour { start: point(8.0, 0.0), segments, is_closed: true })
+  expect is_as_without_corner_size(elbow([(0.0, 5.0, 90.0), (0.0, 5.0, -90.0)]))
 }
 
 test "a rounding between curved sides doesn't count" {
   options = Options { ..usual, tolerance: each(0.01, 0.5) }
-  expect is_as_before(elbow([(0.0, 1e5, 0.02), (0.0, 8.0, 90.0), (0.0, 1e5, 0.02)]), options)
+  expect is_as_without_corner_size(
+    elbow([(0.0, 1e5, 0.02), (0.0, 8.0, 90.0), (0.0, 1e5, 0.02)]),
+    options,
+  )
 }
 
 test "a rounding turns one way, by corner_angle or more, with no joint as sharp as that" {
@@ -221,20 +222,25 @@ test "a rounding turns one way, by corner_angle or more, with no joint as sharp 
     (elbow([(0.0, 5.0, -60.0), (0.0, 5.0, 2.0), (0.0, 5.0, -30.0)]), false),
   )
 
-  expect is_as_before(path, Options { ..usual, tolerance: each(0.01, 0.5) }) != counts
+  expect is_as_without_corner_size(path, Options { ..usual, tolerance: each(0.01, 0.5) }) != counts
 }
 
 test "a Bézier whose handles overshoot turns both ways" {
   (handle, counts) = each((1.0, true), (8.0, true), (9.5, false))
-  expect is_as_before(redrawn(side => [side], arc => [as_cubic(arc, handle)])) != counts
+  expect is_as_without_corner_size(redrawn(side => [side], arc => [as_cubic(arc, handle)]))
+    != counts
 }
 
 test "a rounding with a junction at its end doesn't count" {
   layout = fit([card, through([(100.0, 8.0), (140.0, 8.0)])], dashes, usual)
-  expect has_corners(layout, card_corners[1..]) and layout.dropped.is_empty()
+  expect keeps_corners(layout, card_corners[1..], margin) and layout.dropped.is_empty()
   expect layout.pieces.filter(piece => piece.role is :junction(_)) is [junction]
     and distance(junction.position, point(100.0, 8.0)) < 1e-9
-  expect has_stretches(layout, [(50.28, 5), (96.57, 10), (56.57, 6), (102.85, 10), (40.0, 4)])
+  expect has_stretches(
+    layout.stretches,
+    [(50.28, 5), (96.57, 10), (56.57, 6), (102.85, 10), (40.0, 4)],
+    margin,
+  )
 }
 
 fn hook(onward: [Segment]) -> Contour {
@@ -255,15 +261,18 @@ fn drops_only(layout: Layout, at: Point, turn: F64) -> Bool {
 
 test "a rounding that's too close to an end is dropped once, at its middle" {
   layout = fit([hook([])], dashes, usual)
-  expect drops_only(layout, point(52.83, 1.17), 90.0) and has_stretches(layout, [(59.28, 5)])
+  expect drops_only(layout, point(52.83, 1.17), 90.0)
+    and has_stretches(layout.stretches, [(59.28, 5)], margin)
 }
 
 test "a rounding outranks a gentler corner, and gives way to a sharper one" {
   gentler = fit([hook([:line(point(94.0, 47.0))])], dashes, usual)
-  expect has_corners(gentler, [(52.83, 1.17)]) and drops_only(gentler, point(54.0, 7.0), -45.0)
+  expect keeps_corners(gentler, points([(52.83, 1.17)]), margin)
+    and drops_only(gentler, point(54.0, 7.0), -45.0)
 
   sharper = fit([hook([:line(point(94.0, -13.0))])], dashes, usual)
-  expect has_corners(sharper, [(54.0, 7.0)]) and drops_only(sharper, point(52.83, 1.17), 90.0)
+  expect keeps_corners(sharper, points([(54.0, 7.0)]), margin)
+    and drops_only(sharper, point(52.83, 1.17), 90.0)
 }
 
 test "a cut ties with a sharp corner of the same turn, and the one beside the longer side wins" {
@@ -275,7 +284,7 @@ test "a cut ties with a sharp corner of the same turn, and the one beside the lo
 test "a side is never part of a rounding, even if it turns too much to be a cut" {
   (middle, counts) = each((2.0, true), (10.0, false))
   path = walk([(0.0, 50.0), (80.0, middle), (80.0, 50.0)])
-  expect is_as_before(path, Options { ..usual, corner_angle: 85.0 }) != counts
+  expect is_as_without_corner_size(path, Options { ..usual, corner_angle: 85.0 }) != counts
 }
 
 test "a loop with one side has one rounding, from that side back to it" {
@@ -287,7 +296,7 @@ test "a loop with one side has one rounding, from that side back to it" {
 
   dome = Contour { start: point(3.0, 0.0), segments, is_closed: true }
   layout = fit([dome], dashes, usual)
-  expect has_corners(layout, [(1.5, 5.5)])
+  expect keeps_corners(layout, points([(1.5, 5.5)]), margin)
     and turns_and_angles(layout) is [(turn, angle)]
     and (turn, angle.abs()) == (360.0, 180.0)
 }
@@ -310,8 +319,8 @@ test "a slanting card keeps its corners when a file has rounded its coordinates"
     }),
   }
 
-  expected = points(card_corners).map(at => at.rotate(way)).map(at => (at.x, at.y))
-  expect has_corners(fit([saved], dashes, usual), expected, 0.04)
+  expected = card_corners.map(at => at.rotate(way))
+  expect keeps_corners(fit([saved], dashes, usual), expected, 0.04)
 }
 
 fn as_saved(at: Point, way: Point, places: Int) -> Point {

@@ -3,11 +3,9 @@
 import borders { Contour, Layout, Point, Segment, fit, point }
 import math { tau }
 import random { Rng }
+import ./answers { ends_of, has_junctions, has_stretches, junctions_of, leeway, shortest_first }
 import ./curves { as_cubic, chords_of, curves_of, path_of }
-import ./figures {
-  Placement, any_circle, arc, between, dashes, ends_of, has_junctions, has_stretches, junctions_of,
-  leeway, line, stars,
-}
+import ./figures { Placement, any_circle, arc, between, dashes, line, stars }
 import ./samples { direction }
 
 test "a circle, its tangent and its radius meet at one junction" {
@@ -15,7 +13,11 @@ test "a circle, its tangent and its radius meet at one junction" {
   tangent = line(point(55.0, -10.0), point(-25.0, 50.0))
   layout = fit([Contour.circle(Point.zero(), 25.0), tangent, line(Point.zero(), contact)], stars)
   expect has_junctions(layout, [(contact, 5)]) and ends_of(layout) == 3
-  expect has_stretches(layout, [(25.0, 2), (50.0, 5), (50.0, 5), (157.08, 16)])
+  expect has_stretches(
+    shortest_first(layout),
+    [(25.0, 2), (50.0, 5), (50.0, 5), (157.08, 16)],
+    leeway,
+  )
   expect layout.problems().is_empty()
 }
 
@@ -32,14 +34,19 @@ test "a rosette has one junction at its center" {
   circles = List.filled_by(6, i => Contour.circle(direction(60.0 * F64(i)) * 40.0, 40.0))
   layout = fit(circles, stars)
   expect has_junctions(layout, rosette_junctions(40.0))
-  expect has_stretches(layout, List.filled(24, (41.89, 4)) + List.filled(6, (83.78, 8)))
+  expect has_stretches(
+    shortest_first(layout),
+    List.filled(24, (41.89, 4)) + List.filled(6, (83.78, 8)),
+    leeway,
+  )
   expect layout.problems().is_empty()
 }
 
 test "circles that touch from inside have one junction" {
   layout = fit([Contour.circle(Point.zero(), 40.0), Contour.circle(point(20.0, 0.0), 20.0)], stars)
   expect has_junctions(layout, [(point(40.0, 0.0), 4)], 0.9)
-  expect has_stretches(layout, [(125.66, 12), (251.33, 25)]) and layout.problems().is_empty()
+  expect has_stretches(shortest_first(layout), [(125.66, 12), (251.33, 25)], leeway)
+    and layout.problems().is_empty()
 }
 
 // A circle that touches the y axis at the origin. A negative radius puts it on the left.
