@@ -1,4 +1,5 @@
-import ./tests/figures { dashes, line }
+import math { tau }
+import ./tests/figures { dashes, line, stars }
 
 const dots = Pattern.dotted(2.0, 4.0)
 
@@ -119,6 +120,18 @@ test "an arrow that's longer than its stem is dropped, though the junction has o
   expect layout.problems().map(stretch => (stretch.length, stretch.problem)) == [(7.0, :too_short)]
 }
 
+test "of three close junctions, the middle one loses its star" {
+  stems = [47.0, 50.0, 53.0].map(x => line(point(x, 0.0), point(x, 40.0)))
+  layout = fit([line(Point.zero(), point(100.0, 0.0))] + stems, stars)
+  expect layout.pieces.filter(piece => piece.name == "star").map(piece => piece.position)
+    == [point(47.0, 0.0), point(53.0, 0.0)]
+  expect layout.dropped is [dropped]
+    and dropped.role is :junction(_)
+    and dropped.position == point(50.0, 0.0)
+  expect layout.problems().map(stretch => (stretch.length, stretch.problem))
+    == [(3.0, :too_short), (3.0, :too_short)]
+}
+
 test "beads touch if a little of each is made into a gap, as README.md says" {
   count = each(2..40)
   bead = 10.0 / F64(count)
@@ -127,6 +140,14 @@ test "beads touch if a little of each is made into a gap, as README.md says" {
     each((line(point(0.0, 0.0), point(10.0, 0.0)), 1), (Contour.rectangle(0.0, 0.0, 10.0, 10.0), 4))
   layout = fit([path], beads)
   expect layout.pieces.size == sides * count and layout.problems().is_empty()
+}
+
+test "that recipe loses a bead on a ring, which is measured a little short" {
+  bead = tau * 40.0 / 25.0
+  beads = Pattern { ..Pattern.dotted(bead - 0.00001, 0.00001), max_scale: 3.0 }
+  layout = fit([Contour.circle(Point.zero(), 40.0)], beads)
+  expect layout.pieces.size == 24 and layout.dropped.is_empty()
+  expect layout.stretches is [stretch] and stretch.problem == :stretched
 }
 
 test "a fit that's only exact before rounding isn't forgiven" {

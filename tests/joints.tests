@@ -2,7 +2,7 @@
 
 import borders { Contour, Layout, Motif, Options, Pattern, Point, Segment, fit, point }
 import random { Rng }
-import ./answers { has_corners, has_stretches, leeway, shortest_first }
+import ./answers { has_corners, has_stretches, is_clean, leeway, shortest_first }
 import ./curves { Curve, as_cubic, chords_of, path_of }
 import ./figures { Placement, between, dashes, points, rosette }
 import ./samples { degrees_of, direction, distance }
@@ -132,4 +132,12 @@ test "an arc between two sharp joints has no corner of its own, whichever way th
   })
 
   expect has_corners(layout, [placement.of(first.start), placement.of(last.start)])
+}
+
+test "a scalloped edge has a rosette between each two arcs" {
+  segments = [15.0, 45.0, 75.0, 105.0].map(x => Segment.arc(point(x, 15.0), 90.0))
+  layout = fit([Contour { start: Point.zero(), segments }], Pattern { ..dashes, corner: rosette })
+  expect has_corners(layout, points([(30.0, 0.0), (60.0, 0.0), (90.0, 0.0)])) and is_clean(layout)
+  expect has_stretches(layout.stretches, List.filled(4, (33.32, 3)), leeway)
+  expect layout.stretches.map(stretch => stretch.scale.round_to(3)) == [0.977, 1.055, 1.055, 0.977]
 }

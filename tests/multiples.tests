@@ -2,7 +2,7 @@
 
 import borders { Contour, Layout, Motif, Options, Pattern, Piece, Point, Problem, Role, fit, point }
 import ./answers { is_clean }
-import ./figures { cut_box, dashes, line, rosette }
+import ./figures { cut_box, dashes, line, rosette, through }
 import ./samples { Drawing, Style, distance }
 
 const even = Options { repeat_multiple: 2 }
@@ -73,6 +73,12 @@ test "an open line gets a dash at its middle" {
   layout = fit([line(Point.zero(), point(96.0, 0.0))], dashes, Options { repeat_multiple })
   expect holds(layout, [expected])
   expect has_pieces(layout, "dash", [(48.0, 0.0)]) and is_clean(layout)
+}
+
+test "the middle dash is off center on a side between an end and a corner" {
+  layout = fit([through([(0.0, 0.0), (100.0, 0.0), (100.0, 100.0)])], dashes, even)
+  expect holds(layout, [(10, 0.97), (10, 0.97)])
+  expect has_pieces(layout, "dash", [(51.46, 0.0)]) and is_clean(layout)
 }
 
 test "two rooms keep their corners and junctions, and their shared wall is even too" {

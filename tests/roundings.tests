@@ -1,7 +1,7 @@
 // Checks which roundings and cuts count as corners, and what they get, on chosen shapes.
 
 import borders { Contour, Layout, Motif, Options, Pattern, Point, Segment, fit, point }
-import ./answers { has_stretches, is_clean, keeps_corners }
+import ./answers { has_corners, has_stretches, is_clean, keeps_corners, leeway }
 import ./curves { Curve, chords_of, curves_of, path_of }
 import ./figures { cut_box, dashes, points, rosette, rounded_box, through, walk }
 import ./samples { direction, distance }
@@ -325,4 +325,38 @@ test "a slanting card keeps its corners when a file has rounded its coordinates"
 
 fn as_saved(at: Point, way: Point, places: Int) -> Point {
   at.rotate(way).map(coordinate => coordinate.round_to(places))
+}
+
+test "a scoop has two corners and a rounding has one, on the same box" {
+  segments: List<Segment> = [
+    :line(point(88.0, 0.0)),
+    :arc(point(100.0, 0.0), -90.0),
+    :line(point(100.0, 52.0)),
+    :arc(point(92.0, 52.0), 90.0),
+    :line(point(0.0, 60.0)),
+  ]
+
+  outline = Contour { start: Point.zero(), segments, is_closed: true }
+  layout = fit([outline], dashes, Options { ..usual, repeat_multiple: 2 })
+  corners = points([(0.0, 0.0), (88.0, 0.0), (100.0, 12.0), (97.66, 57.66), (0.0, 60.0)])
+  stretches = [(88.0, 8), (18.85, 2), (46.28, 4), (98.28, 10), (60.0, 6)]
+  expect has_corners(layout, corners) and is_clean(layout)
+  expect has_stretches(layout.stretches, stretches, leeway)
+}
+
+// A card whose roundings have a radius of 12, and are each drawn as some equal chords.
+fn card_of_chords(count: Int) -> Contour {
+  path_of(curves_of([rounded_box(100.0, 60.0, 12.0)]).flat_map(curve => {
+    chords_of(curve, if curve.segment is :line(_) { 1 } else { count })
+  }))
+}
+
+test "a rounding is no corner if its lines are long enough to be sides" {
+  coarse = fit([card_of_chords(6)], dashes, usual)
+  expect has_corners(coarse, []) and is_clean(coarse)
+  expect has_stretches(coarse.stretches, [(299.18, 30)], leeway)
+
+  fine = fit([card_of_chords(8)], dashes, usual)
+  expect has_corners(fine, points([(96.49, 3.51), (96.49, 56.49), (3.51, 56.49), (3.51, 3.51)]))
+  expect is_clean(fine)
 }
