@@ -3,7 +3,7 @@
 import ./geometry { Point, turn_between }
 import ./network { Network }
 import ./patterns { Motif, Pattern }
-import ./plans { Anchor, Plan, Run, Site }
+import ./plans { Anchor, Plan, PlannedStretch, Site }
 import ./spacing { Multiple, Problem, Rhythm, Spacing }
 import ./tracks { Track }
 import ./units { from_ticks, in_units }
@@ -64,9 +64,9 @@ pub fn Layout.problems(self) -> List<Stretch> {
   @stretches.filter(stretch => stretch.problem is not none)
 }
 
-// The part of an anchor's piece that lies on one stretch. Its line and its angle lead away from the
-// anchor.
-data Arm { line: List<Point>, angle: F64, ticks: Int, middle: Point, starts_stretch: Bool }
+// The part of an anchor's piece that lies on one stretch, once it's on the path. Its line and its
+// angle lead away from the anchor.
+data PlacedCap { line: List<Point>, angle: F64, ticks: Int, middle: Point, starts_stretch: Bool }
 
 pub fn lay_out(
   network: Network,
@@ -80,13 +80,15 @@ pub fn lay_out(
   claim follows(result, plan, pattern, rhythm, multiple)
   claim every piece in result.pieces { is_from(piece, pattern) }
 
-  spacings = plan.runs.map(run => rhythm.space(plan.caps(run), run.to - run.from, multiple))
-  var arms = List.filled(plan.anchors.size, List<Arm>())
-  for index, run in plan.runs {
-    track = network.chains[run.chain].track
+  spacings = plan.stretches.map(
+    planned => rhythm.space(plan.caps(planned), planned.to - planned.from, multiple)
+  )
+  var caps = List.filled(plan.anchors.size, List<PlacedCap>())
+  for index, planned in plan.stretches {
+    track = network.chains[planned.chain].track
     lengths = spacings[index].lengths
-    arms[run.first].push(arm(track, run.from, lengths[0], true))
-    arms[run.last].push(arm(track, run.to, lengths[lengths.size - 1], false))
+    caps[planned.first].push(place_cap(track, planned.from, lengths[0], true))
+    caps[planned.last].push(place_cap(track, planned.to, lengths[lengths.size - 1], false))
   }
 
   var layout = Layout { pieces: [], stretches: [], dropped: [] }, anchor_pieces = List<Int?>()
@@ -98,23 +100,23 @@ pub fn lay_out(
       is_drawn_as(plan.anchors[i], anchor_pieces[i], layout.pieces)
     }
 
-    anchor_pieces.push(layout.add_anchor(anchor, arms[index], pattern))
+    anchor_pieces.push(layout.add_anchor(anchor, caps[index], pattern))
   }
 
-  for index, run in plan.runs {
+  for index, planned in plan.stretches {
     invariant layout.stretches.size == index
     invariant every i, anchor in plan.anchors {
       is_drawn_as(anchor, anchor_pieces[i], layout.pieces)
     }
 
     invariant every i in 0..index {
-      layout.stretches[i].shows(plan.runs[i], spacings[i])
+      layout.stretches[i].shows(plan.stretches[i], spacings[i])
         and layout.stretches[i].has_repeats(pattern, layout.pieces)
-        and layout.stretches[i].joins(plan, plan.runs[i], layout.pieces)
+        and layout.stretches[i].joins(plan, plan.stretches[i], layout.pieces)
     }
 
-    ends = (anchor_pieces[run.first], anchor_pieces[run.last])
-    layout.add_stretch(network.chains[run.chain].track, run, spacings[index], ends, pattern)
+    ends = (anchor_pieces[planned.first], anchor_pieces[planned.last])
+    layout.add_stretch(network.chains[planned.chain].track, planned, spacings[index], ends, pattern)
   }
 
   for dropped in plan.dropped {
@@ -125,11 +127,11 @@ pub fn lay_out(
   layout
 }
 
-fn arm(track: Track, at: Int, ticks: Int, starts_stretch: Bool) -> Arm {
+fn place_cap(track: Track, at: Int, ticks: Int, starts_stretch: Bool) -> PlacedCap {
   (from, to) = if starts_stretch { (at, at + ticks) } else { (at - ticks, at) }
   line = track.between(from, to)
   angle = track.heading(from, to)
-  Arm {
+  PlacedCap {
     line: if starts_stretch { line } else { line.reversed() },
     angle: if starts_stretch { angle } else { opposite(angle) },
     ticks,
@@ -151,7 +153,7 @@ fn length_of(motif: Motif, ticks: Int) -> F64 {
 fn Layout.add_stretch(
   edit self,
   track: Track,
-  run: Run,
+  planned: PlannedStretch,
   spacing: Spacing,
   ends: (Int?, Int?),
   pattern: Pattern,
@@ -163,12 +165,12 @@ fn Layout.add_stretch(
   claim every i, stretch in old @stretches { identical(@stretches[i], stretch) }
   claim extends(@pieces, old @pieces)
   claim @stretches.last() is some(added)
-    and added.shows(run, spacing)
+    and added.shows(planned, spacing)
     and added.has_repeats(pattern, @pieces)
     and added.spans[0].piece == ends.0
     and added.spans[added.spans.size - 1].piece == ends.1
 
-  var spans = List<Span>(), at = run.from
+  var spans = List<Span>(), at = planned.from
   for index, ticks in spacing.lengths {
     invariant index == 0 or spans[0].piece == ends.0
     invariant index < spacing.lengths.size or spans[index - 1].piece == ends.1
@@ -191,9 +193,9 @@ fn Layout.add_stretch(
   }
 
   @stretches.push(Stretch {
-    start: track.point_at(run.from),
-    end: track.point_at(run.to),
-    length: from_ticks(run.to - run.from),
+    start: track.point_at(planned.from),
+    end: track.point_at(planned.to),
+    length: from_ticks(planned.to - planned.from),
     repeats: spacing.repeats,
     scale: spacing.scale,
     problem: spacing.problem,
@@ -221,7 +223,7 @@ fn piece_along(track: Track, from: Int, ticks: Int, motif: Motif) -> Piece {
 }
 
 // Returns the index of the anchor's piece, if it has one.
-fn Layout.add_anchor(edit self, anchor: Anchor, arms: [Arm], pattern: Pattern) -> Int? {
+fn Layout.add_anchor(edit self, anchor: Anchor, caps: [PlacedCap], pattern: Pattern) -> Int? {
   claim is_drawn_as(anchor, result, @pieces)
   claim extends(@pieces, old @pieces) and identical(@stretches, old @stretches)
   claim every i in (old @pieces).size..@pieces.size { result == i }
@@ -230,46 +232,46 @@ fn Layout.add_anchor(edit self, anchor: Anchor, arms: [Arm], pattern: Pattern) -
   }
 
   motif = anchor.motif else {
-    role: Role = if anchor.site == :end { :end } else { :junction(arms.map(arm => arm.angle)) }
-    @dropped.push(Dropped { role, position: arms[0].line[0] })
+    role: Role = if anchor.site == :end { :end } else { :junction(caps.map(cap => cap.angle)) }
+    @dropped.push(Dropped { role, position: caps[0].line[0] })
     return none
   }
 
   @add(match anchor.site {
-    :end => end_piece(motif, arms[0], pattern.end is not none)
-    :junction => junction_piece(motif, arms)
+    :end => end_piece(motif, caps[0], pattern.end is not none)
+    :junction => junction_piece(motif, caps)
     :corner(corner) => {
-      Piece { ..joining_piece(motif, arms), role: :corner(corner.turn), angle: corner.angle }
+      Piece { ..joining_piece(motif, caps), role: :corner(corner.turn), angle: corner.angle }
     }
-    :seam => joining_piece(motif, arms)
+    :seam => joining_piece(motif, caps)
   })
 }
 
 // A special piece faces outward, as an arrowhead would. The pattern's own follows the path.
-fn end_piece(motif: Motif, arm: Arm, faces_outward: Bool) -> Piece {
-  is_flipped = faces_outward or not arm.starts_stretch
+fn end_piece(motif: Motif, cap: PlacedCap, faces_outward: Bool) -> Piece {
+  is_flipped = faces_outward or not cap.starts_stretch
   Piece {
     name: motif.name,
     role: :end,
-    position: arm.middle,
-    angle: if is_flipped { opposite(arm.angle) } else { arm.angle },
-    length: length_of(motif, arm.ticks),
-    lines: [if is_flipped { arm.line.reversed() } else { arm.line }],
+    position: cap.middle,
+    angle: if is_flipped { opposite(cap.angle) } else { cap.angle },
+    length: length_of(motif, cap.ticks),
+    lines: [if is_flipped { cap.line.reversed() } else { cap.line }],
   }
 }
 
 // The piece where one stretch stops and the next starts.
-fn joining_piece(motif: Motif, arms: [Arm]) -> Piece {
-  (incoming, outgoing) = if arms[0].starts_stretch {
-    (arms[1], arms[0])
+fn joining_piece(motif: Motif, caps: [PlacedCap]) -> Piece {
+  (incoming, outgoing) = if caps[0].starts_stretch {
+    (caps[1], caps[0])
   } else {
-    (arms[0], arms[1])
+    (caps[0], caps[1])
   }
 
   piece_through(motif, incoming, outgoing)
 }
 
-fn piece_through(motif: Motif, incoming: Arm, outgoing: Arm) -> Piece {
+fn piece_through(motif: Motif, incoming: PlacedCap, outgoing: PlacedCap) -> Piece {
   var line = incoming.line.reversed()
   line.extend(outgoing.line[1..])
   Piece {
@@ -285,10 +287,10 @@ fn piece_through(motif: Motif, incoming: Arm, outgoing: Arm) -> Piece {
 // The arms on either side of the widest opening make one line, since that's where two strokes would
 // leave a notch. The piece points along the second of them, so on a T it lies along the bar, with
 // the stem at 90 degrees more.
-fn junction_piece(motif: Motif, arms: [Arm]) -> Piece {
+fn junction_piece(motif: Motif, caps: [PlacedCap]) -> Piece {
   claim result.role is :junction(_) and result.is_a(motif)
 
-  var around = arms.sorted_by(arm => arm.angle)
+  var around = caps.sorted_by(cap => cap.angle)
   openings = List.filled_by(around.size, i => {
     (around[i].angle - around[(i - 1).floor_mod(around.size)].angle).floor_mod(360.0)
   })
@@ -296,16 +298,16 @@ fn junction_piece(motif: Motif, arms: [Arm]) -> Piece {
   widest = openings.find_max_by(opening => opening.round_to(3)) else panic("a junction has arms")
   ordered = around[widest..] + around[..widest]
   var piece = piece_through(motif, ordered[ordered.size - 1], ordered[0])
-  piece.role = :junction(ordered.map(arm => arm.angle))
+  piece.role = :junction(ordered.map(cap => cap.angle))
   piece.angle = ordered[0].angle
-  for arm in ordered[1..ordered.size - 1] { piece.lines.push(arm.line) }
+  for cap in ordered[1..ordered.size - 1] { piece.lines.push(cap.line) }
   piece
 }
 
 // The claims above are written in these terms, which are never compiled.
 
-// Each of the plan's runs has a stretch, whose lengths keep the rules of spacing, and whose pieces
-// are the pattern's.
+// The layout has each of the plan's stretches. Its lengths keep the rules of spacing, and its
+// pieces are the pattern's.
 pub spec fn follows(
   layout: Layout,
   plan: Plan,
@@ -314,14 +316,14 @@ pub spec fn follows(
   multiple: Multiple,
 ) -> Bool {
   layout.lists_dropped(plan)
-    and layout.stretches.size == plan.runs.size
-    and every i, run in plan.runs {
+    and layout.stretches.size == plan.stretches.size
+    and every i, planned in plan.stretches {
       stretch = layout.stretches[i]
       stretch.has_repeats(pattern, layout.pieces)
-        and stretch.joins(plan, run, layout.pieces)
+        and stretch.joins(plan, planned, layout.pieces)
         and any spacing: Spacing {
-          stretch.shows(run, spacing)
-            and rhythm.accepts(plan.caps(run), run.to - run.from, multiple, spacing)
+          stretch.shows(planned, spacing)
+            and rhythm.accepts(plan.caps(planned), planned.to - planned.from, multiple, spacing)
         }
     }
 }
@@ -361,8 +363,8 @@ pub spec fn is_from(piece: Piece, pattern: Pattern) -> Bool {
 }
 
 // Its numbers are the spacing's, in the caller's units.
-spec fn Stretch.shows(self, run: Run, spacing: Spacing) -> Bool {
-  identical(@length, in_units(run.to - run.from))
+spec fn Stretch.shows(self, planned: PlannedStretch, spacing: Spacing) -> Bool {
+  identical(@length, in_units(planned.to - planned.from))
     and @repeats == spacing.repeats
     and @problem == spacing.problem
     and @spans.size == spacing.lengths.size
@@ -385,12 +387,12 @@ spec fn Span.is_part(self, index: Int, pattern: Pattern, pieces: [Piece]) -> Boo
     and (step.motif.is_rigid or identical(piece.length, @length))
 }
 
-// Its first and last spans belong to the pieces of the run's anchors.
-spec fn Stretch.joins(self, plan: Plan, run: Run, pieces: [Piece]) -> Bool {
-  plan.has_anchors_of(run)
+// Its first and last spans belong to the pieces of the planned stretch's anchors.
+spec fn Stretch.joins(self, plan: Plan, planned: PlannedStretch, pieces: [Piece]) -> Bool {
+  plan.has_anchors_of(planned)
     and @spans.size >= 3
-    and is_drawn_as(plan.anchors[run.first], @spans[0].piece, pieces)
-    and is_drawn_as(plan.anchors[run.last], @spans[@spans.size - 1].piece, pieces)
+    and is_drawn_as(plan.anchors[planned.first], @spans[0].piece, pieces)
+    and is_drawn_as(plan.anchors[planned.last], @spans[@spans.size - 1].piece, pieces)
 }
 
 spec fn is_drawn_as(anchor: Anchor, index: Int?, pieces: [Piece]) -> Bool {

@@ -14,22 +14,29 @@ pub type Site = end | junction | corner(Corner) | seam
 pub data Anchor { site: Site, motif: Motif?, cap: Slot }
 
 // A stretch, as two distances along a chain, and the anchors at them.
-pub data Run { chain: Int, from: Int, to: Int, first: Int, last: Int }
+pub data PlannedStretch { chain: Int, from: Int, to: Int, first: Int, last: Int }
 
 pub data DroppedCorner { chain: Int, corner: Corner }
 
 // The first anchors are the network's nodes, in the same order.
-pub data Plan { anchors: List<Anchor>, runs: List<Run>, dropped: List<DroppedCorner> }
+pub data Plan {
+  anchors: List<Anchor>,
+  stretches: List<PlannedStretch>,
+  dropped: List<DroppedCorner>,
+}
 
 pub fn Plan.of(network: Network, pattern: Pattern, rhythm: Rhythm, rule: Rule) -> Plan {
   claim result.is_sound(network, pattern, rhythm, rule)
 
-  var plan = Plan { anchors: node_anchors(network, pattern), runs: [], dropped: [] }
+  var plan = Plan { anchors: node_anchors(network, pattern), stretches: [], dropped: [] }
   for index, chain in network.chains {
     invariant plan.anchors.size >= network.nodes.size
     invariant every i in 0..network.nodes.size { plan.anchors[i].site is :end | :junction }
     invariant every anchor in plan.anchors { anchor.suits(pattern) }
-    invariant every run in plan.runs { 0 <= run.chain < index and plan.has_room_for(run, rhythm) }
+    invariant every stretch in plan.stretches {
+      0 <= stretch.chain < index and plan.has_room_for(stretch, rhythm)
+    }
+
     invariant every dropped in plan.dropped {
       0 <= dropped.chain < index
         and plan.has_no_room_for(dropped, network.chains[dropped.chain], pattern, rhythm)
@@ -64,8 +71,9 @@ fn Plan.add_chain(
   proved require lie_along(found, chain.track) and @has_nodes_of(chain)
 
   claim @adds_to(old self, index, pattern)
-  claim every i in (old @runs).size..@runs.size { @has_room_for(@runs[i], rhythm) }
-  claim @runs[(old @runs).size..].sum(run => run.to - run.from) == chain.track.length()
+  claim every i in (old @stretches).size..@stretches.size { @has_room_for(@stretches[i], rhythm) }
+  claim @stretches[(old @stretches).size..].sum(stretch => stretch.to - stretch.from)
+    == chain.track.length()
   claim every i in (old @dropped).size..@dropped.size {
     @dropped[i].chain == index and @has_no_room_for(@dropped[i], chain, pattern, rhythm)
   }
@@ -75,17 +83,17 @@ fn Plan.add_chain(
   kept = @corners_with_room(chain, found, pattern, rhythm)
   dropped = dropped_from(found, kept, index)
   stops = @add_stops(chain, kept, pattern)
-  runs = runs_between(stops, index)
+  stretches = stretches_between(stops, index)
 
   spec half = corner_cap(pattern)
   spec first_kept = if chain.ends is none { 0 } else { 1 }
 
-  // A run has room whether it's beside an end or between two corners.
+  // A stretch has room whether it's beside an end or between two corners.
   prove every corner in kept { @leaves_room(chain, corner.at, half, rhythm) }
-  prove every i in 1..kept.size { @has_room_for(runs[first_kept + i - 1], rhythm) }
-  prove every run in runs { @has_room_for(run, rhythm) }
+  prove every i in 1..kept.size { @has_room_for(stretches[first_kept + i - 1], rhythm) }
+  prove every stretch in stretches { @has_room_for(stretch, rhythm) }
 
-  @runs.extend(runs)
+  @stretches.extend(stretches)
   @dropped.extend(dropped)
 
   // This names the anchor that each dropped corner would have had.
@@ -116,10 +124,10 @@ fn dropped_from(found: [Corner], kept: [Corner], chain: Int) -> List<DroppedCorn
   found.filter(corner => not kept_at.has(corner.at)).map(corner => DroppedCorner { chain, corner })
 }
 
-pub fn Plan.caps(self, run: Run) -> Caps {
-  claim result.lead == @anchors[run.first].cap and result.tail == @anchors[run.last].cap
+pub fn Plan.caps(self, stretch: PlannedStretch) -> Caps {
+  claim result.lead == @anchors[stretch.first].cap and result.tail == @anchors[stretch.last].cap
 
-  Caps { lead: @anchors[run.first].cap, tail: @anchors[run.last].cap }
+  Caps { lead: @anchors[stretch.first].cap, tail: @anchors[stretch.last].cap }
 }
 
 fn anchor_at(site: Site, pattern: Pattern) -> Anchor {
@@ -231,7 +239,7 @@ fn Plan.add_stops(edit self, chain: Chain, kept: [Corner], pattern: Pattern) -> 
   spec length = chain.track.length()
 
   claim @adds_anchors_to(old self, pattern)
-  claim @runs == old @runs and identical(@dropped, old @dropped)
+  claim @stretches == old @stretches and identical(@dropped, old @dropped)
   claim every i, corner in kept {
     stop = result[first_kept + i]
     stop.at == corner.at
@@ -275,24 +283,31 @@ fn Plan.add_stops(edit self, chain: Chain, kept: [Corner], pattern: Pattern) -> 
   stops
 }
 
-fn runs_between(stops: [Stop], chain: Int) -> List<Run> {
+fn stretches_between(stops: [Stop], chain: Int) -> List<PlannedStretch> {
   require stops.size >= 2
 
   claim result.size == stops.size - 1
-  claim every i, run in result {
+  claim every i, stretch in result {
     (from, to) = (stops[i], stops[i + 1])
-    run == Run { chain, from: from.at, to: to.at, first: from.anchor, last: to.anchor }
+    stretch
+      == PlannedStretch { chain, from: from.at, to: to.at, first: from.anchor, last: to.anchor }
   }
 
-  claim result.sum(run => run.to - run.from) == stops[stops.size - 1].at - stops[0].at
+  claim result.sum(stretch => stretch.to - stretch.from) == stops[stops.size - 1].at - stops[0].at
 
-  var runs = List<Run>()
+  var stretches = List<PlannedStretch>()
   for i in 1..stops.size {
     (from, to) = (stops[i - 1], stops[i])
-    runs.push(Run { chain, from: from.at, to: to.at, first: from.anchor, last: to.anchor })
+    stretches.push(PlannedStretch {
+      chain,
+      from: from.at,
+      to: to.at,
+      first: from.anchor,
+      last: to.anchor,
+    })
   }
 
-  runs
+  stretches
 }
 
 fn Plan.add_stop(edit self, at: Int, site: Site, pattern: Pattern) -> Stop {
@@ -311,8 +326,8 @@ pub spec fn Plan.is_sound(
   rule: Rule,
 ) -> Bool {
   (every anchor in @anchors { anchor.suits(pattern) })
-    and (every run in @runs {
-      0 <= run.chain < network.chains.size and @has_room_for(run, rhythm)
+    and (every stretch in @stretches {
+      0 <= stretch.chain < network.chains.size and @has_room_for(stretch, rhythm)
     })
     and (every dropped in @dropped {
       network.chains.get(dropped.chain) is some(chain)
@@ -347,12 +362,12 @@ spec fn Anchor.is_at(self, corner: Corner) -> Bool {
   @site is :corner(own) and identical(own, corner)
 }
 
-// A run that starts or stops at a corner can hold a repeat.
-spec fn Plan.has_room_for(self, run: Run, rhythm: Rhythm) -> Bool {
-  first = @anchors.get(run.first) else return false
-  last = @anchors.get(run.last) else return false
+// A stretch that starts or stops at a corner can hold a repeat.
+spec fn Plan.has_room_for(self, stretch: PlannedStretch, rhythm: Rhythm) -> Bool {
+  first = @anchors.get(stretch.first) else return false
+  last = @anchors.get(stretch.last) else return false
   (first.site is not :corner(_) and last.site is not :corner(_))
-    or has_room(rhythm, first.cap, last.cap, run.to - run.from)
+    or has_room(rhythm, first.cap, last.cap, stretch.to - stretch.from)
 }
 
 // If the corner were kept, a repeat wouldn't fit between it and some end, junction or kept corner
@@ -368,32 +383,37 @@ spec fn Plan.has_no_room_for(
   any if_kept: Anchor {
     if_kept.is_at(dropped.corner)
       and if_kept.suits(pattern)
-      and (not @leaves_room(chain, at, if_kept.cap, rhythm) or any run in @runs {
-        run.chain == dropped.chain
-          and run.from != at
-          and @anchors.get(run.first) is some(kept)
+      and (not @leaves_room(chain, at, if_kept.cap, rhythm) or any stretch in @stretches {
+        stretch.chain == dropped.chain
+          and stretch.from != at
+          and @anchors.get(stretch.first) is some(kept)
           and kept.site is :corner(_)
-          and not has_room(rhythm, kept.cap, if_kept.cap, gap(run.from, at, lap_of(chain.track)))
+          and not has_room(
+            rhythm,
+            kept.cap,
+            if_kept.cap,
+            gap(stretch.from, at, lap_of(chain.track)),
+          )
       })
       and @has_nodes_of(chain)
   }
 }
 
-// Each corner that was found on a chain starts one of its runs, or else is listed as dropped.
+// Each corner that was found on a chain starts one of its stretches, or else is listed as dropped.
 spec fn Plan.accounts_for(self, found: [Corner], chain: Int) -> Bool {
   every corner in found {
     (any dropped in @dropped { dropped.chain == chain and identical(dropped.corner, corner) })
-      or any run in @runs {
-        run.chain == chain
-          and run.from == corner.at
-          and @anchors.get(run.first) is some(anchor)
+      or any stretch in @stretches {
+        stretch.chain == chain
+          and stretch.from == corner.at
+          and @anchors.get(stretch.first) is some(anchor)
           and anchor.is_at(corner)
       }
   }
 }
 
 spec fn Plan.length_of(self, chain: Int) -> Int {
-  @runs.sum(run => if run.chain == chain { run.to - run.from } else { 0 })
+  @stretches.sum(stretch => if stretch.chain == chain { stretch.to - stretch.from } else { 0 })
 }
 
 spec fn Plan.has_nodes_of(self, chain: Chain) -> Bool {
@@ -401,14 +421,14 @@ spec fn Plan.has_nodes_of(self, chain: Chain) -> Bool {
   [first, last].all(node => @anchors.get(node) is some(anchor) and anchor.site is :end | :junction)
 }
 
-// It has all that an earlier plan had, and its new runs are on this chain.
+// It has all that an earlier plan had, and its new stretches are on this chain.
 spec fn Plan.adds_to(self, earlier: Plan, chain: Int, pattern: Pattern) -> Bool {
   @adds_anchors_to(earlier, pattern)
-    and @runs.size >= earlier.runs.size
+    and @stretches.size >= earlier.stretches.size
     and @dropped.size >= earlier.dropped.size
-    and @runs[..earlier.runs.size] == earlier.runs
+    and @stretches[..earlier.stretches.size] == earlier.stretches
     and identical(@dropped[..earlier.dropped.size], earlier.dropped)
-    and every i in earlier.runs.size..@runs.size { @runs[i].chain == chain }
+    and every i in earlier.stretches.size..@stretches.size { @stretches[i].chain == chain }
 }
 
 spec fn Plan.adds_anchors_to(self, earlier: Plan, pattern: Pattern) -> Bool {
@@ -417,8 +437,8 @@ spec fn Plan.adds_anchors_to(self, earlier: Plan, pattern: Pattern) -> Bool {
     and every i in earlier.anchors.size..@anchors.size { @anchors[i].suits(pattern) }
 }
 
-pub spec fn Plan.has_anchors_of(self, run: Run) -> Bool {
-  0 <= run.first < @anchors.size and 0 <= run.last < @anchors.size
+pub spec fn Plan.has_anchors_of(self, stretch: PlannedStretch) -> Bool {
+  0 <= stretch.first < @anchors.size and 0 <= stretch.last < @anchors.size
 }
 
 // Whether one repeat fits within the limits between two caps.

@@ -13,7 +13,9 @@ fn plan_of(contours: [Contour], pattern: Pattern) -> Plan {
   })
 }
 
-fn Plan.lengths(self) -> List<F64> { @runs.map(run => from_ticks(run.to - run.from).round_to(3)) }
+fn Plan.lengths(self) -> List<F64> {
+  @stretches.map(stretch => from_ticks(stretch.to - stretch.from).round_to(3))
+}
 
 // One repeat of the dashes can be squeezed into 7.5.
 test "a side with just enough room for a repeat keeps both its corners" {
@@ -55,7 +57,7 @@ test "a loop with no corners, or no room for any, is pinned by a seam" {
   loop_path = each(Contour.circle(point(0.0, 0.0), 9.0), Contour.rectangle(0.0, 0.0, 1.0, 1.0))
   plan = plan_of([loop_path], dashes)
   expect plan.anchors.map(anchor => anchor.site) == [:seam]
-  expect plan.runs is [run] and run.first == 0 and run.last == 0
+  expect plan.stretches is [stretch] and stretch.first == 0 and stretch.last == 0
 }
 
 test "an end gives way to a junction if their dots would overlap" {

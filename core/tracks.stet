@@ -15,13 +15,13 @@ pub type Track {
     every i in 0..j { @distances[i] < further }
   }
 
-// Returns none if the points are too long a run to measure. Neighbors have to be at least
+// Returns none if the track would be too long to measure. Neighbors have to be at least
 // units.smallest_length apart.
 pub fn Track.through(take points: List<Point>, is_loop: Bool) -> Track? {
   var distances: List<Ticks> = [0], total = 0.0
   for i in 1..points.size {
     total += distance(points[i - 1], points[i])
-    if total > units.longest_run { return none }
+    if total > units.longest_track { return none }
 
     // Billions of units along, an F64 can't register the shortest of edges. Each still needs a
     // tick, or it would have no direction.

@@ -30,7 +30,7 @@ test "a heading follows the chord, or the edge if there's no chord" {
   expect track(false).heading(to_ticks(5.0), to_ticks(5.0)).is_near(90.0, 1e-9)
 }
 
-test "a run that's too long to count in ticks is refused" {
+test "a track that's too long to count in ticks is refused" {
   zigzag = List.filled_by(1100, i => point(F64(i), F64(i % 2) * 1e9))
   expect Track.through(zigzag, false) is none
   expect Track.through(copy zigzag[..900], false) is not none

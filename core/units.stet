@@ -11,8 +11,8 @@ pub const smallest_length = 1e-6
 // Up to this, an F64 still tells millionths apart, with a few bits to spare.
 pub const largest_number = 1e9
 
-// The longest run of path whose ticks fit in an Int.
-pub const longest_run = 1e12
+// The longest track whose ticks fit in an Int.
+pub const longest_track = 1e12
 
 // This is false for a NaN.
 pub fn is_length(length: F64) -> Bool { 0.0 <= length <= largest_number }

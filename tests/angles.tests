@@ -159,11 +159,11 @@ test "a dot with no length points along the path" (drawing: Drawing) {
   }
 }
 
-// The edges of each run between two ends or junctions, in the direction that its pieces have.
-fn runs_of(layout: Layout) -> List<List<[Point; 2]>> {
-  var runs = List<List<[Point; 2]>>(), corner: Int? = none
+// The edges of each chain between two ends or junctions, in the direction that its pieces have.
+fn chains_of(layout: Layout) -> List<List<[Point; 2]>> {
+  var chains = List<List<[Point; 2]>>(), corner: Int? = none
   for stretch in layout.stretches {
-    if corner is none or stretch.spans[0].piece != corner { runs.push([]) }
+    if corner is none or stretch.spans[0].piece != corner { chains.push([]) }
     corner = none
     for span in stretch.spans {
       index = span.piece else continue
@@ -172,24 +172,24 @@ fn runs_of(layout: Layout) -> List<List<[Point; 2]>> {
       line = piece.lines[0]
       for i in 1..line.size {
         if chord(line[i - 1..i + 1]) is not none {
-          runs[runs.size - 1].push([line[i - 1], line[i]])
+          chains[chains.size - 1].push([line[i - 1], line[i]])
         }
       }
     }
   }
 
-  runs
+  chains
 }
 
-test "a run follows the direction of the first path that drew any of it" (drawing: Drawing) {
-  // All of a run is then covered by pieces of its own. The zoom makes every edge long enough to
+test "a chain follows the direction of the first path that drew any of it" (drawing: Drawing) {
+  // All of a chain is then covered by pieces of its own. The zoom makes every edge long enough to
   // have a direction.
   pattern = Pattern { ..Pattern.dashed(9.0, 0.0), junction: Motif.ornament("pin", 0.0) }
   paths = Drawing { ..drawing, zoom: 12 }.straight_paths()
   curves = curves_of(paths)
-  for run in runs_of(fit(paths, pattern, exact)) {
+  for chain in chains_of(fit(paths, pattern, exact)) {
     var drawn = List<(Int, F64)>()
-    for [a, b] in run {
+    for [a, b] in chain {
       first = curves.find_where(curve => not passes([curve], a.mix(b, 0.5), 1e-6).is_empty())
       index = first else panic("an edge is on no path")
       drawn.push((index, curves[index].heading(0.5).dot(b - a)))

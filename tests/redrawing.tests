@@ -83,9 +83,9 @@ fn redraw(edit rng: Rng, curves: [Curve]) -> List<Contour> {
   first = rng.below(split.size)
   var left = split[first..] + split[..first], paths = List<Contour>()
   while not left.is_empty() {
-    run = left.split_off(if rng.chance(0.4) { 0 } else { rng.below(left.size) })
-    backward = run.reversed().map(curve => curve.part(1.0, 0.0))
-    paths.push(path_of(if rng.chance(0.5) { run } else { backward }))
+    forward = left.split_off(if rng.chance(0.4) { 0 } else { rng.below(left.size) })
+    backward = forward.reversed().map(curve => curve.part(1.0, 0.0))
+    paths.push(path_of(if rng.chance(0.5) { forward } else { backward }))
   }
 
   rng.shuffle(edit paths)
