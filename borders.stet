@@ -153,11 +153,11 @@ fn survey(paths: [Contour], pattern: Pattern, options: Options) -> Survey fails 
   outlines = paths.map(path => contours.flatten(path, tolerance / 2.0, tolerance, smoothing))
   var by_line = List<sources.Source>()
   for index, path in paths { by_line.append(sources.of(path, outlines[index])) }
-  var drawing = Mesh.of(outlines.map(outline => outline.points), by_line, tolerance)
-  slivers.close(edit drawing, tolerance)
-  knots.untie(edit drawing, by_line, tolerance, reach)
-  contacts.tighten(edit drawing, tolerance, reach)
-  var network = Network.of(drawing) else fail :too_long
+  var mesh = Mesh.of(outlines.map(outline => outline.points), by_line, tolerance)
+  slivers.close(edit mesh, tolerance)
+  knots.untie(edit mesh, by_line, tolerance, reach)
+  contacts.tighten(edit mesh, tolerance, reach)
+  var network = Network.of(mesh) else fail :too_long
   for edit chain in network.chains {
     chain.joints = joints.find(chain.track, chain.lines, by_line)
   }

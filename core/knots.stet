@@ -3,9 +3,9 @@
 // the rest. A point and the forks around it are a knot. This module finds each by asking what the
 // caller drew, and gives all its arms edges of their own from that point.
 
-import ./drawings { Drawing, Run }
 import ./geometry { Point, distance, distance_to_line }
 import ./mesh { Mesh }
+import ./overlays { Overlay, Trail }
 import ./sources { Source, closest_between }
 
 // In tolerances: how near a path has to pass to a knot's center, how far joining may have moved it,
@@ -25,11 +25,11 @@ const steep_angle = 30.0
 // A tangent's fork has to be less than `reach` from the center. That allows twice the length of a
 // contact that has to be one junction, since joining can make a contact longer than it is.
 pub fn untie(edit mesh: Mesh, by_line: [Source], tolerance: F64, reach: F64) {
-  drawing = Drawing { mesh, edges_at: mesh.edges_at(), by_line, tolerance }
+  overlay = Overlay { mesh, edges_at: mesh.edges_at(), by_line, tolerance }
   var is_taken = List.filled(mesh.points.size, false), knots = List<Knot>()
-  for junction in firmest_first(drawing) {
+  for junction in firmest_first(overlay) {
     if is_taken[junction] { continue }
-    knot = Search { drawing, is_taken, reach }.knot_around(junction) else continue
+    knot = Search { overlay, is_taken, reach }.knot_around(junction) else continue
     for index in knot.points { is_taken[index] = true }
     knots.push(knot)
   }
@@ -38,11 +38,11 @@ pub fn untie(edit mesh: Mesh, by_line: [Source], tolerance: F64, reach: F64) {
 }
 
 // A junction that a path crosses can't move, so it gets the first claim on the forks around it.
-fn firmest_first(drawing: Drawing) -> List<Int> {
+fn firmest_first(overlay: Overlay) -> List<Int> {
   var ranks = List<(F64, Int)>()
-  for index, edges in drawing.edges_at {
+  for index, edges in overlay.edges_at {
     if edges.size >= 3 {
-      ranks.push((-drawing.spread(edges, drawing.point(index)), index))
+      ranks.push((-overlay.spread(edges, overlay.point(index)), index))
     }
   }
 
@@ -81,34 +81,34 @@ fn redraw(edit mesh: Mesh, knots: [Knot]) {
 }
 
 // `is_taken` says of each point whether it's in a knot already.
-type Search { drawing: read Drawing, is_taken: [Bool], reach: F64 }
+type Search { overlay: read Overlay, is_taken: [Bool], reach: F64 }
 
 // Where some paths really meet. `root` is one of the mesh's points that's next to it.
 data Center { at: Point, root: Int }
 
-fn Search.farthest(self) -> F64 { max(@reach, widest_hub * @drawing.tolerance) }
+fn Search.farthest(self) -> F64 { max(@reach, widest_hub * @overlay.tolerance) }
 
-fn Search.stray(self) -> F64 { widest_stray * @drawing.tolerance }
+fn Search.stray(self) -> F64 { widest_stray * @overlay.tolerance }
 
 fn Search.knot_around(self, junction: Int) -> Knot? {
   // The very first edge of a path may have been drawn by its neighbor.
-  edges = @drawing.edges_at[junction].map(first => {
-    run = @drawing.run_from(junction, first, junction, @stray())
-    run.edges[run.edges.size - 1]
+  edges = @overlay.edges_at[junction].map(first => {
+    trail = @overlay.trail_from(junction, first, junction, @stray())
+    trail.edges[trail.edges.size - 1]
   })
 
   center = @center_of(junction, edges)
   members = @members_around(center)
-  root_edges = @drawing.edges_at[center.root][..]
-  if members.size == 1 and distance(@drawing.point(center.root), center.at) <= @stray() {
+  root_edges = @overlay.edges_at[center.root][..]
+  if members.size == 1 and distance(@overlay.point(center.root), center.at) <= @stray() {
     return none
   }
 
   // If two paths only touch, their one junction is already as good as any place on their contact.
-  is_lone = members.count(index => @drawing.edges_at[index].size != 2) == 1
+  is_lone = members.count(index => @overlay.edges_at[index].size != 2) == 1
   only_touch = edges.size <= 4
-    and @drawing.mesh.tips.ends_at(center.root) < 3
-    and @drawing.spread(root_edges + edges, center.at) < clear_angle
+    and @overlay.mesh.tips.ends_at(center.root) < 3
+    and @overlay.spread(root_edges + edges, center.at) < clear_angle
   if is_lone and only_touch { return none }
 
   @knot_of(members, center)
@@ -117,17 +117,17 @@ fn Search.knot_around(self, junction: Int) -> Knot? {
 // Goes from a junction along the edges that some paths all stay near, to where those come closest
 // together.
 fn Search.center_of(self, junction: Int, edges: [Int]) -> Center {
-  start = @drawing.point(junction)
-  var best = Center { at: start, root: junction }, least = @drawing.miss(edges, start)
-  (width, spread) = (widest_stray + least, @drawing.spread(edges, start))
+  start = @overlay.point(junction)
+  var best = Center { at: start, root: junction }, least = @overlay.miss(edges, start)
+  (width, spread) = (widest_stray + least, @overlay.spread(edges, start))
   var waiting: List<Int> = [junction], seen = Set.of(waiting)
   while waiting.pop() is some(from) {
-    for edge in @drawing.edges_at[from] {
-      next = @drawing.mesh.edges[edge].other_end(from)
-      (a, b) = (@drawing.point(from), @drawing.point(next))
+    for edge in @overlay.edges_at[from] {
+      next = @overlay.mesh.edges[edge].other_end(from)
+      (a, b) = (@overlay.point(from), @overlay.point(next))
       is_along = not @is_taken[next]
         and distance(start, b) < 2.0 * @farthest()
-        and [b, a.mix(b, 0.5)].all(at => @drawing.all_pass(edges, at, width))
+        and [b, a.mix(b, 0.5)].all(at => @overlay.all_pass(edges, at, width))
 
       // A tangent point can also be just past the last of the edges that its paths share.
       if not (if is_along { seen.add(next) } else { spread < clear_angle }) { continue }
@@ -139,16 +139,16 @@ fn Search.center_of(self, junction: Int, edges: [Int]) -> Center {
       }
 
       if spread < steep_angle
-          and closest_between(@drawing.paths(edges, a), a, b, :onward, least * @drawing.tolerance)
+          and closest_between(@overlay.paths(edges, a), a, b, :onward, least * @overlay.tolerance)
             is some(between)
-          and @drawing.all_pass(edges, a.mix(between, 0.5), width) {
-        places.push(Center { at: @drawing.foot(edges[0], between), root: from })
+          and @overlay.all_pass(edges, a.mix(between, 0.5), width) {
+        places.push(Center { at: @overlay.foot(edges[0], between), root: from })
       }
 
       for place in places {
-        miss = @drawing.miss(edges, place.at)
+        miss = @overlay.miss(edges, place.at)
         if miss < least
-            and @drawing.all_pass(@drawing.edges_at[place.root], place.at, widest_miss) {
+            and @overlay.all_pass(@overlay.edges_at[place.root], place.at, widest_miss) {
           (best, least) = (place, miss)
         }
       }
@@ -158,22 +158,22 @@ fn Search.center_of(self, junction: Int, edges: [Int]) -> Center {
   best
 }
 
-fn Search.run_from(self, start: Int, first: Int, center: Center) -> Run {
-  @drawing.run_from(start, first, center.root, 2.0 * @farthest())
+fn Search.trail_from(self, start: Int, first: Int, center: Center) -> Trail {
+  @overlay.trail_from(start, first, center.root, 2.0 * @farthest())
 }
 
 // The root, and each fork that it leads to.
 fn Search.members_around(self, center: Center) -> Set<Int> {
   var waiting: List<Int> = [center.root], members = Set.of(waiting)
   while waiting.pop() is some(from) {
-    for edge in @drawing.edges_at[from] {
-      run = @run_from(from, edge, center)
-      if members.has(run.end()) or not @is_fork(run.end(), center.at) { continue }
+    for edge in @overlay.edges_at[from] {
+      trail = @trail_from(from, edge, center)
+      if members.has(trail.end()) or not @is_fork(trail.end(), center.at) { continue }
 
-      is_free = not run.points[1..].any(index => @is_taken[index])
-      if is_free and @is_radial(run, center.at) and not @only_seems_radial(run, center) {
-        members.add(run.end())
-        waiting.push(run.end())
+      is_free = not trail.points[1..].any(index => @is_taken[index])
+      if is_free and @is_radial(trail, center.at) and not @only_seems_radial(trail, center) {
+        members.add(trail.end())
+        waiting.push(trail.end())
       }
     }
   }
@@ -183,52 +183,52 @@ fn Search.members_around(self, center: Center) -> Set<Int> {
 
 // Whether a point is only a junction because some paths from the center get too far apart there.
 fn Search.is_fork(self, index: Int, center: Point) -> Bool {
-  (at, edges) = (@drawing.point(index), @drawing.edges_at[index][..])
+  (at, edges) = (@overlay.point(index), @overlay.edges_at[index][..])
   apart = distance(at, center)
   if edges.size < 3 or apart >= @farthest() { return false }
-  if not @drawing.all_pass(edges, center, widest_miss) { return false }
+  if not @overlay.all_pass(edges, center, widest_miss) { return false }
 
   // Paths that have been further apart are meeting again. Any that part more quickly than a tangent
   // does are leaving an edge that they really shared.
   half = (at - center) / 2.0
-  here = @drawing.gap(edges, at)
-  (before, beyond) = (@drawing.gap(edges, at - half), @drawing.gap(edges, at + half))
+  here = @overlay.gap(edges, at)
+  (before, beyond) = (@overlay.gap(edges, at - half), @overlay.gap(edges, at + half))
   if before > here + widest_miss or beyond > 3.0 * here + 2.0 * widest_miss { return false }
 
   // Joining can leave a path meeting only itself.
   if beyond <= exact { return true }
-  if apart >= @reach and @drawing.spread(edges, center) < clear_angle { return false }
+  if apart >= @reach and @overlay.spread(edges, center) < clear_angle { return false }
 
   // A line that was drawn to leave the others at this very point hasn't drifted away from them.
-  apart <= @stray() or @drawing.miss(edges, at) > exact or not edges.any(edge => {
-    source = @drawing.source(edge)
+  apart <= @stray() or @overlay.miss(edges, at) > exact or not edges.any(edge => {
+    source = @overlay.source(edge)
     source.is_straight()
-      and distance(source.foot(center, :segment), at) <= exact * @drawing.tolerance
+      and distance(source.foot(center, :segment), at) <= exact * @overlay.tolerance
   })
 }
 
-// Whether all of a run is on paths from the center, and no further out than its ends are.
-fn Search.is_radial(self, run: Run, center: Point) -> Bool {
-  out = run.points.map(index => distance(@drawing.point(index), center))
+// Whether all of a trail is on paths from the center, and no further out than its ends are.
+fn Search.is_radial(self, trail: Trail, center: Point) -> Bool {
+  out = trail.points.map(index => distance(@overlay.point(index), center))
   limit = max(out[0], out[out.size - 1]) + @stray()
-  out.all(apart => apart <= limit) and @drawing.all_pass(run.edges, center, widest_miss)
+  out.all(apart => apart <= limit) and @overlay.all_pass(trail.edges, center, widest_miss)
 }
 
-// A path that starts or turns back along a run only seems to come from the center.
-fn Search.only_seems_radial(self, run: Run, center: Center) -> Bool {
-  on_way = run.points[1..].filter(index => distance(@drawing.point(index), center.at) > @stray())
-  if on_way.any(index => @drawing.mesh.tips.is_turn(index)) { return true }
-  if not on_way.any(index => @drawing.mesh.tips.is_end(index)) { return false }
+// A path that starts or turns back along a trail only seems to come from the center.
+fn Search.only_seems_radial(self, trail: Trail, center: Center) -> Bool {
+  on_way = trail.points[1..].filter(index => distance(@overlay.point(index), center.at) > @stray())
+  if on_way.any(index => @overlay.mesh.tips.is_turn(index)) { return true }
+  if not on_way.any(index => @overlay.mesh.tips.is_end(index)) { return false }
 
   // One that starts there may be a copy of part of another, which then shows at some other fork.
-  (fork, root) = (run.end(), center.root)
-  forks = @drawing.edges_at[root].map(first => @run_from(root, first, center).end()) + [fork]
+  (fork, root) = (trail.end(), center.root)
+  forks = @overlay.edges_at[root].map(first => @trail_from(root, first, center).end()) + [fork]
   from_center = forks
-    .flat_map(index => @drawing.edges_at[index])
-    .filter(edge => @drawing.is_on_segment(edge, center.at, widest_miss))
-  not @drawing.edges_at[fork].all(edge => {
-    at = @drawing.foot(edge, @drawing.point(@drawing.mesh.edges[edge].other_end(fork)))
-    from_center.any(other => @drawing.is_on_segment(other, at, exact))
+    .flat_map(index => @overlay.edges_at[index])
+    .filter(edge => @overlay.is_on_segment(edge, center.at, widest_miss))
+  not @overlay.edges_at[fork].all(edge => {
+    at = @overlay.foot(edge, @overlay.point(@overlay.mesh.edges[edge].other_end(fork)))
+    from_center.any(other => @overlay.is_on_segment(other, at, exact))
   })
 }
 
@@ -237,24 +237,24 @@ fn Search.knot_of(self, members: Set<Int>, center: Center) -> Knot? {
   var knot = Knot { center: center.at, points: members.keys(), edges: [], arms: [] }
   var strokes = List<List<Point>>()
   for start in members {
-    for edge in @drawing.edges_at[start] {
-      run = @run_from(start, edge, center)
-      (at, next) = (@drawing.point(start), @drawing.point(run.points[1]))
+    for edge in @overlay.edges_at[start] {
+      trail = @trail_from(start, edge, center)
+      (at, next) = (@overlay.point(start), @overlay.point(trail.points[1]))
 
       // Joining can leave a tiny stub in a knot.
-      is_stub = @drawing.edges_at[run.end()].size == 1
-        and distance(at, @drawing.point(run.end())) <= 2.0 * @stray()
-      if (is_stub or members.has(run.end())) and @is_radial(run, center.at) {
-        knot.points.extend(run.points)
-        knot.edges.extend(run.edges)
+      is_stub = @overlay.edges_at[trail.end()].size == 1
+        and distance(at, @overlay.point(trail.end())) <= 2.0 * @stray()
+      if (is_stub or members.has(trail.end())) and @is_radial(trail, center.at) {
+        knot.points.extend(trail.points)
+        knot.edges.extend(trail.edges)
         continue
       }
 
       // An arm that heads inward would have to double back.
       if distance(next, center.at) < distance(at, center.at) - @stray() { return none }
 
-      (from, to) = (@drawing.foot(edge, center.at), @drawing.foot(edge, next))
-      lead = @drawing.points_between(edge, from, to)
+      (from, to) = (@overlay.foot(edge, center.at), @overlay.foot(edge, next))
+      lead = @overlay.points_between(edge, from, to)
       knot.arms.push(Arm { edge, start, lead })
       strokes.push([center.at] + lead + [next])
     }
@@ -262,10 +262,10 @@ fn Search.knot_of(self, members: Set<Int>, center: Center) -> Knot? {
 
   is_drawn = knot.points.all(index => strokes.any(stroke => {
     any i in 1..stroke.size {
-      distance_to_line(@drawing.point(index), stroke[i - 1], stroke[i]) <= @stray()
+      distance_to_line(@overlay.point(index), stroke[i - 1], stroke[i]) <= @stray()
     }
   }))
 
-  fewest_arms = if @drawing.edges_at[center.root].size == 1 { 2 } else { 3 }
+  fewest_arms = if @overlay.edges_at[center.root].size == 1 { 2 } else { 3 }
   if is_drawn and knot.arms.size >= fewest_arms { knot } else { none }
 }

@@ -16,12 +16,12 @@ pub fn Edge.other_end(self, end: Int) -> Int {
 // The edges are in the order, and the direction, in which they were first drawn.
 pub data Mesh { points: List<Point>, edges: List<Edge>, tips: Tips }
 
-// `sources` has what the caller drew for each of the polylines' lines.
-pub fn Mesh.of(polylines: [List<Point>], sources: [Source], tolerance: F64) -> Mesh {
+// `by_line` has what the caller drew for each of the polylines' lines.
+pub fn Mesh.of(polylines: [List<Point>], by_line: [Source], tolerance: F64) -> Mesh {
   var welder = Welder { tolerance }, drawn = EdgeSet {}, tips = Tips {}, line = 0
   for polyline in polylines {
     indexes = polyline.map(at => welder.index_of(at))
-    tips.add(polyline, indexes, sources[line..])
+    tips.add(polyline, indexes, by_line[line..])
     for i in 1..indexes.size {
       drawn.add_route(indexes[i - 1..=i], line)
       line += 1
@@ -29,8 +29,8 @@ pub fn Mesh.of(polylines: [List<Point>], sources: [Source], tolerance: F64) -> M
   }
 
   // Overlaps are merged first, since two copies of a curve would seem to cross again and again.
-  merged = split_at_points(drawn.edges, welder.points, tolerance, sources)
-  for meeting in meetings(merged.edges, welder.points, sources, tolerance) {
+  merged = split_at_points(drawn.edges, welder.points, tolerance, by_line)
+  for meeting in meetings(merged.edges, welder.points, by_line, tolerance) {
     _ = welder.index_of(meeting)
   }
 
@@ -38,7 +38,7 @@ pub fn Mesh.of(polylines: [List<Point>], sources: [Source], tolerance: F64) -> M
   // on until nothing changed would zip a tangent onto its curve.
   edges = split_at_points(merged.edges, welder.points, tolerance, none).edges
   var mesh = Mesh { points: welder.points, edges, tips }
-  mesh.move_onto_curves(welder, merged, sources)
+  mesh.move_onto_curves(welder, merged, by_line)
   mesh
 }
 
@@ -129,14 +129,14 @@ fn EdgeSet.add_route(edit self, route: [Int], line: Int) {
 
 // A line strays from its curve by up to half a tolerance, and welding can move it by one more. So
 // what's within the tolerance of the curve can be this many from its edge.
-const widest_miss = 2.5
+const search_margin_tolerances = 2.5
 
 // `is_stop` says of each point whether an edge was rerouted through it.
 data Split { edges: List<Edge>, is_stop: List<Bool> }
 
 // Reroutes each edge through the points that lie on it, or on its curve if there are sources. Edges
 // that overlap then have the same parts, which are kept once.
-fn split_at_points(edges: [Edge], points: [Point], tolerance: F64, sources: [Source]?) -> Split {
+fn split_at_points(edges: [Edge], points: [Point], tolerance: F64, by_line: [Source]?) -> Split {
   tree = BoxTree.of(points.map(at => Bounds.around(at, at)))
   var parts = EdgeSet {}, is_stop = List.filled(points.size, false)
   for edge in edges {
@@ -144,13 +144,13 @@ fn split_at_points(edges: [Edge], points: [Point], tolerance: F64, sources: [Sou
     length = distance(a, b)
     direction = (b - a) / length
     var stops = List<(F64, Int)>()
-    tree.each_near(a, b, widest_miss * tolerance, index => {
+    tree.each_near(a, b, search_margin_tolerances * tolerance, index => {
       if index == edge.from or index == edge.to { return }
       offset = points[index] - a
       var along = direction.dot(offset)
       if not (0.0 < along < length and direction.cross(offset).abs() <= tolerance) {
-        by_line = sources else return
-        foot = by_line[edge.line].foot(points[index], :part)
+        known = by_line else return
+        foot = known[edge.line].foot(points[index], :part)
         along = direction.dot(foot - a)
         if not (0.0 < along < length and distance(foot, points[index]) <= tolerance) { return }
       }
@@ -172,16 +172,16 @@ fn split_at_points(edges: [Edge], points: [Point], tolerance: F64, sources: [Sou
 // A curve that was pulled to the stops beside it would zigzag, and could get false corners. So each
 // stop that's noticeably off the first curve through it moves onto that, or to a point that's
 // there. A straight line that was drawn first keeps its points, except at a path's end.
-fn Mesh.move_onto_curves(edit self, welder: Welder, split: Split, sources: [Source]) {
+fn Mesh.move_onto_curves(edit self, welder: Welder, split: Split, by_line: [Source]) {
   var may_move = split.is_stop + List.filled(@points.size - split.is_stop.size, false)
   var targets = List.filled_by(@points.size, index => index), has_welded = false
   for edge in split.edges {
     for end in [edge.from, edge.to] {
-      is_straight = sources[edge.line].is_straight()
+      is_straight = by_line[edge.line].is_straight()
       if not may_move[end] or (is_straight and @tips.is_end(end)) { continue }
       may_move[end] = false
       if is_straight { continue }
-      foot = sources[edge.line].foot(@points[end], :segment)
+      foot = by_line[edge.line].foot(@points[end], :segment)
       if distance(foot, @points[end]) <= welder.tolerance / 10.0 { continue }
       if welder.nearest(foot) is some(other) and targets[other] != end {
         targets[end] = targets[other]
@@ -197,16 +197,16 @@ fn Mesh.move_onto_curves(edit self, welder: Welder, split: Split, sources: [Sour
 }
 
 // The points where edges cross or touch, away from their ends.
-fn meetings(edges: [Edge], points: [Point], sources: [Source], tolerance: F64) -> List<Point> {
+fn meetings(edges: [Edge], points: [Point], by_line: [Source], tolerance: F64) -> List<Point> {
   tree = BoxTree.of(edges.map(edge => Bounds.around(points[edge.from], points[edge.to])))
   var found = List<Point>()
   for index, edge in edges {
     (a, b) = (points[edge.from], points[edge.to])
-    tree.each_near(a, b, widest_miss * tolerance, later => {
+    tree.each_near(a, b, search_margin_tolerances * tolerance, later => {
       if later <= index { return }
       other = edges[later]
       meeting = crossing(a, b, points[other.from], points[other.to])
-        else touch(edge, other, points, sources, tolerance)
+        else touch(edge, other, points, by_line, tolerance)
       if meeting is some(at) { found.push(at) }
     })
   }
@@ -227,8 +227,8 @@ fn crossing(a: Point, b: Point, c: Point, d: Point) -> Point? {
 
 // Where two edges' curves come within the tolerance of each other, though their ends don't. It's
 // halfway between the curves, and so within the tolerance of both edges.
-fn touch(edge: Edge, other: Edge, points: [Point], sources: [Source], tolerance: F64) -> Point? {
-  if sources[edge.line].is_straight() and sources[other.line].is_straight() { return none }
+fn touch(edge: Edge, other: Edge, points: [Point], by_line: [Source], tolerance: F64) -> Point? {
+  if by_line[edge.line].is_straight() and by_line[other.line].is_straight() { return none }
   if [edge.from, edge.to].any(end => end == other.from or end == other.to) { return none }
 
   // Curves touch where they're parallel, so their edges roughly are too.
@@ -237,11 +237,12 @@ fn touch(edge: Edge, other: Edge, points: [Point], sources: [Source], tolerance:
 
   // Only the part of the edge that's abreast of the other is searched.
   (from, to) = (nearest_on_line(c, a, b), nearest_on_line(d, a, b))
-  if from == to or [from, to].all(at => distance_to_line(at, c, d) > widest_miss * tolerance) {
+  if from == to
+      or [from, to].all(at => distance_to_line(at, c, d) > search_margin_tolerances * tolerance) {
     return none
   }
 
-  curves = [sources[edge.line], sources[other.line]]
+  curves = [by_line[edge.line], by_line[other.line]]
   near = curves[0].foot(try closest_between(curves, from, to, :part, tolerance), :part)
   far = curves[1].foot(near, :part)
   if distance(near, far) <= tolerance { near.mix(far, 0.5) } else { none }

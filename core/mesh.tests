@@ -83,11 +83,11 @@ test "a path that stays in one place has no edges" {
 }
 
 type Coordinate = Int where 0 <= it <= 5
-type Drawing = List<(Coordinate, Coordinate, Coordinate, Coordinate)> where it.size <= 8
+type GridLines = List<(Coordinate, Coordinate, Coordinate, Coordinate)> where it.size <= 8
 
 // On a small grid, lines often overlap, touch and cross. It's turned so that none of that is exact.
-test "edges cover the lines once, and meet only at their ends" (drawing: Drawing, degrees: u8) {
-  lines = drawing.map(((x0, y0, x1, y1)) => {
+test "edges cover the lines once, and meet only at their ends" (on_grid: GridLines, degrees: u8) {
+  lines = on_grid.map(((x0, y0, x1, y1)) => {
     ends: List<Point> = [point(F64(x0), F64(y0)), point(F64(x1), F64(y1))]
     ends.map(at => rotated(at * 100.0, F64(degrees)))
   })

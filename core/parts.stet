@@ -18,11 +18,11 @@ pub fn Part.is_side(self, reach: Ticks) -> Bool {
 }
 
 // Returns the parts of a track's first `edge_count` edges, which may be several laps of a loop.
-// Lines that are exactly in line are one run. `sources` has one for each edge of a lap.
-pub fn of(track: Track, sources: [Source], edge_count: Int, tolerance: F64) -> List<Part> {
+// Lines that are exactly in line are one run. `by_edge` has each edge's source, for one lap.
+pub fn of(track: Track, by_edge: [Source], edge_count: Int, tolerance: F64) -> List<Part> {
   var parts = List<Part>()
   for edge in 0..edge_count {
-    direction = sources[edge % sources.size].line_along(track.vertex(edge), track.vertex(edge + 1))
+    direction = by_edge[edge % by_edge.size].line_along(track.vertex(edge), track.vertex(edge + 1))
     if parts.last() is some(last) and goes_on(last.direction, direction) {
       parts[parts.size - 1].last = edge + 1
     } else {
@@ -31,7 +31,7 @@ pub fn of(track: Track, sources: [Source], edge_count: Int, tolerance: F64) -> L
   }
 
   for edit part in parts {
-    (first, last) = (sources[part.first % sources.size], sources[(part.last - 1) % sources.size])
+    (first, last) = (by_edge[part.first % by_edge.size], by_edge[(part.last - 1) % by_edge.size])
     start = first.before_joining(track.vertex(part.first), tolerance)
     end = last.before_joining(track.vertex(part.last), tolerance)
     part.length = units.to_ticks(distance(start, end))

@@ -18,11 +18,11 @@ const widest_cut = 150.0
 // kinks.
 const widest_kink = 0.5
 
-// `sources` has one for each of the track's edges.
-pub fn find(track: Track, sources: [Source], rule: Rule) -> List<Rounding> {
+// `by_edge` has the source of each of the track's edges.
+pub fn find(track: Track, by_edge: [Source], rule: Rule) -> List<Rounding> {
   // A loop may start anywhere, so it's followed for three laps, and only the middle one counts.
   (laps, start) = if track.is_loop { (3, track.length()) } else { (1, 0) }
-  exact = parts.of(track, sources, laps * track.edge_count(), rule.tolerance)
+  exact = parts.of(track, by_edge, laps * track.edge_count(), rule.tolerance)
   all = parts.straighten(exact, track, rule.min_turn, rule.reach, rule.tolerance)
 
   var found = List<Rounding>()
@@ -40,7 +40,7 @@ pub fn find(track: Track, sources: [Source], rule: Rule) -> List<Rounding> {
     middle = from + (to - from) / 2 - start
     if to - from > rule.size + length_error or not (0 <= middle < track.length()) { continue }
 
-    sweep = sweep_along(around, track, sources)
+    sweep = sweep_along(around, track, by_edge)
     if not (has_cut or sweep.is_rounding(rule)) { continue }
 
     corner = corner_at(middle, direction_of(before), sweep.turn)
@@ -80,7 +80,7 @@ fn Sweep.is_rounding(self, rule: Rule) -> Bool {
 }
 
 // How the path that the caller drew turns, from the first of these parts to the last.
-fn sweep_along(around: [Part], track: Track, sources: [Source]) -> Sweep {
+fn sweep_along(around: [Part], track: Track, by_edge: [Source]) -> Sweep {
   var sweep = Sweep { direction: direction_of(around[0]) }
   for part in around[1..] {
     if part.direction is some(direction) {
@@ -89,7 +89,7 @@ fn sweep_along(around: [Part], track: Track, sources: [Source]) -> Sweep {
     }
 
     for edge in part.first..part.last {
-      source = sources[edge % sources.size]
+      source = by_edge[edge % by_edge.size]
       sweep.follow(source.directions(track.vertex(edge), track.vertex(edge + 1)))
     }
   }

@@ -1,57 +1,57 @@
-// A mesh beside what the caller drew, to ask where the paths behind its edges really go. Each of
+// A mesh laid over what the caller drew, to ask where the paths behind its edges really go. Each of
 // those is carried on past the end of its segment, since the next one usually follows smoothly.
 
 import ./geometry { Point, distance, distance_to_line }
 import ./mesh { Mesh }
 import ./sources { Source, gap_at }
 
-pub data Drawing { mesh: read Mesh, edges_at: List<List<Int>>, by_line: [Source], tolerance: F64 }
+pub data Overlay { mesh: read Mesh, edges_at: List<List<Int>>, by_line: [Source], tolerance: F64 }
 
-pub fn Drawing.point(self, index: Int) -> Point { @mesh.points[index] }
+pub fn Overlay.point(self, index: Int) -> Point { @mesh.points[index] }
 
-pub fn Drawing.source(self, edge: Int) -> Source { @by_line[@mesh.edges[edge].line] }
+pub fn Overlay.source(self, edge: Int) -> Source { @by_line[@mesh.edges[edge].line] }
 
 // The paths of some edges, as they are near a point.
-pub fn Drawing.paths(self, edges: [Int], near: Point) -> List<Source> {
+pub fn Overlay.paths(self, edges: [Int], near: Point) -> List<Source> {
   edges.map(edge => @path(edge, near))
 }
 
-fn Drawing.path(self, edge: Int, near: Point) -> Source {
+fn Overlay.path(self, edge: Int, near: Point) -> Source {
   sources.toward(@by_line, @mesh.edges[edge].line, near)
 }
 
 // The nearest point of an edge's path.
-pub fn Drawing.foot(self, edge: Int, at: Point) -> Point { @path(edge, at).foot(at, :onward) }
+pub fn Overlay.foot(self, edge: Int, at: Point) -> Point { @path(edge, at).foot(at, :onward) }
 
 // Whether a point is within some tolerances of an edge's segment, as far as that was drawn.
-pub fn Drawing.is_on_segment(self, edge: Int, at: Point, tolerances: F64) -> Bool {
+pub fn Overlay.is_on_segment(self, edge: Int, at: Point, tolerances: F64) -> Bool {
   distance(@source(edge).foot(at, :segment), at) <= tolerances * @tolerance
 }
 
 // Whether the paths of some edges all pass within some tolerances of a point.
-pub fn Drawing.all_pass(self, edges: [Int], at: Point, tolerances: F64) -> Bool {
+pub fn Overlay.all_pass(self, edges: [Int], at: Point, tolerances: F64) -> Bool {
   edges.all(edge => distance(@foot(edge, at), at) <= tolerances * @tolerance)
 }
 
 // How many tolerances the furthest of them is from it.
-pub fn Drawing.miss(self, edges: [Int], at: Point) -> F64 {
+pub fn Overlay.miss(self, edges: [Int], at: Point) -> F64 {
   (edges.map(edge => distance(@foot(edge, at), at)).max() else 0.0) / @tolerance
 }
 
 // How many tolerances they are from each other, beside it.
-pub fn Drawing.gap(self, edges: [Int], at: Point) -> F64 {
+pub fn Overlay.gap(self, edges: [Int], at: Point) -> F64 {
   gap_at(@paths(edges, at), at, :onward) / @tolerance
 }
 
 // How far they are from being parallel there, from 0 to 90 degrees.
-pub fn Drawing.spread(self, edges: [Int], at: Point) -> F64 {
+pub fn Overlay.spread(self, edges: [Int], at: Point) -> F64 {
   headings = @paths(edges, at).map(path => path.heading(at))
   sine = headings.map(heading => heading.cross(headings[0]).abs()).max() else 0.0
   min(sine, 1.0).asin().to_degrees()
 }
 
 // The points that it takes to follow an edge's path between two of its own.
-pub fn Drawing.points_between(self, edge: Int, from: Point, to: Point) -> List<Point> {
+pub fn Overlay.points_between(self, edge: Int, from: Point, to: Point) -> List<Point> {
   middle = @foot(edge, from.mix(to, 0.5))
   is_between = max(distance(from, middle), distance(middle, to)) < 0.75 * distance(from, to)
   if not is_between or distance_to_line(middle, from, to) <= @tolerance / 2.0 { return [] }
@@ -61,19 +61,19 @@ pub fn Drawing.points_between(self, edge: Int, from: Point, to: Point) -> List<P
 }
 
 // Some edges in a row, and the points from their start to their end.
-pub data Run { edges: List<Int>, points: List<Int> }
+pub data Trail { edges: List<Int>, points: List<Int> }
 
-pub fn Run.end(self) -> Int { @points[@points.size - 1] }
+pub fn Trail.end(self) -> Int { @points[@points.size - 1] }
 
 // Follows an edge to the next end or junction, or until it's at `home` or too far from there.
-pub fn Drawing.run_from(self, start: Int, first: Int, home: Int, farthest: F64) -> Run {
-  var run = Run { edges: [], points: [start] }, edge = first, at = start
+pub fn Overlay.trail_from(self, start: Int, first: Int, home: Int, farthest: F64) -> Trail {
+  var trail = Trail { edges: [], points: [start] }, edge = first, at = start
   loop {
     at = @mesh.edges[edge].other_end(at)
-    run.edges.push(edge)
-    run.points.push(at)
-    [a, b] = @edges_at[at] else return run
-    if at == home or distance(@point(home), @point(at)) > farthest { return run }
+    trail.edges.push(edge)
+    trail.points.push(at)
+    [a, b] = @edges_at[at] else return trail
+    if at == home or distance(@point(home), @point(at)) > farthest { return trail }
     edge = if a == edge { b } else { a }
   }
 }
