@@ -1,6 +1,6 @@
-// Paths that touch or cross at one point stay within the tolerance of each other for a little way.
-// The mesh takes that for a short shared edge, so that one junction becomes two, and a cusp becomes
-// a junction with a stub. This module pulls such edges back to a point.
+// Shrinks a short, straight route to a point, wherever the drawing would look the same. That makes
+// one junction of two, or a corner of a junction and its stub. It goes by the mesh's shape alone,
+// and never asks what the caller drew.
 
 import ./geometry { Point, distance, distance_to_line }
 import ./mesh { Mesh }
@@ -10,13 +10,13 @@ import ./routes { Routes }
 // their number is fixed, to keep a dense drawing from collapsing.
 const passes = 4
 
-// How many tolerances an edge may move sideways in one pass.
-const leeway = 2.0
+// How far an edge may move sideways in one pass.
+const sideways_tolerances = 2.0
 
 // Only contacts that are shorter than `longest` are tightened.
 pub fn tighten(edit mesh: Mesh, tolerance: F64, longest: F64) {
   for _ in 0..passes {
-    if not tighten_once(edit mesh, leeway * tolerance, longest) { return }
+    if not tighten_once(edit mesh, sideways_tolerances * tolerance, longest) { return }
   }
 }
 

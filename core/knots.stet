@@ -1,26 +1,29 @@
-// Paths that meet at a tangent or a small angle stay within the tolerance of each other for some
-// way. The mesh shares their edges that far, and has a false junction, or fork, wherever one leaves
-// the rest. A point and the forks around it are a knot. This module finds each by asking what the
-// caller drew, and gives all its arms edges of their own from that point.
+// Makes one junction of each knot, by asking where the caller's paths really meet.
+//
+// Paths that part slowly share the mesh's edges for some way from their *center*. The mesh has a
+// false junction, or *fork*, wherever one leaves the rest. A center and its forks are a *knot*.
+// It's untied by giving each arm edges of its own from the center.
+//
+// A name that ends in `tolerances` counts those, and any other distance is a length.
 
 import ./geometry { Point, distance, distance_to_line }
 import ./mesh { Mesh }
-import ./overlays { Overlay, Trail }
+import ./overlays { Overlay, Trail, fewest_junction_arms }
 import ./sources { Source, closest_between }
 
-// In tolerances: how near a path has to pass to a knot's center, how far joining may have moved it,
-// and how near it is to a point that it was drawn through.
-const widest_miss = 2.0
-const widest_stray = 3.0
-const exact = 0.001
+// A path that passes this near a center comes from it. Gaps between paths are no surer than this.
+const near_tolerances = 2.0
+
+// How far joining may have moved a point off its path.
+const stray_tolerances = 3.0
+
+// A path that passes this near a point was drawn through it.
+const exact_tolerances = 0.001
 
 // Paths that part by this many degrees aren't tangent, and they've left each other within
-// `widest_hub` tolerances. So their knot is untied however short the reach is.
-const clear_angle = 4.0
-const widest_hub = 50.0
-
-// Paths that cross at this many degrees always have one of the mesh's points close to the crossing.
-const steep_angle = 30.0
+// `hub_tolerances`. So their knot is untied however short the reach is.
+const clear_degrees = 4.0
+const hub_tolerances = 50.0
 
 // A tangent's fork has to be less than `reach` from the center. That allows twice the length of a
 // contact that has to be one junction, since joining can make a contact longer than it is.
@@ -41,8 +44,8 @@ pub fn untie(edit mesh: Mesh, by_line: [Source], tolerance: F64, reach: F64) {
 fn firmest_first(overlay: Overlay) -> List<Int> {
   var ranks = List<(F64, Int)>()
   for index, edges in overlay.edges_at {
-    if edges.size >= 3 {
-      ranks.push((-overlay.spread(edges, overlay.point(index)), index))
+    if overlay.is_junction(index) {
+      ranks.push((-overlay.spread_degrees(edges, overlay.point(index)), index))
     }
   }
 
@@ -83,84 +86,136 @@ fn redraw(edit mesh: Mesh, knots: [Knot]) {
 // `is_taken` says of each point whether it's in a knot already.
 type Search { overlay: read Overlay, is_taken: [Bool], reach: F64 }
 
-// Where some paths really meet. `root` is one of the mesh's points that's next to it.
-data Center { at: Point, root: Int }
+fn Search.stray_length(self) -> F64 { stray_tolerances * @overlay.tolerance }
 
-fn Search.farthest(self) -> F64 { max(@reach, widest_hub * @overlay.tolerance) }
+// Every fork is nearer than this to its center.
+fn Search.knot_radius(self) -> F64 { max(@reach, hub_tolerances * @overlay.tolerance) }
 
-fn Search.stray(self) -> F64 { widest_stray * @overlay.tolerance }
+fn Search.knot_diameter(self) -> F64 { 2.0 * @knot_radius() }
 
+fn Search.trail_from(self, start: Int, first: Int, center: Center) -> Trail {
+  @overlay.trail_from(start, first, center.root, @knot_diameter())
+}
+
+// Finds the center of a junction's paths, then the forks around that, and then the arms that leave
+// those. Returns none if there's nothing to untie.
 fn Search.knot_around(self, junction: Int) -> Knot? {
-  // The very first edge of a path may have been drawn by its neighbor.
-  edges = @overlay.edges_at[junction].map(first => {
-    trail = @overlay.trail_from(junction, first, junction, @stray())
-    trail.edges[trail.edges.size - 1]
-  })
-
+  edges = @edges_leaving(junction)
   center = @center_of(junction, edges)
   members = @members_around(center)
-  root_edges = @overlay.edges_at[center.root][..]
-  if members.size == 1 and distance(@overlay.point(center.root), center.at) <= @stray() {
-    return none
-  }
-
-  // If two paths only touch, their one junction is already as good as any place on their contact.
-  is_lone = members.count(index => @overlay.edges_at[index].size != 2) == 1
-  only_touch = edges.size <= 4
-    and @overlay.mesh.tips.ends_at(center.root) < 3
-    and @overlay.spread(root_edges + edges, center.at) < clear_angle
-  if is_lone and only_touch { return none }
-
+  if @is_untied(members, center) or @is_plain_touch(members, center, edges) { return none }
   @knot_of(members, center)
 }
 
+// An edge for each of a junction's arms. It's a little way out, since the very first edge of a path
+// may have been drawn by its neighbor.
+fn Search.edges_leaving(self, junction: Int) -> List<Int> {
+  @overlay.edges_at[junction].map(first => {
+    trail = @overlay.trail_from(junction, first, junction, @stray_length())
+    trail.edges[trail.edges.size - 1]
+  })
+}
+
+// Whether the mesh has a point at the center already, and no forks around it.
+fn Search.is_untied(self, members: Set<Int>, center: Center) -> Bool {
+  members.size == 1 and distance(@overlay.point(center.root), center.at) <= @stray_length()
+}
+
+const arms_of_two_paths = 4
+
+// Whether two paths only touch, and have one junction. That's already as good as any place on their
+// contact, unless enough paths end at the center to make a junction there, as where a stem
+// branches.
+fn Search.is_plain_touch(self, members: Set<Int>, center: Center, edges: [Int]) -> Bool {
+  members.count(index => @overlay.is_junction(index) or @overlay.is_loose_end(index)) == 1
+    and edges.size <= arms_of_two_paths
+    and @overlay.mesh.tips.ends_at(center.root) < fewest_junction_arms
+    and @are_tangent(@overlay.edges_at[center.root] + edges, center.at)
+}
+
+fn Search.are_tangent(self, edges: [Int], at: Point) -> Bool {
+  @overlay.spread_degrees(edges, at) < clear_degrees
+}
+
+// The first step finds the center.
+
+// Where some paths really meet, and how far the furthest of them is from there. `root` is one of
+// the mesh's points that's next to it.
+data Center { at: Point, root: Int, miss_tolerances: F64 }
+
+// Where to look for a center: around `start`, and within some width of all these edges' paths.
+data Corridor { start: Point, edges: [Int], width_tolerances: F64 }
+
+// Paths that cross at this many degrees always have one of the mesh's points close to the crossing.
+const steep_degrees = 30.0
+
 // Goes from a junction along the edges that some paths all stay near, to where those come closest
-// together.
+// together. That may be at one of the mesh's points, or between two.
 fn Search.center_of(self, junction: Int, edges: [Int]) -> Center {
   start = @overlay.point(junction)
-  var best = Center { at: start, root: junction }, least = @overlay.miss(edges, start)
-  (width, spread) = (widest_stray + least, @overlay.spread(edges, start))
+  var best = Center {
+    at: start,
+    root: junction,
+    miss_tolerances: @overlay.miss_tolerances(edges, start),
+  }
+
+  corridor = Corridor { start, edges, width_tolerances: stray_tolerances + best.miss_tolerances }
+  spread_degrees = @overlay.spread_degrees(edges, start)
   var waiting: List<Int> = [junction], seen = Set.of(waiting)
   while waiting.pop() is some(from) {
     for edge in @overlay.edges_at[from] {
-      next = @overlay.mesh.edges[edge].other_end(from)
-      (a, b) = (@overlay.point(from), @overlay.point(next))
-      is_along = not @is_taken[next]
-        and distance(start, b) < 2.0 * @farthest()
-        and [b, a.mix(b, 0.5)].all(at => @overlay.all_pass(edges, at, width))
+      next = @overlay.other_end(edge, from)
+      is_along = @is_along(corridor, from, next)
+      if is_along and not seen.add(next) { continue }
 
       // A tangent point can also be just past the last of the edges that its paths share.
-      if not (if is_along { seen.add(next) } else { spread < clear_angle }) { continue }
-
-      var places = List<Center>()
+      may_be_between = spread_degrees < if is_along { steep_degrees } else { clear_degrees }
+      between = if may_be_between { @meeting_between(corridor, from, next, best) } else { none }
       if is_along {
         waiting.push(next)
-        places.push(Center { at: b, root: next })
+        best = @better_center(best, edges, @overlay.point(next), next)
       }
 
-      if spread < steep_angle
-          and closest_between(@overlay.paths(edges, a), a, b, :onward, least * @overlay.tolerance)
-            is some(between)
-          and @overlay.all_pass(edges, a.mix(between, 0.5), width) {
-        places.push(Center { at: @overlay.foot(edges[0], between), root: from })
-      }
-
-      for place in places {
-        miss = @overlay.miss(edges, place.at)
-        if miss < least
-            and @overlay.all_pass(@overlay.edges_at[place.root], place.at, widest_miss) {
-          (best, least) = (place, miss)
-        }
-      }
+      if between is some(at) { best = @better_center(best, edges, at, from) }
     }
   }
 
   best
 }
 
-fn Search.trail_from(self, start: Int, first: Int, center: Center) -> Trail {
-  @overlay.trail_from(start, first, center.root, 2.0 * @farthest())
+// Whether the edge between two points stays in a corridor, and out of any other knot.
+fn Search.is_along(self, corridor: Corridor, from: Int, to: Int) -> Bool {
+  (a, b) = (@overlay.point(from), @overlay.point(to))
+  not @is_taken[to]
+    and distance(corridor.start, b) < @knot_diameter()
+    and [b, a.mix(b, 0.5)].all(at => @is_in(corridor, at))
 }
+
+fn Search.is_in(self, corridor: Corridor, at: Point) -> Bool {
+  @overlay.all_pass(corridor.edges, at, corridor.width_tolerances)
+}
+
+// Where a corridor's paths come closest between two points, if that could beat the best center yet.
+fn Search.meeting_between(self, corridor: Corridor, from: Int, to: Int, best: Center) -> Point? {
+  (a, b) = (@overlay.point(from), @overlay.point(to))
+  within = best.miss_tolerances * @overlay.tolerance
+  at = try closest_between(@overlay.paths(corridor.edges, a), a, b, :onward, within)
+  if @is_in(corridor, a.mix(at, 0.5)) { @overlay.foot(corridor.edges[0], at) } else { none }
+}
+
+// A place is a better center if these edges' paths pass nearer to it, and its root's own pass it
+// too.
+fn Search.better_center(self, best: Center, edges: [Int], at: Point, root: Int) -> Center {
+  miss_tolerances = @overlay.miss_tolerances(edges, at)
+  is_better = miss_tolerances < best.miss_tolerances and @come_from(@overlay.edges_at[root], at)
+  if is_better { Center { at, root, miss_tolerances } } else { best }
+}
+
+fn Search.come_from(self, edges: [Int], center: Point) -> Bool {
+  @overlay.all_pass(edges, center, near_tolerances)
+}
+
+// The second step finds the forks.
 
 // The root, and each fork that it leads to.
 fn Search.members_around(self, center: Center) -> Set<Int> {
@@ -184,53 +239,97 @@ fn Search.members_around(self, center: Center) -> Set<Int> {
 // Whether a point is only a junction because some paths from the center get too far apart there.
 fn Search.is_fork(self, index: Int, center: Point) -> Bool {
   (at, edges) = (@overlay.point(index), @overlay.edges_at[index][..])
-  apart = distance(at, center)
-  if edges.size < 3 or apart >= @farthest() { return false }
-  if not @overlay.all_pass(edges, center, widest_miss) { return false }
+  radius = distance(at, center)
+  if not (@overlay.is_junction(index) and radius < @knot_radius() and @come_from(edges, center)) {
+    return false
+  }
 
-  // Paths that have been further apart are meeting again. Any that part more quickly than a tangent
-  // does are leaving an edge that they really shared.
+  match @parting_at(at, edges, center) {
+    :meeting_again | :abrupt => false
+    :one_path => true
+    :gradual => {
+      is_long_contact = radius >= @reach and @are_tangent(edges, center)
+      not is_long_contact and not @is_drawn_branch(at, edges, center)
+    }
+  }
+}
+
+// How the paths at a junction behave on their way out from a center.
+type Parting =
+  // They've been further apart than they are here.
+  | meeting_again
+  // They part more quickly than tangents do, so they're leaving an edge that they really shared.
+  | abrupt
+  // They don't part at all, since joining can leave a path meeting only itself.
+  | one_path
+  | gradual
+
+// The gap between tangents grows with the square of the distance, and so by 2.25 times when that's
+// half as far again. This leaves room for curves that tighten.
+const most_gradual_growth = 3.0
+
+// Compares the gap between some paths at a junction with those halfway back to the center, and as
+// far again beyond it.
+fn Search.parting_at(self, at: Point, edges: [Int], center: Point) -> Parting {
   half = (at - center) / 2.0
-  here = @overlay.gap(edges, at)
-  (before, beyond) = (@overlay.gap(edges, at - half), @overlay.gap(edges, at + half))
-  if before > here + widest_miss or beyond > 3.0 * here + 2.0 * widest_miss { return false }
+  before_tolerances = @overlay.gap_tolerances(edges, at - half)
+  here_tolerances = @overlay.gap_tolerances(edges, at)
+  beyond_tolerances = @overlay.gap_tolerances(edges, at + half)
+  if before_tolerances > here_tolerances + near_tolerances { return :meeting_again }
 
-  // Joining can leave a path meeting only itself.
-  if beyond <= exact { return true }
-  if apart >= @reach and @overlay.spread(edges, center) < clear_angle { return false }
+  // Growth widens the doubt in a gap too.
+  gradual_tolerances = most_gradual_growth * here_tolerances + 2.0 * near_tolerances
+  if beyond_tolerances > gradual_tolerances { return :abrupt }
+  if beyond_tolerances <= exact_tolerances { :one_path } else { :gradual }
+}
 
-  // A line that was drawn to leave the others at this very point hasn't drifted away from them.
-  apart <= @stray() or @overlay.miss(edges, at) > exact or not edges.any(edge => {
-    source = @overlay.source(edge)
-    source.is_straight()
-      and distance(source.foot(center, :segment), at) <= exact * @overlay.tolerance
-  })
+// Whether a line was drawn to leave the other paths at this very point, clear of the center. Then
+// it hasn't drifted away from them.
+fn Search.is_drawn_branch(self, at: Point, edges: [Int], center: Point) -> Bool {
+  distance(at, center) > @stray_length()
+    and @overlay.miss_tolerances(edges, at) <= exact_tolerances
+    and edges.any(edge => {
+      source = @overlay.source(edge)
+      source.is_straight()
+        and distance(source.foot(center, :segment), at) <= exact_tolerances * @overlay.tolerance
+    })
 }
 
 // Whether all of a trail is on paths from the center, and no further out than its ends are.
 fn Search.is_radial(self, trail: Trail, center: Point) -> Bool {
-  out = trail.points.map(index => distance(@overlay.point(index), center))
-  limit = max(out[0], out[out.size - 1]) + @stray()
-  out.all(apart => apart <= limit) and @overlay.all_pass(trail.edges, center, widest_miss)
+  radii = trail.points.map(index => distance(@overlay.point(index), center))
+  greatest_radius = max(radii[0], radii[radii.size - 1]) + @stray_length()
+  radii.all(radius => radius <= greatest_radius) and @come_from(trail.edges, center)
 }
 
-// A path that starts or turns back along a trail only seems to come from the center.
+// A path that turns back or starts along a trail only seems to come from the center. But one that
+// starts there may be a copy of part of another, which does.
 fn Search.only_seems_radial(self, trail: Trail, center: Center) -> Bool {
-  on_way = trail.points[1..].filter(index => distance(@overlay.point(index), center.at) > @stray())
-  if on_way.any(index => @overlay.mesh.tips.is_turn(index)) { return true }
-  if not on_way.any(index => @overlay.mesh.tips.is_end(index)) { return false }
+  on_way =
+    trail.points[1..].filter(index => distance(@overlay.point(index), center.at) > @stray_length())
+  on_way.any(index => @overlay.mesh.tips.is_turn(index))
+    or (on_way.any(index => @overlay.mesh.tips.is_end(index))
+      and not @are_arms_drawn_from(center, trail.end()))
+}
 
-  // One that starts there may be a copy of part of another, which then shows at some other fork.
-  (fork, root) = (trail.end(), center.root)
+// Whether each of a fork's arms lies on a segment that was drawn all the way from the center. A
+// copy can hide that segment here, so it's looked for at the root's other forks too.
+fn Search.are_arms_drawn_from(self, center: Center, fork: Int) -> Bool {
+  root = center.root
   forks = @overlay.edges_at[root].map(first => @trail_from(root, first, center).end()) + [fork]
   from_center = forks
     .flat_map(index => @overlay.edges_at[index])
-    .filter(edge => @overlay.is_on_segment(edge, center.at, widest_miss))
-  not @overlay.edges_at[fork].all(edge => {
-    at = @overlay.foot(edge, @overlay.point(@overlay.mesh.edges[edge].other_end(fork)))
-    from_center.any(other => @overlay.is_on_segment(other, at, exact))
+    .filter(edge => @overlay.is_on_segment(edge, center.at, near_tolerances))
+  @overlay.edges_at[fork].all(edge => {
+    at = @overlay.foot(edge, @overlay.point(@overlay.other_end(edge, fork)))
+    from_center.any(other => @overlay.is_on_segment(other, at, exact_tolerances))
   })
 }
+
+// The last step finds the arms.
+
+// A knot whose root is a loose end is a cusp, which is one path going in and coming out.
+const arms_of_a_cusp = 2
 
 // Returns none unless its arms make a junction or a cusp, and draw all that the knot did.
 fn Search.knot_of(self, members: Set<Int>, center: Center) -> Knot? {
@@ -239,19 +338,15 @@ fn Search.knot_of(self, members: Set<Int>, center: Center) -> Knot? {
   for start in members {
     for edge in @overlay.edges_at[start] {
       trail = @trail_from(start, edge, center)
-      (at, next) = (@overlay.point(start), @overlay.point(trail.points[1]))
-
-      // Joining can leave a tiny stub in a knot.
-      is_stub = @overlay.edges_at[trail.end()].size == 1
-        and distance(at, @overlay.point(trail.end())) <= 2.0 * @stray()
-      if (is_stub or members.has(trail.end())) and @is_radial(trail, center.at) {
+      if (@is_stub(trail) or members.has(trail.end())) and @is_radial(trail, center.at) {
         knot.points.extend(trail.points)
         knot.edges.extend(trail.edges)
         continue
       }
 
       // An arm that heads inward would have to double back.
-      if distance(next, center.at) < distance(at, center.at) - @stray() { return none }
+      (at, next) = (@overlay.point(start), @overlay.point(trail.points[1]))
+      if distance(next, center.at) < distance(at, center.at) - @stray_length() { return none }
 
       (from, to) = (@overlay.foot(edge, center.at), @overlay.foot(edge, next))
       lead = @overlay.points_between(edge, from, to)
@@ -262,10 +357,22 @@ fn Search.knot_of(self, members: Set<Int>, center: Center) -> Knot? {
 
   is_drawn = knot.points.all(index => strokes.any(stroke => {
     any i in 1..stroke.size {
-      distance_to_line(@overlay.point(index), stroke[i - 1], stroke[i]) <= @stray()
+      distance_to_line(@overlay.point(index), stroke[i - 1], stroke[i]) <= @stray_length()
     }
   }))
 
-  fewest_arms = if @overlay.edges_at[center.root].size == 1 { 2 } else { 3 }
+  fewest_arms = if @overlay.is_loose_end(center.root) {
+    arms_of_a_cusp
+  } else {
+    fewest_junction_arms
+  }
+
   if is_drawn and knot.arms.size >= fewest_arms { knot } else { none }
+}
+
+// Joining can leave a tiny stub in a knot, by moving two points off their path in opposite ways.
+fn Search.is_stub(self, trail: Trail) -> Bool {
+  @overlay.is_loose_end(trail.end())
+    and distance(@overlay.point(trail.points[0]), @overlay.point(trail.end()))
+      <= 2.0 * @stray_length()
 }

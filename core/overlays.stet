@@ -9,6 +9,16 @@ pub data Overlay { mesh: read Mesh, edges_at: List<List<Int>>, by_line: [Source]
 
 pub fn Overlay.point(self, index: Int) -> Point { @mesh.points[index] }
 
+pub fn Overlay.other_end(self, edge: Int, end: Int) -> Int { @mesh.edges[edge].other_end(end) }
+
+pub const fewest_junction_arms = 3
+
+pub fn Overlay.is_junction(self, index: Int) -> Bool {
+  @edges_at[index].size >= fewest_junction_arms
+}
+
+pub fn Overlay.is_loose_end(self, index: Int) -> Bool { @edges_at[index].size == 1 }
+
 pub fn Overlay.source(self, edge: Int) -> Source { @by_line[@mesh.edges[edge].line] }
 
 // The paths of some edges, as they are near a point.
@@ -34,17 +44,17 @@ pub fn Overlay.all_pass(self, edges: [Int], at: Point, tolerances: F64) -> Bool 
 }
 
 // How many tolerances the furthest of them is from it.
-pub fn Overlay.miss(self, edges: [Int], at: Point) -> F64 {
+pub fn Overlay.miss_tolerances(self, edges: [Int], at: Point) -> F64 {
   (edges.map(edge => distance(@foot(edge, at), at)).max() else 0.0) / @tolerance
 }
 
 // How many tolerances they are from each other, beside it.
-pub fn Overlay.gap(self, edges: [Int], at: Point) -> F64 {
+pub fn Overlay.gap_tolerances(self, edges: [Int], at: Point) -> F64 {
   gap_at(@paths(edges, at), at, :onward) / @tolerance
 }
 
 // How far they are from being parallel there, from 0 to 90 degrees.
-pub fn Overlay.spread(self, edges: [Int], at: Point) -> F64 {
+pub fn Overlay.spread_degrees(self, edges: [Int], at: Point) -> F64 {
   headings = @paths(edges, at).map(path => path.heading(at))
   sine = headings.map(heading => heading.cross(headings[0]).abs()).max() else 0.0
   min(sine, 1.0).asin().to_degrees()

@@ -6,7 +6,7 @@ import ./geometry { distance, distance_to_line }
 import ./mesh { Edge, Mesh }
 
 // Joining moves a copy by up to a tolerance, and it was up to half of one from the other before.
-const widest = 2.0
+const widest_tolerances = 2.0
 
 // Each pass closes one sliver of any that lie side by side. Their number is fixed, since each can
 // move an edge.
@@ -17,7 +17,9 @@ pub fn close(edit mesh: Mesh, tolerance: F64) {
     edges_at = mesh.edges_at()
     var detours = Map<Int, List<Int>>()
     for index, edge in mesh.edges {
-      if detour(mesh, edges_at, edge, widest * tolerance) is some(route) { detours[index] = route }
+      if detour(mesh, edges_at, edge, widest_tolerances * tolerance) is some(route) {
+        detours[index] = route
+      }
     }
 
     if detours.is_empty() { return }
