@@ -7,19 +7,16 @@
 
 pub module
 
-import ./core/contacts
 import ./core/contours
 import ./core/corners
 import ./core/geometry
+import ./core/joining
 import ./core/joints
-import ./core/knots
 import ./core/layouts
-import ./core/mesh { Mesh }
 import ./core/network { Network }
 import ./core/patterns
 import ./core/plans { Plan }
 import ./core/roundings
-import ./core/slivers
 import ./core/sources
 import ./core/spacing
 import ./core/units
@@ -147,16 +144,8 @@ fn survey(paths: [Contour], pattern: Pattern, options: Options) -> Survey fails 
     fail :bad_contour(index)
   }
 
-  // Joining would undo lines much shorter than this, and a turn is measured across many of them.
-  short = max(2.0 * tolerance, reach / 8.0)
-  smoothing = contours.Smoothing { max_turn: options.corner_angle / 2.0, short }
-  outlines = paths.map(path => contours.flatten(path, tolerance / 2.0, tolerance, smoothing))
-  var by_line = List<sources.Source>()
-  for index, path in paths { by_line.append(sources.of(path, outlines[index])) }
-  var mesh = Mesh.of(outlines.map(outline => outline.points), by_line, tolerance)
-  slivers.close(edit mesh, tolerance)
-  knots.untie(edit mesh, by_line, tolerance, reach)
-  contacts.tighten(edit mesh, tolerance, reach)
+  joining.Joined { mesh, by_line } =
+    joining.join(paths, joining.Rule { tolerance, min_turn: options.corner_angle, reach })
   var network = Network.of(mesh) else fail :too_long
   for edit chain in network.chains {
     chain.joints = joints.find(chain.track, chain.lines, by_line)

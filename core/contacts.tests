@@ -5,8 +5,8 @@ import /tests/figures { line }
 
 // The ends and junctions, as their positions and how many edges meet there.
 fn nodes_of(contours: [Contour]) -> List<(Point, Int)> {
-  var mesh = meshes.of(contours, 0.01)
-  tighten(edit mesh, 0.01, 2.5)
+  var mesh = meshes.welded(contours).mesh
+  tighten(edit mesh, meshes.tolerance, 2.5)
   var nodes = List<(Point, Int)>()
   for index, edges in Routes.of(mesh).edges_at {
     if not edges.is_empty() and edges.size != 2 { nodes.push((mesh.points[index], edges.size)) }

@@ -1,11 +1,9 @@
 import ./contours { Contour }
 import ./geometry { point, rotated }
-import ./meshes
+import ./meshes { tolerance }
 import /tests/figures { line }
 
-const tolerance = 0.01
-
-fn mesh_of(contours: [Contour]) -> Mesh { meshes.of(contours, tolerance) }
+fn mesh_of(contours: [Contour]) -> Mesh { meshes.welded(contours).mesh }
 
 fn Mesh.length(self) -> F64 {
   @edges.sum(edge => distance(@points[edge.from], @points[edge.to]))

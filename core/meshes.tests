@@ -1,11 +1,11 @@
 // Builds the meshes that the tests here start from.
 
-import ./contours { Contour, flatten }
-import ./mesh { Mesh }
-import ./sources
+import ./contours { Contour }
+import ./joining { Joined, Rule }
 
-pub fn of(contours: [Contour], tolerance: F64) -> Mesh {
-  outlines = contours.map(contour => flatten(contour, tolerance / 2.0))
-  by_line = List.filled_by(contours.size, i => sources.of(contours[i], outlines[i])).join([])
-  Mesh.of(outlines.map(outline => outline.points), by_line, tolerance)
+pub const tolerance = 0.01
+
+// The paths as `fit` has them before any repairs, for a repeat of 10 and the default options.
+pub fn welded(paths: [Contour]) -> Joined {
+  joining.weld(paths, Rule { tolerance, min_turn: 25.0, reach: 2.5 })
 }

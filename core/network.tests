@@ -4,7 +4,7 @@ import ./meshes
 import ./units { from_ticks }
 
 fn network_of(contours: [Contour]) -> Network {
-  mesh = meshes.of(contours, 0.01)
+  mesh = meshes.welded(contours).mesh
   Network.of(mesh) else panic("it's short")
 }
 

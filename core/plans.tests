@@ -5,7 +5,7 @@ import ./units { from_ticks, to_ticks }
 import /tests/figures { dashes, through }
 
 fn plan_of(contours: [Contour], pattern: Pattern) -> Plan {
-  mesh = meshes.of(contours, 0.01)
+  mesh = meshes.welded(contours).mesh
   network = Network.of(mesh) else panic("it's short")
   Plan.of(network, pattern, patterns.rhythm_of(pattern), Rule {
     min_turn: 25.0,

@@ -1,12 +1,10 @@
 import ./contours { Contour }
 import ./geometry { Point, point, rotated }
-import ./meshes
+import ./meshes { tolerance }
 import /tests/figures { through }
 
-const tolerance = 0.01
-
 fn closed_mesh(contours: [Contour]) -> Mesh {
-  var mesh = meshes.of(contours, tolerance)
+  var mesh = meshes.welded(contours).mesh
   close(edit mesh, tolerance)
   mesh
 }
