@@ -11,13 +11,11 @@ import ./core/contours
 import ./core/corners
 import ./core/geometry
 import ./core/joining
-import ./core/joints
 import ./core/layouts
 import ./core/network { Network }
 import ./core/patterns
 import ./core/plans { Plan }
 import ./core/roundings
-import ./core/sources
 import ./core/spacing
 import ./core/units
 
@@ -133,6 +131,29 @@ fn survey(paths: [Contour], pattern: Pattern, options: Options) -> Survey fails 
   claim if succeeds { patterns.is_rhythm_of(result.rhythm, pattern) }
   claim if succeeds { result.multiple == options.repeat_multiple }
 
+  settings = settings_of(pattern, options)
+  if paths.find_where(path => not contours.is_in_range(path)) is some(index) {
+    fail :bad_contour(index)
+  }
+
+  joined = joining.join(paths, settings.joining)
+  network = Network.of(joined.mesh, joined.by_line, settings.roundings) else fail :too_long
+  Survey { network, rhythm: settings.rhythm, rule: settings.corners, multiple: settings.multiple }
+}
+
+// The pattern and the options, once they've been checked, as each step needs them.
+data Settings {
+  joining: joining.Rule,
+  corners: corners.Rule,
+  roundings: roundings.Rule?,
+  rhythm: spacing.Rhythm,
+  multiple: spacing.Multiple,
+}
+
+fn settings_of(pattern: Pattern, options: Options) -> Settings fails Refusal {
+  claim if succeeds { patterns.is_rhythm_of(result.rhythm, pattern) }
+  claim if succeeds { result.multiple == options.repeat_multiple }
+
   rhythm = patterns.rhythm_of(pattern) catch reason { fail Refusal.bad_pattern(reason) }
   repeat = units.from_ticks(rhythm.length())
   tolerance = length_or(options.tolerance, min(0.01, repeat / 1000.0)) else fail :bad_tolerance
@@ -140,33 +161,16 @@ fn survey(paths: [Contour], pattern: Pattern, options: Options) -> Survey fails 
   if not (0.001 <= options.corner_angle <= 180.0) { fail :bad_corner_angle }
   if options.corner_size is some(size) and not is_valid_length(size) { fail :bad_corner_size }
   multiple = spacing.Multiple.of(options.repeat_multiple) else fail :bad_repeat_multiple
-  if paths.find_where(path => not contours.is_in_range(path)) is some(index) {
-    fail :bad_contour(index)
-  }
 
-  joining.Joined { mesh, by_line } =
-    joining.join(paths, joining.Rule { tolerance, min_turn: options.corner_angle, reach })
-  var network = Network.of(mesh) else fail :too_long
-  for edit chain in network.chains {
-    chain.joints = joints.find(chain.track, chain.lines, by_line)
-  }
-
-  rule = corners.Rule { min_turn: options.corner_angle, reach: units.to_ticks(reach) }
-  if options.corner_size is some(size) {
-    add_roundings(edit network, by_line, roundings.Rule {
-      min_turn: rule.min_turn,
-      reach: rule.reach,
-      size: units.to_ticks(size),
-      tolerance,
-    })
-  }
-
-  Survey { network, rhythm, rule, multiple }
-}
-
-fn add_roundings(edit network: Network, by_line: [sources.Source], rule: roundings.Rule) {
-  for edit chain in network.chains {
-    chain.roundings = roundings.find(chain.track, chain.lines.map(line => by_line[line]), rule)
+  (min_turn, reach_ticks) = (options.corner_angle, units.to_ticks(reach))
+  Settings {
+    joining: joining.Rule { tolerance, min_turn, reach },
+    corners: corners.Rule { min_turn, reach: reach_ticks },
+    roundings: options.corner_size.map(size => {
+      roundings.Rule { min_turn, reach: reach_ticks, size: units.to_ticks(size), tolerance }
+    }),
+    rhythm,
+    multiple,
   }
 }
 

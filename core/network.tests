@@ -4,8 +4,8 @@ import ./meshes
 import ./units { from_ticks }
 
 fn network_of(contours: [Contour]) -> Network {
-  mesh = meshes.welded(contours).mesh
-  Network.of(mesh) else panic("it's short")
+  joined = meshes.welded(contours)
+  Network.of(joined.mesh, joined.by_line, none) else panic("it's short")
 }
 
 test "a lone outline is a loop from its own start" {
@@ -41,7 +41,10 @@ test "a figure of eight has two chains from a junction back to it" {
 
 test "each edge knows the first line that drew it, however it was split or turned around" {
   (a, b, c, d) = (point(0.0, 0.0), point(3.0, 0.0), point(5.0, 0.0), point(5.0, 5.0))
-  network = network_of([Contour.polyline([a, a, b]), Contour.polyline([d, c, a])])
-  expect network.chains is [chain] and chain.track.points == [a, b, c, d]
-  expect network.chains[0].lines == [1, 3, 2]
+  paths = [Contour.polyline([a, a, b]), Contour.polyline([d, c, a])]
+  expect network_of(paths).chains is [chain] and chain.track.points == [a, b, c, d]
+
+  mesh = meshes.welded(paths).mesh
+  Routes { routes, edges_at } = Routes.of(mesh)
+  expect routes is [route] and lines_along(route, mesh, edges_at) == [1, 3, 2]
 }

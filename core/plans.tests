@@ -5,8 +5,8 @@ import ./units { from_ticks, to_ticks }
 import /tests/figures { dashes, through }
 
 fn plan_of(contours: [Contour], pattern: Pattern) -> Plan {
-  mesh = meshes.welded(contours).mesh
-  network = Network.of(mesh) else panic("it's short")
+  joined = meshes.welded(contours)
+  network = Network.of(joined.mesh, joined.by_line, none) else panic("it's short")
   Plan.of(network, pattern, patterns.rhythm_of(pattern), Rule {
     min_turn: 25.0,
     reach: to_ticks(2.5),
