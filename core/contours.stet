@@ -65,12 +65,7 @@ fn Outline.add(edit self, at: Point, t: F64) {
 
 // Returns points on the contour, whose straight lines never stray from it by more than `error`.
 // But points that come within `clearance` of an end, just before it, are left out.
-pub fn flatten(
-  contour: Contour,
-  error: F64,
-  clearance: F64 = 0.0,
-  smoothing: Smoothing = Smoothing { max_turn: 360.0, short: 1.0 },
-) -> Outline {
+pub fn flatten(contour: Contour, error: F64, clearance: F64, smoothing: Smoothing) -> Outline {
   var outline = Outline { points: [contour.start] }
   for index, segment in contour.segments {
     first_new = outline.points.size

@@ -1,12 +1,14 @@
+import ./meshes { unsmoothed }
+
 test "a closed contour comes back to its start" {
-  expect flatten(Contour.rectangle(1.0, 2.0, 3.0, 4.0), 0.01).points
+  expect unsmoothed(Contour.rectangle(1.0, 2.0, 3.0, 4.0), 0.01).points
     == [point(1.0, 2.0), point(4.0, 2.0), point(4.0, 6.0), point(1.0, 6.0), point(1.0, 2.0)]
 }
 
 test "a circle's chords stay within the error" {
   radius = each(0.001, 1.0, 500.0)
   center = point(7.0, -3.0)
-  points = flatten(Contour.circle(center, radius), 0.01).points
+  points = unsmoothed(Contour.circle(center, radius), 0.01).points
   for i in 1..points.size {
     expect distance(center, points[i]).is_near(radius, 1e-9)
     expect distance(center, points[i - 1].mix(points[i], 0.5)) >= radius - 0.01
@@ -15,7 +17,7 @@ test "a circle's chords stay within the error" {
 
 test "a negative arc goes the other way" {
   arc = Contour { start: point(5.0, 0.0), segments: [:arc(point(0.0, 0.0), -90.0)] }
-  expect flatten(arc, 0.01).points.last() is some(end) and distance(end, point(0.0, -5.0)) < 1e-9
+  expect unsmoothed(arc, 0.01).points.last() is some(end) and distance(end, point(0.0, -5.0)) < 1e-9
 }
 
 test "a quadratic follows its parabola" {
@@ -24,7 +26,7 @@ test "a quadratic follows its parabola" {
     segments: [:quadratic(point(0.0, -100.0), point(10.0, 100.0))],
   }
 
-  points = flatten(parabola, 0.01).points
+  points = unsmoothed(parabola, 0.01).points
   for i in 1..points.size {
     middle = points[i - 1].mix(points[i], 0.5)
     expect points[i].y.is_near(points[i].x.powi(2), 1e-9)
@@ -34,7 +36,7 @@ test "a quadratic follows its parabola" {
 
 test "a cubic's chords stay within the error" (controls: [(i8, i8); 4]) {
   [a, b, c, d] = controls.map(((x, y)) => point(F64(x), F64(y))) else panic("there are four")
-  points = flatten(Contour { start: a, segments: [:cubic(b, c, d)] }, 0.1).points
+  points = unsmoothed(Contour { start: a, segments: [:cubic(b, c, d)] }, 0.1).points
   for i in 1..points.size {
     t = (F64(i) - 0.5) / F64(points.size - 1)
     u = 1.0 - t
@@ -45,9 +47,9 @@ test "a cubic's chords stay within the error" (controls: [(i8, i8); 4]) {
 
 test "points that crowd an end are left out, and the rest stay" {
   line = Contour.polyline(List.filled_by(11, i => point(F64(i), 0.0)))
-  expect flatten(line, 0.01, 2.5).points.map(at => at.x)
+  expect unsmoothed(line, 0.01, 2.5).points.map(at => at.x)
     == [0.0, 1.0, 2.0, 3.0, 4.0, 5.0, 6.0, 7.0, 10.0]
-  expect flatten(line, 0.01, 99.0).points.map(at => at.x) == [0.0, 10.0]
+  expect unsmoothed(line, 0.01, 99.0).points.map(at => at.x) == [0.0, 10.0]
 }
 
 test "a number that's out of range is noticed in any position" {

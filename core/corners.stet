@@ -28,12 +28,7 @@ const least_own_share = 0.1
 const least_joint_share = 0.3
 
 // Returns the corners in order along the track. Each rounding replaces any others that are on it.
-pub fn find(
-  track: Track,
-  rule: Rule,
-  roundings: [Rounding] = [],
-  joints: [Joint] = [],
-) -> List<Corner> {
+pub fn find(track: Track, rule: Rule, roundings: [Rounding], joints: [Joint]) -> List<Corner> {
   require every i in 1..roundings.size { roundings[i - 1].corner.at < roundings[i].corner.at }
   require every rounding in roundings {
     rounding.from <= rounding.corner.at <= rounding.to

@@ -1,13 +1,14 @@
-import ./contours { Contour, flatten }
+import ./contours { Contour }
 import ./geometry { Point, distance, point }
+import ./meshes { unsmoothed }
 import ./units { to_ticks }
 
 fn track_of(contour: Contour) -> Track {
-  Track.through(flatten(contour, 0.005).points, contour.is_closed) else panic("it's short")
+  Track.through(unsmoothed(contour, 0.005).points, contour.is_closed) else panic("it's short")
 }
 
 fn found_on(track: Track) -> List<Corner> {
-  find(track, Rule { min_turn: 25.0, reach: to_ticks(2.5) })
+  find(track, Rule { min_turn: 25.0, reach: to_ticks(2.5) }, roundings: [], joints: [])
 }
 
 fn positions(contour: Contour) -> List<Point> {
@@ -43,7 +44,8 @@ test "a circle or an arc has no corners, at any size" {
   arc = Contour { start: point(radius, 0.0), segments: [:arc(Point.zero(), each(90.0, 270.0))] }
   circle = Contour { ..arc, segments: [:arc(Point.zero(), 360.0)] }
   expect positions(arc).is_empty()
-  expect found_on(Track.through(flatten(circle, 0.005).points, true) else panic("short")).is_empty()
+  expect found_on(Track.through(unsmoothed(circle, 0.005).points, true) else panic("short"))
+    .is_empty()
 }
 
 test "a shaky line has no corners" {

@@ -1,6 +1,6 @@
-import ./contours { Contour, flatten }
+import ./contours { Contour }
 import ./geometry { point }
-import ./meshes
+import ./meshes { unsmoothed }
 import ./units { from_ticks }
 
 fn network_of(contours: [Contour]) -> Network {
@@ -13,7 +13,7 @@ test "a lone outline is a loop from its own start" {
   network = network_of([square])
   expect network.nodes.is_empty()
   expect network.chains is [chain] and chain.track.is_loop and chain.ends is none
-  expect network.chains[0].track.points == flatten(square, 0.005).points
+  expect network.chains[0].track.points == unsmoothed(square, 0.005).points
 }
 
 test "paths that meet end to end become one chain, in the first one's direction" {

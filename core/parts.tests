@@ -1,12 +1,13 @@
-import ./contours { Contour, Segment, flatten }
+import ./contours { Contour, Segment }
 import ./geometry { point, rotated }
+import ./meshes { unsmoothed }
 import ./sources
 import ./units { from_ticks, to_ticks }
 import /tests/figures { walk }
 
 // The lengths of the straight runs along an open path, with none for each curve.
 fn runs_of(path: Contour, tolerance: F64 = 0.01) -> List<F64?> {
-  outline = flatten(path, tolerance / 2.0)
+  outline = unsmoothed(path, tolerance / 2.0)
   track = Track.through(outline.points, false) else panic("it's short")
   exact = of(track, sources.of(path, outline), track.edge_count(), tolerance)
   straighten(exact, track, 25.0, to_ticks(2.5), tolerance)

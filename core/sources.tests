@@ -1,9 +1,9 @@
-import ./contours { flatten }
 import ./geometry { angle_of, point }
+import ./meshes { unsmoothed }
 
 fn sources_along(segments: [Segment], is_closed: Bool = false) -> List<Source> {
   contour = Contour { start: Point.zero(), segments, is_closed }
-  outline = flatten(contour, 0.25, 0.5)
+  outline = unsmoothed(contour, 0.25, 0.5)
   found = of(contour, outline)
   expect found.size == outline.points.size - 1
   found

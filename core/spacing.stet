@@ -248,7 +248,7 @@ fn Rhythm.slots(self, caps: Caps, repeats: Int) -> List<Slot> {
 }
 
 // Fits a whole number of repeats to a stretch.
-pub fn Rhythm.space(self, caps: Caps, length: Ticks, multiple: Multiple = 1) -> Spacing {
+pub fn Rhythm.space(self, caps: Caps, length: Ticks, multiple: Multiple) -> Spacing {
   claim @accepts(caps, length, multiple, result)
 
   if length < @shortest(caps) { return space_caps_alone(caps, length) }

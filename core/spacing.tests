@@ -12,42 +12,42 @@ const dashes = Rhythm { repeat: [elastic(60), gap(40)], limits: usual }
 const dots = Rhythm { repeat: [rigid(20), gap(40)], limits: usual }
 
 test "dashes and gaps stretch alike" {
-  spacing = dashes.space(both(elastic(30)), 220)
+  spacing = dashes.space(both(elastic(30)), 220, 1)
   expect spacing == Spacing { repeats: 2, lengths: [33, 44, 66, 44, 33], scale: 1.1, problem: none }
 }
 
 test "only the gaps between dots stretch" {
-  expect dots.space(both(rigid(10)), 130).lengths == [10, 45, 20, 45, 10]
+  expect dots.space(both(rigid(10)), 130, 1).lengths == [10, 45, 20, 45, 10]
 }
 
 test "the limits themselves are allowed, and a tick beyond them is reported" {
   caps = both(elastic(30))
-  expect dashes.space(caps, 74).problem == :too_short
-  expect dashes.space(caps, 75).problem is none
-  expect dashes.space(caps, 125).problem is none
-  expect dashes.space(caps, 126).problem == :stretched
-  expect dashes.space(caps, 149).problem == :squeezed
-  expect dashes.space(caps, 150).problem is none
+  expect dashes.space(caps, 74, 1).problem == :too_short
+  expect dashes.space(caps, 75, 1).problem is none
+  expect dashes.space(caps, 125, 1).problem is none
+  expect dashes.space(caps, 126, 1).problem == :stretched
+  expect dashes.space(caps, 149, 1).problem == :squeezed
+  expect dashes.space(caps, 150, 1).problem is none
 }
 
 test "a count that's within the limits beats a nearer one that isn't" {
   only_grows = Rhythm { ..dashes, limits: Limits { min_scale: 1_000_000, max_scale: 2_000_000 } }
-  spacing = only_grows.space(both(elastic(30)), 199)
+  spacing = only_grows.space(both(elastic(30)), 199, 1)
   expect spacing.repeats == 1 and spacing.problem is none
 }
 
 test "beads that touch are spread out evenly, and reported, unless they fit exactly" {
   beads = Rhythm { repeat: [rigid(10), gap(0)], limits: usual }
-  expect beads.space(both(rigid(5)), 20).problem is none
-  expect beads.space(both(rigid(5)), 26).lengths == [5, 3, 10, 3, 5]
-  expect beads.space(both(rigid(5)), 26).problem == :stretched
+  expect beads.space(both(rigid(5)), 20, 1).problem is none
+  expect beads.space(both(rigid(5)), 26, 1).lengths == [5, 3, 10, 3, 5]
+  expect beads.space(both(rigid(5)), 26, 1).problem == :stretched
 }
 
 test "a stretch that's too short holds only its caps" {
-  expect dashes.space(both(elastic(30)), 70).lengths == [30, 10, 30]
-  expect dashes.space(both(elastic(30)), 40).lengths == [20, 0, 20]
-  expect dashes.space(Caps { lead: elastic(30), tail: rigid(35) }, 40).lengths == [5, 0, 35]
-  expect dashes.space(Caps { lead: elastic(30), tail: rigid(50) }, 40).lengths == [0, 0, 40]
+  expect dashes.space(both(elastic(30)), 70, 1).lengths == [30, 10, 30]
+  expect dashes.space(both(elastic(30)), 40, 1).lengths == [20, 0, 20]
+  expect dashes.space(Caps { lead: elastic(30), tail: rigid(35) }, 40, 1).lengths == [5, 0, 35]
+  expect dashes.space(Caps { lead: elastic(30), tail: rigid(50) }, 40, 1).lengths == [0, 0, 40]
 }
 
 test "the multiple that's nearest to scale 1 as a ratio is used, and the smaller one in a tie" {
@@ -64,7 +64,7 @@ test "the multiple that's nearest to scale 1 as a ratio is used, and the smaller
 test "a count that's within the limits beats every multiple that isn't" {
   caps = both(elastic(30))
   length = each(100, 280)
-  expect dashes.space(caps, length, 2) == dashes.space(caps, length)
+  expect dashes.space(caps, length, 2) == dashes.space(caps, length, 1)
   expect dashes.space(caps, length, 2).problem is none
   expect dashes.space(caps, 299, 2).repeats == 3 and dashes.space(caps, 300, 2).repeats == 4
 }
@@ -170,7 +170,7 @@ test "its choice of a multiple agrees with trying every one" (
 
   limits = Limits { min_scale: (100 - shrink) * 10_000, max_scale: (100 + grow) * 10_000 }
   (rhythm, caps) = (Rhythm { repeat, limits }, Caps { lead: lead.slot(), tail: tail.slot() })
-  plain = rhythm.space(caps, length)
+  plain = rhythm.space(caps, length, 1)
   for multiple in [1, 2, 3, 4, 12, 100] {
     var possible = List<(Int, F64)>(), fitting = List<(Int, F64)>()
     for repeats in multiple..=length + 21 + multiple by multiple {
