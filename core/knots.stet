@@ -9,7 +9,8 @@
 import ./geometry { Point, distance, distance_to_line }
 import ./mesh { Mesh }
 import ./overlays { Overlay, Trail, fewest_junction_arms }
-import ./sources { Source, closest_between }
+import ./source_search { closest_between }
+import ./sources { Source }
 
 // A path that passes this near a center comes from it. Gaps between paths are no surer than this.
 const near_tolerances = 2.0

@@ -2,7 +2,8 @@
 
 import ./box_tree { Bounds, BoxTree }
 import ./geometry { Point, distance, distance_to_line, nearest_on_line }
-import ./sources { Source, closest_between }
+import ./source_search { closest_between }
+import ./sources { Source }
 import ./tips { Tips }
 
 // `from` and `to` are indexes of points. `line` is the first line that drew the edge, counting

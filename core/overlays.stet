@@ -3,7 +3,8 @@
 
 import ./geometry { Point, distance, distance_to_line }
 import ./mesh { Mesh }
-import ./sources { Source, gap_at }
+import ./source_search { follow_toward, gap_at }
+import ./sources { Source }
 
 pub data Overlay { mesh: read Mesh, edges_at: List<List<Int>>, by_line: [Source], tolerance: F64 }
 
@@ -27,7 +28,7 @@ pub fn Overlay.paths(self, edges: [Int], near: Point) -> List<Source> {
 }
 
 fn Overlay.path(self, edge: Int, near: Point) -> Source {
-  sources.toward(@by_line, @mesh.edges[edge].line, near)
+  follow_toward(@by_line, @mesh.edges[edge].line, near)
 }
 
 // The nearest point of an edge's path.
@@ -55,8 +56,8 @@ pub fn Overlay.gap_tolerances(self, edges: [Int], at: Point) -> F64 {
 
 // How far they are from being parallel there, from 0 to 90 degrees.
 pub fn Overlay.spread_degrees(self, edges: [Int], at: Point) -> F64 {
-  headings = @paths(edges, at).map(path => path.heading(at))
-  sine = headings.map(heading => heading.cross(headings[0]).abs()).max() else 0.0
+  tangents = @paths(edges, at).map(path => path.tangent(at))
+  sine = tangents.map(tangent => tangent.cross(tangents[0]).abs()).max() else 0.0
   min(sine, 1.0).asin().to_degrees()
 }
 

@@ -1,8 +1,18 @@
 // What the caller drew where a flattened line now is. The lines alone can't tell a gentle curve
 // from a side, how sharply two curves meet, or how near a point is to one.
+//
+// There are two ways to ask about a curve:
+// - To measure how a track turns, ask along one of its edges, by `directions`. That keeps to the
+//   segment, and goes the edge's way.
+// - To join paths, ask beside a point, by `foot` and `tangent`. Those are quick enough to search
+//   with, and can look past the segment's ends.
+//
+// Each has its own search for the nearest place, and merging them would change answers. They stop
+// at slightly different places, which shows in a rounding's turn. Near a cusp they can also settle
+// on different sides of it, which decides whether it's a corner or a junction.
 
 import ./contours { Contour, Outline, Segment, as_cubic, cubic_at, velocity_at }
-import ./geometry { Point, distance, distance_to_line, nearest_on_line, rotated, turn_between }
+import ./geometry { Point, distance, nearest_on_line, rotated, turn_between }
 import ./units
 
 type Form =
@@ -14,7 +24,7 @@ type Form =
 
 // The part of a segment that one line stands for. The whole segment runs from 0 to 1.
 // `neighbors` are the steps from this line to the one before it and the one after, or 0 for none.
-pub type Source { form: Form, from: F64, to: F64, neighbors: [Int; 2] = [-1, 1] }
+pub type Source { form: Form, from: F64, to: F64, pub readonly neighbors: [Int; 2] = [-1, 1] }
 
 // Returns a source for each of the outline's lines.
 pub fn of(contour: Contour, outline: Outline) -> List<Source> {
@@ -69,6 +79,10 @@ fn form_of_cubic(controls: [Point; 4]) -> Form {
 
 pub fn Source.is_straight(self) -> Bool { @form is :straight(_, _) }
 
+pub fn Source.straight_ends(self) -> (Point, Point)? {
+  if @form is :straight(start, end) { (start, end) } else { none }
+}
+
 pub fn Source.is_same_segment(self, other: Source) -> Bool { @form == other.form }
 
 // The true direction of an edge that came from this source, unless that's a curve.
@@ -89,7 +103,7 @@ const steps = 4
 // The true directions along an edge that came from this source, from its start to its end. Joining
 // may have moved the edge's ends, split it or reversed it.
 pub fn Source.directions(self, start: Point, end: Point) -> List<Point> {
-  (first, last) = (@nearest(start), @nearest(end))
+  (first, last) = (@place_of_end(start), @place_of_end(end))
   List.filled_by(steps + 1, step => {
     @direction_at(first + (last - first) * F64(step) / F64(steps), end - start)
   })
@@ -112,8 +126,9 @@ fn Source.direction_at(self, t: F64, chord: Point) -> Point {
   if along > 0.0 { way } else if along < 0.0 { -way } else { chord }
 }
 
-// The place on the segment, in or around this part, that's nearest to a point.
-fn Source.nearest(self, at: Point) -> F64 {
+// The place on the segment, from 0 to 1, that's nearest to one of an edge's ends. The search starts
+// from the nearer end of this part, which is that very place unless joining has changed the edge.
+fn Source.place_of_end(self, at: Point) -> F64 {
   var t = if @miss(@from, at) <= @miss(@to, at) { @from } else { @to }
   var miss = @miss(t, at), step = (@to - @from) / 2.0
   while miss > units.smallest_length and step > precision {
@@ -136,7 +151,7 @@ fn Source.miss(self, t: F64, at: Point) -> F64 {
 // How much of a source to look at. `onward` carries its segment on past both ends.
 pub type Extent = part | segment | onward
 
-// The source's nearest point to one that's close to its part.
+// The source's nearest point to one that's close to its part, but may be on another path.
 pub fn Source.foot(self, at: Point, extent: Extent) -> Point {
   (low, high) = match extent {
     :part => (@from, @to)
@@ -184,7 +199,7 @@ fn Source.slide(self, controls: [Point; 4], at: Point, low: F64, high: F64) -> F
 }
 
 // The segment's direction, either way, beside a point that's close to this part. Its length is 1.
-pub fn Source.heading(self, at: Point) -> Point {
+pub fn Source.tangent(self, at: Point) -> Point {
   way = match @form {
     :straight(start, end) => end - start
     :arc(center, _, _) => (at - center).perpendicular()
@@ -192,65 +207,4 @@ pub fn Source.heading(self, at: Point) -> Point {
   }
 
   way.normalize_or_zero()
-}
-
-// Lines that turn by less than this many degrees may stand for a curve.
-const widest_step = 30.0
-
-// A curve may have been drawn as many short lines. This follows those from one of them toward a
-// point, and returns the last that gets nearer.
-pub fn toward(by_line: [Source], line: Int, at: Point) -> Source {
-  if not by_line[line].is_straight() { return by_line[line] }
-
-  var best = line
-  for side in 0..2 {
-    var next = best
-    while by_line[next].neighbors[side] != 0 {
-      next += by_line[next].neighbors[side]
-      (:straight(a, b), :straight(c, d)) = (by_line[best].form, by_line[next].form) else break
-      if next != best and distance(c, d) < units.smallest_length { continue }
-      if turn_between(b - a, d - c).abs() >= widest_step { break }
-      if distance_to_line(at, c, d) >= distance_to_line(at, a, b) { break }
-      best = next
-    }
-  }
-
-  by_line[best]
-}
-
-// How far apart some sources are, beside a point that's close to them all.
-pub fn gap_at(sources: [Source], at: Point, extent: Extent) -> F64 {
-  foot = sources[0].foot(at, extent)
-  var gap = 0.0
-  for source in sources[1..] { gap = max(gap, distance(source.foot(at, extent), foot)) }
-  gap
-}
-
-// Each step of the search keeps two thirds of the line, so these find a place to a 3,000th of it.
-const search_steps = 20
-
-// Where some sources are closest together, beside the line from a to b. Returns none if that's at
-// one of its ends, or if they plainly never get `within` some distance.
-pub fn closest_between(
-  sources: [Source],
-  a: Point,
-  b: Point,
-  extent: Extent,
-  within: F64,
-) -> Point? {
-  // The gap grows ever faster on both sides of its least.
-  widest = max(gap_at(sources, a, extent), gap_at(sources, b, extent))
-  if 2.0 * gap_at(sources, a.mix(b, 0.5), extent) - widest > within { return none }
-
-  var low = a, high = b
-  for _ in 0..search_steps {
-    (first, second) = (low.mix(high, 1.0 / 3.0), high.mix(low, 1.0 / 3.0))
-    if gap_at(sources, first, extent) <= gap_at(sources, second, extent) {
-      high = second
-    } else {
-      low = first
-    }
-  }
-
-  if low == a or high == b { none } else { low.mix(high, 0.5) }
 }
