@@ -4,7 +4,7 @@
 
 import ./geometry { Point, distance, distance_to_line }
 import ./mesh { Mesh }
-import ./routes { Routes }
+import ./routes { Routes, walk }
 
 // A crossing of finely sampled paths can take several passes. Each one moves edges a little, so
 // their number is fixed, to keep a dense drawing from collapsing.
@@ -105,12 +105,10 @@ fn arm_leads_from(
   slack: F64,
 ) -> Bool {
   from = mesh.points[start]
-  var edge = first_edge, at = mesh.edges[edge].other_end(start)
-  while distance_to_line(from, target, mesh.points[at]) <= slack {
-    if distance(from, mesh.points[at]) >= distance(from, target) { return true }
-    [a, b] = edges_at[at] else return false
-    edge = if a == edge { b } else { a }
-    at = mesh.edges[edge].other_end(at)
+  for hop in walk(mesh, edges_at, start, first_edge) {
+    at = mesh.points[hop.to]
+    if distance_to_line(from, target, at) > slack { return false }
+    if distance(from, at) >= distance(from, target) { return true }
   }
 
   false

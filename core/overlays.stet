@@ -3,6 +3,7 @@
 
 import ./geometry { Point, distance, distance_to_line }
 import ./mesh { Mesh }
+import ./routes
 import ./source_search { follow_toward, gap_at }
 import ./sources { Source }
 
@@ -78,13 +79,12 @@ pub fn Trail.end(self) -> Int { @points[@points.size - 1] }
 
 // Follows an edge to the next end or junction, or until it's at `home` or too far from there.
 pub fn Overlay.trail_from(self, start: Int, first: Int, home: Int, farthest: F64) -> Trail {
-  var trail = Trail { edges: [], points: [start] }, edge = first, at = start
-  loop {
-    at = @mesh.edges[edge].other_end(at)
-    trail.edges.push(edge)
-    trail.points.push(at)
-    [a, b] = @edges_at[at] else return trail
-    if at == home or distance(@point(home), @point(at)) > farthest { return trail }
-    edge = if a == edge { b } else { a }
+  var trail = Trail { edges: [], points: [start] }
+  for hop in routes.walk(@mesh, @edges_at, start, first) {
+    trail.edges.push(hop.edge)
+    trail.points.push(hop.to)
+    if hop.to == home or distance(@point(home), @point(hop.to)) > farthest { break }
   }
+
+  trail
 }

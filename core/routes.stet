@@ -1,43 +1,65 @@
 // Follows a mesh's edges from one end or junction to the next.
 
-import ./mesh { Edge, Mesh }
+import ./mesh { Mesh }
+
+// An edge, and the point that it leads to.
+pub data Hop { edge: Int, to: Int }
+
+// `edge` is the one that leaves `at`, or none once the walk is over.
+pub type Walk { mesh: read Mesh, edges_at: [List<Int>], start: Int, at: Int, edge: Int? }
+
+// The hops from a point along one of its edges, as far as the next end or junction, or back to that
+// point.
+pub fn walk(mesh: Mesh, edges_at: [List<Int>], start: Int, first: Int) -> Walk {
+  Walk { mesh, edges_at, start, at: start, edge: first }
+}
+
+pub Walk is Iterator {
+  fn next(edit self) -> Hop? {
+    edge = try @edge
+    @at = @mesh.edges[edge].other_end(@at)
+    @edge = match @edges_at[@at] {
+      [a, b] if @at != @start => if a == edge { b } else { a }
+      else => none
+    }
+
+    Hop { edge, to: @at }
+  }
+}
 
 // Each route is a list of points, and goes the way of the first of its edges to be drawn. A loop
 // that meets nothing starts and stops at the same point. `edges_at` has the edges at each point.
 pub data Routes { routes: List<List<Int>>, edges_at: List<List<Int>> }
 
 pub fn Routes.of(mesh: Mesh) -> Routes {
-  var walker = Walker.new(mesh), routes = List<List<Int>>()
-  for index in 0..mesh.edges.size {
-    if not walker.is_used[index] { routes.push(walker.route_through(mesh.edges, index)) }
+  edges_at = mesh.edges_at()
+  var is_used = List.filled(mesh.edges.size, false), routes = List<List<Int>>()
+  for index, edge in mesh.edges {
+    if is_used[index] { continue }
+
+    // A route goes both ways from this edge, unless the way ahead comes back to it.
+    ahead = points_of(walk(mesh, edges_at, edge.from, index), edit is_used)
+    var route: List<Int> = if ahead.last() == edge.from {
+      [edge.from]
+    } else {
+      points_of(walk(mesh, edges_at, edge.to, index), edit is_used)
+    }
+
+    route.reverse()
+    route.extend(ahead)
+    routes.push(route)
   }
 
-  Routes { routes, edges_at: take walker.edges_at }
+  Routes { routes, edges_at }
 }
 
-type Walker { edges_at: List<List<Int>>, is_used: List<Bool> }
-
-fn Walker.new(mesh: Mesh) -> Walker {
-  Walker { edges_at: mesh.edges_at(), is_used: List.filled(mesh.edges.size, false) }
-}
-
-// The points of the whole route that an edge is in.
-fn Walker.route_through(edit self, edges: [Edge], index: Int) -> List<Int> {
-  @is_used[index] = true
-  ahead = @walk(edges, edges[index].to)
-  @walk(edges, edges[index].from).reversed() + ahead
-}
-
-// Goes on from a point along unused edges, until it reaches an end or a junction, or has closed a
-// loop.
-fn Walker.walk(edit self, edges: [Edge], start: Int) -> List<Int> {
-  var route: List<Int> = [start], at = start
-  while @edges_at[at].size == 2 {
-    next = @edges_at[at].first_where(index => not @is_used[index]) else break
-    at = edges[next].other_end(at)
-    @is_used[next] = true
-    route.push(at)
+// The points that a walk comes to. Its edges are marked as used.
+fn points_of(take hops: Walk, edit is_used: [Bool]) -> List<Int> {
+  var points = List<Int>()
+  for hop in take hops {
+    is_used[hop.edge] = true
+    points.push(hop.to)
   }
 
-  route
+  points
 }
