@@ -1,9 +1,11 @@
 // Decides where the pattern is pinned to the paths, and so where each stretch starts and stops.
 
+import ./corner_search
 import ./corners { Corner, Rule, gap, is_among, lap_of, lie_along }
 import ./network { Chain, Network, Node }
 import ./patterns { Motif, Pattern }
 import ./spacing { Caps, Rhythm, Slot }
+import ./thinning { thin_out }
 import ./units
 
 // A place where stretches meet or stop. A seam pins a loop that has no corners.
@@ -55,9 +57,9 @@ pub fn Plan.of(network: Network, pattern: Pattern, rhythm: Rhythm, rule: Rule) -
 }
 
 fn corners_on(chain: Chain, rule: Rule) -> List<Corner> {
-  claim corners.have_roundings(result, chain.roundings, chain.track)
+  claim corner_search.have_roundings(result, chain.roundings, chain.track)
 
-  corners.find(chain.track, rule, chain.roundings, chain.joints)
+  corner_search.find(chain.track, rule, chain.roundings, chain.joints)
 }
 
 fn Plan.add_chain(
@@ -218,12 +220,12 @@ fn Plan.corners_with_room(
   spacing = rhythm.shortest(Caps { lead: cap, tail: cap })
   length = chain.track.length()
   (first, last) = chain.ends else {
-    return if length < spacing { [] } else { corners.thin_out(found, spacing, length, lap: length) }
+    return if length < spacing { [] } else { thin_out(found, spacing, length, lap: length) }
   }
 
   from = rhythm.shortest(Caps { lead: @anchors[first].cap, tail: cap })
   to = length - rhythm.shortest(Caps { lead: cap, tail: @anchors[last].cap })
-  corners.thin_out(found.filter(corner => from <= corner.at <= to), spacing, length, lap: none)
+  thin_out(found.filter(corner => from <= corner.at <= to), spacing, length, lap: none)
 }
 
 fn corner_cap(pattern: Pattern) -> Slot {
