@@ -125,8 +125,7 @@ fn Search.is_untied(self, members: Set<Int>, center: Center) -> Bool {
 const arms_of_two_paths = 4
 
 // Whether two paths only touch, and have one junction. That's already as good as any place on their
-// contact, unless enough paths end at the center to make a junction there, as where a stem
-// branches.
+// contact. But where a stem branches, the paths' ends say just where the junction belongs.
 fn Search.is_plain_touch(self, members: Set<Int>, center: Center, edges: [Int]) -> Bool {
   members.count(index => @overlay.is_junction(index) or @overlay.is_loose_end(index)) == 1
     and edges.size <= arms_of_two_paths
@@ -204,8 +203,7 @@ fn Search.meeting_between(self, corridor: Corridor, from: Int, to: Int, best: Ce
   if @is_in(corridor, a.mix(at, 0.5)) { @overlay.foot(corridor.edges[0], at) } else { none }
 }
 
-// A place is a better center if these edges' paths pass nearer to it, and its root's own pass it
-// too.
+// A place is better if these edges' paths pass nearer to it, and its root's paths come from it.
 fn Search.better_center(self, best: Center, edges: [Int], at: Point, root: Int) -> Center {
   miss_tolerances = @overlay.miss_tolerances(edges, at)
   is_better = miss_tolerances < best.miss_tolerances and @come_from(@overlay.edges_at[root], at)
