@@ -2,7 +2,7 @@
 
 import ./corners { Corner, Rule, are_in_order, distance_to, lap_of, lie_along }
 import ./geometry { angle_of, rotated, thousandths, turn_between }
-import ./joints { Joint, nearest, turn_without }
+import ./joints { Flanks, Joint, flanks_of, own_turn, turn_without }
 import ./spacing { Ticks }
 import ./thinning { thin_out }
 import ./tracks { Track }
@@ -26,21 +26,22 @@ pub fn find_sharp(track: Track, rule: Rule, joints: [Joint]) -> List<Corner> {
   lap = lap_of(track)
   prove are_in_order(bends, lap)
 
-  // The vertices around a corner seem to bend too, so only the sharpest in each group counts. That
-  // comes before the test for a curve, which the two shoulders of a short arc would pass.
   var places = Set<Int>()
   for index, bend in bends {
-    if is_peak(bends, index, rule.reach, lap) {
-      if is_curve(track, bend, rule) { continue }
-      if place_for(track, bend, rule, joints) is some(at) { places.add(at) }
-    } else if thousandths(joint_turn(bend, joints)) >= thousandths(rule.min_turn) {
-      // A sharp joint is a corner, though the curve beside it may seem sharper.
-      if not is_curve(track, bend, rule) { places.add(bend.at) }
-    }
+    place = place_for(track, bend, is_peak(bends, index, rule.reach, lap), rule, joints)
+    if place is some(at) { places.add(at) }
   }
 
-  peaks = bends.filter(bend => places.has(bend.at))
-  thin_out(peaks, rule.reach, track.length(), lap)
+  thin_out(bends.filter(bend => places.has(bend.at)), rule.reach, track.length(), lap)
+}
+
+// Where a bend's corner is, if it has one. The vertices around a corner seem to bend too, so a bend
+// only counts if it's on a joint, or is the peak of its group. Peaks are chosen before the test for
+// a curve, which the two shoulders of a short arc would pass.
+fn place_for(track: Track, bend: Corner, is_a_peak: Bool, rule: Rule, joints: [Joint]) -> Int? {
+  is_on_joint = is_on_own_joint(bend, is_a_peak, rule, joints)
+  if not (is_on_joint or is_a_peak) or is_curve(track, bend, rule) { return none }
+  if is_on_joint or joints.is_empty() { bend.at } else { place_among(joints, track, bend, rule) }
 }
 
 // Returns what the corner at a vertex would be, if the track turns enough there.
@@ -80,6 +81,7 @@ fn is_wiggle(track: Track, at: Ticks, rule: Rule) -> Bool {
   thousandths(turn.abs() * weight) < thousandths(rule.min_turn)
 }
 
+// Whether a bend is at least as sharp as each of its neighbors that's in reach.
 fn is_peak(bends: [Corner], index: Int, reach: Ticks, lap: Ticks?) -> Bool {
   [-1, 1].all(way => {
     apart = distance_to(bends, index, way, lap) else return true
@@ -91,52 +93,66 @@ fn is_curve(track: Track, bend: Corner, rule: Rule) -> Bool {
   bend.turn.abs() < least_share * turn_at(track, bend.at, 2 * reach_at(track, bend.at, rule)).abs()
 }
 
-// How far a bend turns at a joint that's right on it, if there's one. It's negative if they
-// disagree.
-fn joint_turn(bend: Corner, joints: [Joint]) -> F64 {
-  joint = joints.get(joints.partition_point(joint => joint.at < bend.at)) else return 0.0
-  if joint.at != bend.at { 0.0 } else if bend.turn > 0.0 { joint.turn } else { -joint.turn }
+// Whether a bend is on a joint that turns its way. A notable joint will do for a peak. Any other
+// bend needs one that's a corner by itself, since the curve beside it seems sharper.
+fn is_on_own_joint(bend: Corner, is_a_peak: Bool, rule: Rule, joints: [Joint]) -> Bool {
+  turn = own_turn(joints, bend.at) * if bend.turn > 0.0 { 1.0 } else { -1.0 }
+  if is_a_peak {
+    turn >= notable_turn(bend, rule)
+  } else {
+    thousandths(turn) >= thousandths(rule.min_turn)
+  }
 }
 
-// Where a peak's corner is. It's only at the peak if it would be one without the joints around it.
-// A joint in reach lends it some turn, and then has the corner itself. One that's further off can
-// hide that the curve keeps turning.
-fn place_for(track: Track, peak: Corner, rule: Rule, joints: [Joint]) -> Int? {
+// The least that a joint has to turn to matter to a peak.
+fn notable_turn(peak: Corner, rule: Rule) -> F64 {
+  min(rule.min_turn, least_joint_share * peak.turn.abs())
+}
+
+// Where the corner is for a peak that isn't on a joint. It's only at the peak if it would be one
+// without the joints around it. A joint in reach lends it some turn, and then has the corner
+// itself. One that's further off can hide that the curve keeps turning.
+fn place_among(joints: [Joint], track: Track, peak: Corner, rule: Rule) -> Int? {
   reach = reach_at(track, peak.at, rule)
-  notable = min(rule.min_turn, least_joint_share * peak.turn.abs())
-  if joints.is_empty() or joint_turn(peak, joints) >= notable { return peak.at }
-
-  all = joints_around(track, peak, reach, joints, 0.0)
-  is_sharp_itself = [reach / 16, reach / 4].any(across => {
-    turn_without(track, peak.at, across, all[0], all[1]).abs() >= rule.min_turn
-  })
-
-  if is_sharp_itself { return peak.at }
+  nearest = flanking_joints(track, peak, reach, joints, 0.0)
+  if is_sharp_up_close(track, peak.at, reach, nearest, rule) { return peak.at }
 
   // A slight kink at each end of a tight rounding doesn't make it part of a circle.
-  sharp = joints_around(track, peak, reach, joints, notable)
-  turn = turn_without(track, peak.at, reach, all[0], all[1]).abs()
-  wider = turn_without(track, peak.at, 2 * reach, sharp[0], sharp[1]).abs()
+  notable = flanking_joints(track, peak, reach, joints, notable_turn(peak, rule))
+  turn = turn_without(track, peak.at, reach, nearest).abs()
+  wider = turn_without(track, peak.at, 2 * reach, notable).abs()
   if thousandths(turn) >= thousandths(rule.min_turn) and turn >= least_share * wider {
     return peak.at
   }
 
-  lender = (sharp + all).filter_map(joint => joint).first_where(at => (at - peak.at).abs() < reach)
-  (try lender).floor_mod(track.length())
+  lenders = [notable.behind, notable.ahead, nearest.behind, nearest.ahead].filter_map(at => at)
+  (try lenders.first_where(at => (at - peak.at).abs() < reach)).floor_mod(track.length())
 }
 
-// The nearest joints behind a peak and ahead of it that turn by some degrees. One that's in reach
-// only counts if it turns the same way.
-fn joints_around(
+// Whether a place turns enough within a small part of the reach, and so owes nothing to any joint.
+fn is_sharp_up_close(track: Track, at: Ticks, reach: Ticks, flanks: Flanks, rule: Rule) -> Bool {
+  // This is too short for a curve beside a sharp vertex to take back much of its turn.
+  across_vertex = reach / 16
+
+  // This takes in a tiny rounding, but only 7 degrees of a curve whose radius is twice the reach.
+  across_rounding = reach / 4
+  [across_vertex, across_rounding].any(across => {
+    turn_without(track, at, across, flanks).abs() >= rule.min_turn
+  })
+}
+
+// The nearest joints around a peak that turn by some degrees. One that's in reach only counts if it
+// turns the same way.
+fn flanking_joints(
   track: Track,
   peak: Corner,
   reach: Ticks,
   joints: [Joint],
   least_turn: F64,
-) -> List<Int?> {
-  [-2 * reach, 2 * reach].map(offset => nearest(joints, track, peak.at, offset, (at, turn) => {
+) -> Flanks {
+  flanks_of(joints, track, peak.at, 2 * reach, (at, turn) => {
     turn.abs() >= least_turn and ((at - peak.at).abs() >= reach or turn * peak.turn > 0.0)
-  }))
+  })
 }
 
 // Twice the reach has to stay on an open track, and see no more than half of a loop.

@@ -59,9 +59,32 @@ fn turn_of(track: Track, index: Int) -> F64 {
   turn_between(at - track.vertex(index - 1), track.vertex(index + 1) - at)
 }
 
-// The nearest joint that passes a test, and is less than `offset` from a place. That's negative to
-// look behind. On a loop, the result may be on the lap before or after.
-pub fn nearest(
+// The turn of the joint at a place, or 0 if there's none.
+pub fn own_turn(joints: [Joint], at: Ticks) -> F64 {
+  joint = joints.get(joints.partition_point(joint => joint.at < at)) else return 0.0
+  if joint.at == at { joint.turn } else { 0.0 }
+}
+
+// Where a joint is on each side of some place. On a loop, they may be on the laps before and after.
+pub data Flanks { behind: Int?, ahead: Int? }
+
+// The nearest joints that are less than `within` from a place, and whose own place and turn pass a
+// test.
+pub fn flanks_of(
+  joints: [Joint],
+  track: Track,
+  at: Int,
+  within: Int,
+  test: fn(Int, F64) -> Bool,
+) -> Flanks {
+  Flanks {
+    behind: nearest(joints, track, at, -within, test),
+    ahead: nearest(joints, track, at, within, test),
+  }
+}
+
+// One side of `flanks_of`. `offset` is negative to look behind.
+fn nearest(
   joints: [Joint],
   track: Track,
   at: Int,
@@ -81,12 +104,12 @@ pub fn nearest(
   none
 }
 
-// The turn that a place would have across some reach, if its curve went on as it was through any
-// joint behind it and any ahead.
-pub fn turn_without(track: Track, at: Int, reach: Int, behind: Int?, ahead: Int?) -> F64 {
+// The turn that a place would have across some reach, if its curve went on as it was through the
+// joints that flank it.
+pub fn turn_without(track: Track, at: Int, reach: Int, flanks: Flanks) -> F64 {
   here = track.point_at(at)
-  from = point_without(track, at, at - reach, behind)
-  turn_between(here - from, point_without(track, at, at + reach, ahead) - here)
+  from = point_without(track, at, at - reach, flanks.behind)
+  turn_between(here - from, point_without(track, at, at + reach, flanks.ahead) - here)
 }
 
 // Past the joint, a curve goes on as its own mirror image, which keeps an arc on its circle.
